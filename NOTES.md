@@ -1,0 +1,24 @@
+# Notes
+
+## Open questions about the spec
+- **Constant memory, or characters of any length?** A character in the last columns can't be passed
+  on until it's known whether the text overflows, and it may carry any number of accents. No writer
+  can do that with a fixed buffer and an output that only grows. Here the writer keeps no text: it
+  appends to the caller's list, and takes back the end of it if the text overflows. So no length of
+  character is refused, but the caller's list has to hold those last few characters.
+- **What if even the ellipsis doesn't fit?** Text that fits the column is written whole. Other text
+  is written as nothing at all, and reported as truncated.
+- **What is an accent?** Whatever the rules join to a letter. The package doesn't overrule them,
+  since the earlier rule has to win.
+- **How wide is a joined character?** As wide as its widest symbol.
+- **Which encoding?** The spec leaves it to be invented. It's fixed, and README.md describes it.
+
+## Rules that must always hold
+1. A boundary that I've been told of is never withdrawn, whatever text comes next.
+2. I get the same characters, words and widths however my text is cut into chunks, and each byte
+   is in exactly one character, even if the text is damaged.
+3. The tables do what my classes and rules say, and where two rules conflict, the earlier one wins.
+4. Text that fits my column is left alone. Other text keeps the longest run of whole characters
+   that fits with the ellipsis, and what's written is never wider than the column.
+5. Truncation never separates a letter from its accents.
+6. The segmenter and the writer use no more memory for a long text than for a short one.
