@@ -1,0 +1,46 @@
+// Finds a symbol's kind in two loads. The codes are cut into blocks of 64, and blocks that are
+// alike are stored once, so the first stage gives a code's block and the second its kind.
+
+import ../tercet { CodeOrDamaged, damaged }
+import ./syntax { CodeRange, damaged_kind, unlisted_kind }
+
+// A trail byte holds six bits, so a symbol's last byte is its place in the block.
+const block_size = 64
+const block_count = damaged / block_size + 1
+
+type Block = [u8; block_size]
+
+pub type ClassTable { block_numbers: [u16; block_count], blocks: List<Block> }
+
+pub fn ClassTable.new(ranges: [CodeRange]) -> ClassTable {
+  kinds = kind_of_each_code(ranges)
+  var table = ClassTable { block_numbers: [0; block_count], blocks: [] }
+  var numbers = Map<Block, u16>()
+  for i in 0..block_count {
+    var block: Block = [0; block_size]
+    block.copy_from(kinds[i * block_size..(i + 1) * block_size])
+    if not numbers.has(block) {
+      numbers[block] = u16(table.blocks.size)
+      table.blocks.push(block)
+    }
+
+    table.block_numbers[i] = numbers[block]
+  }
+
+  table
+}
+
+pub fn ClassTable.kind_of(self, code: CodeOrDamaged) -> u8 {
+  @blocks[@block_numbers[code / block_size]][code % block_size]
+}
+
+pub fn ClassTable.size_in_bytes(self) -> Int { 2 * block_count + @blocks.size * block_size }
+
+fn kind_of_each_code(ranges: [CodeRange]) -> List<u8> {
+  var kinds = List.filled(block_count * block_size, unlisted_kind)
+
+  // Where ranges overlap, the earlier one is written last, and so wins.
+  for range in reverse ranges { kinds[range.first..range.last + 1].fill(range.kind) }
+  kinds[damaged] = damaged_kind
+  kinds
+}
