@@ -1,0 +1,53 @@
+// Packs the class table and the state machine in the form that the segmenter runs.
+
+import ../tercet { CodeOrDamaged }
+import ./class_table { ClassTable }
+import ./joining { Mark }
+import ./syntax { BadLine }
+
+// A State is the position of its row in the steps, so that a step needs no multiplication.
+pub type State = u16
+pub const first_state: State = 0
+const max_steps = 1 << 16
+
+pub data Step { next: State, mark: Mark, width: u8 }
+
+// Compiled classes and rules. Any number of segmenters and columns can share them.
+pub type Tables { classes: ClassTable, steps: List<Step>, columns: Size }
+
+pub data TooComplex {}
+
+TooComplex is Shown {
+  fn text(self) -> Text {
+    "the rules need a larger state machine than the tables can hold"
+  }
+}
+
+pub fn compile(source: Str) -> Tables fails BadLine | TooComplex {
+  rules = syntax.parse(source)
+  machine = joining.compile(rules) else fail TooComplex {}
+  if machine.moves.size > max_steps { fail TooComplex {} }
+
+  steps = machine.moves.map(move => {
+    Step {
+      next: u16(move.next * machine.columns),
+      mark: move.output.mark,
+      width: move.output.width,
+    }
+  })
+
+  Tables { classes: ClassTable(rules.ranges), steps, columns: machine.columns }
+}
+
+pub fn Tables.state_count(self) -> Size { @steps.size / @columns }
+
+// A Step takes four bytes.
+pub fn Tables.size_in_bytes(self) -> Int { @classes.size_in_bytes() + 4 * @steps.size }
+
+pub fn step(tables: Tables, state: State, code: CodeOrDamaged) -> Step {
+  tables.steps[Int(state) + tables.classes.kind_of(code)]
+}
+
+pub fn step_at_end(tables: Tables, state: State) -> Step {
+  tables.steps[Int(state) + tables.columns - 1]
+}

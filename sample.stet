@@ -1,0 +1,29 @@
+// Rules to try the package with, or to start your own from. They borrow Unicode's numbers for a few
+// scripts, so that tercet.from_text can make text for them, but they aren't Unicode's rules.
+
+pub module
+
+pub const rules = """
+  class return    0 D
+  class newline   0 A
+  class control   0 0-1F 7F-9F
+  class space     1 20
+  class digit     1 30-39
+  class letter    1 41-5A 61-7A C0-D6 D8-F6 F8-24F 391-3C9 400-481
+  class letter    2 FF21-FF3A FF41-FF5A
+  class quote     1 27 2019
+  class point     1 2C 2E
+  class accent    0 300-36F 20D0-20FF
+  class accent    2 FE0F 1F3FB-1F3FF  # These make a picture wide, or color it.
+  class joiner    0 200D
+  class flag      2 1F1E6-1F1FF
+  class picture   1 2600-27BF
+  class picture   2 1F300-1FAFF
+  class other     2 3041-30FF 4E00-9FFF
+
+  character join  return | newline
+  character split return,newline,control | any
+  character join  any | accent,joiner
+  character join  picture accent* joiner | picture
+  character join  ^ flag | flag
+  """

@@ -1,0 +1,78 @@
+// Runs the tables over text that arrives in chunks.
+
+import ./compiler/tables { State, Step, Tables, first_state, step, step_at_end }
+import ./tercet
+
+// A visible character. `start` and `end` count bytes from the start of the text.
+pub data Character { start: Size, end: Size, width: u8 }
+
+// The character that has begun and not yet ended.
+type OpenCharacter { state: State = first_state, start: Size = 0 }
+
+pub type Segmenter {
+  tables: read Tables,
+  open: OpenCharacter = OpenCharacter {},
+  // How many bytes of this text have been fed.
+  pub readonly size: Size = 0,
+  // The first bytes of a symbol that the last chunk ended inside.
+  partial: [u8; 3] = [0; 3],
+  partial_size: Size = 0,
+} where partial_size <= 2
+
+pub fn Segmenter.new(tables: Tables) -> Segmenter { Segmenter { tables } }
+
+// Reports each character that the chunk brings to an end. A character ends when the first symbol of
+// the next has arrived. If `report` fails, the chunk counts as not having been fed.
+pub fn Segmenter.feed<E>(edit self, chunk: [u8], report: fn(Character) fails E) fails E {
+  var open = @open, at: Size = 0
+  if @partial_size > 0 {
+    var joined = @partial
+    joined_size = min(@partial_size + chunk.size, 3)
+    joined[@partial_size..joined_size].copy_from(chunk[..joined_size - @partial_size])
+    symbol = tercet.symbol_at(joined[..joined_size], 0) else {
+      (@partial, @partial_size) = (joined, joined_size)
+      @size += chunk.size
+      return
+    }
+
+    open.advance(step(@tables, open.state, symbol.code), @size - @partial_size, report)
+    at = symbol.size - @partial_size
+  }
+
+  while at < chunk.size {
+    symbol = tercet.symbol_at(chunk, at) else break
+    open.advance(step(@tables, open.state, symbol.code), @size + at, report)
+    at += symbol.size
+  }
+
+  @open = open
+  @size += chunk.size
+  @partial_size = chunk.size - at
+  @partial[..@partial_size].copy_from(chunk[at..])
+}
+
+// Reports what's left of the text, and makes the segmenter ready for another.
+pub fn Segmenter.finish<E>(edit self, report: fn(Character) fails E) fails E {
+  var open = copy @open
+  if @partial_size > 0 {
+    open.advance(step(@tables, open.state, tercet.damaged), @size - @partial_size, report)
+  }
+
+  open.advance(step_at_end(@tables, open.state), @size, report)
+  (@open, @size, @partial_size) = (OpenCharacter {}, 0, 0)
+}
+
+// `offset` is where the step's symbol begins.
+inline fn OpenCharacter.advance<E>(
+  edit self,
+  next: Step,
+  offset: Size,
+  report: fn(Character) fails E,
+) fails E {
+  if next.mark != :continues {
+    report(Character { start: @start, end: offset, width: next.width })
+    @start = offset
+  }
+
+  @state = next.next
+}

@@ -1,0 +1,77 @@
+import segmenter { Character, Segmenter, TooComplex }
+import segmenter/sample
+import segmenter/tercet
+
+const tables = segmenter.compile(sample.rules)
+
+fn encoded(text: Str) -> List<u8> {
+  tercet.from_text(text) else panic("a test's text fits Tercet")
+}
+
+// Each character, with its width.
+fn shown(text: Str) -> Text {
+  bytes = encoded(text)
+  segmenter.characters(tables, bytes)
+    .map(each => "{tercet.to_text_lossy(bytes[each.start..each.end])}{each.width}")
+    .join(" ")
+}
+
+test shown {
+  ""                         => ""
+  "ab"                       => "a1 b1"
+  "e\u{301}\u{323}x"         => "e\u{301}\u{323}1 x1"
+  "\u{301}a"                 => "\u{301}0 a1"
+  "日本"                     => "日2 本2"
+  "\r\n\n\u{301}"            => "\r\n0 \n0 \u{301}0"
+  "🇫🇷🇯🇵🇺"                    => "🇫🇷2 🇯🇵2 🇺2"
+  "🇫\u{301}🇷"                => "🇫\u{301}2 🇷2"
+  "👩🏽\u{200d}👩\u{200d}👧👧" => "👩🏽\u{200d}👩\u{200d}👧2 👧2"
+  "a\u{200d}👧"              => "a\u{200d}1 👧2"
+  "❤❤\u{fe0f}"               => "❤1 ❤\u{fe0f}2"
+}
+
+test "damaged bytes are characters too" {
+  found = segmenter.characters(tables, [0x80, 0xe0, 0x80, 'a', 0xc0])
+  expect found.map(each => (each.start, each.end, each.width))
+    == [(0, 1, 1), (1, 3, 1), (3, 4, 1), (4, 5, 1)]
+}
+
+test "a character is reported with the last byte of the symbol after it" {
+  var stream = Segmenter(tables), reports = List<(Int, Int)>()
+  for at, byte in encoded("e\u{301}日a") {
+    stream.feed([byte], character => reports.push((at, character.end)))
+  }
+
+  expect reports == [(5, 3), (6, 6)]
+}
+
+test "a segmenter starts afresh after it finishes" {
+  var stream = Segmenter(tables), found = List<Character>()
+  stream.feed(encoded("🇫") + [0xe0], _ => {})
+  stream.finish(_ => {})
+  stream.feed(encoded("🇫🇷"), character => found.push(character))
+  stream.finish(character => found.push(character))
+  expect found == segmenter.characters(tables, encoded("🇫🇷"))
+}
+
+data Refused {}
+
+test "a chunk whose report failed can be fed again" {
+  text = encoded("日本語")
+  var stream = Segmenter(tables), found = List<Character>()
+  stream.feed(text[..4], character => found.push(character))
+  expect stream.feed(text[4..], character => if character.start > 0 {
+    fail Refused {}
+  }) fails Refused {}
+
+  stream.feed(text[4..], character => found.push(character))
+  stream.finish(character => found.push(character))
+  expect found == segmenter.characters(tables, text)
+}
+
+test "rules that need too many states are refused" {
+  // The machine has to remember which of the last n symbols were an `a`.
+  start =
+    "class a 1 61\ncharacter join any | other\ncharacter split a {"any ".repeat(each(14, 40))}| a\n"
+  expect segmenter.compile(start + "character join any | any") fails TooComplex {}
+}
