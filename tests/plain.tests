@@ -1,0 +1,184 @@
+// A slow and obvious segmenter, written from README.md, which calls nothing of the package's. It
+// also draws rules and texts at random, to compare the two on.
+
+import random { Rng }
+import segmenter { Character }
+
+data ClassLine { name: Text, width: u8, first: Int, last: Int }
+
+// Each term is as it's written, such as "a,b*".
+data PlainRule { joins: Bool, is_anchored: Bool, before: List<Text>, after: List<Text> }
+
+pub type PlainRules { classes: List<ClassLine>, character_rules: List<PlainRule> }
+
+data PlainSymbol { start: Size, end: Size, class: Text, width: u8 }
+
+pub fn PlainRules.characters(self, text: [u8]) -> List<Character> {
+  symbols = @symbols(text)
+  starts = segment_starts(@character_rules, symbols.map(symbol => symbol.class))
+  var found = List<Character>()
+  for i, start in starts {
+    inside = symbols[start..starts.get(i + 1) else symbols.size]
+    found.push(Character {
+      start: inside[0].start,
+      end: inside[inside.size - 1].end,
+      width: inside.map(symbol => symbol.width).max() else panic("a character has a symbol"),
+    })
+  }
+
+  found
+}
+
+fn PlainRules.symbols(self, text: [u8]) -> List<PlainSymbol> {
+  var symbols = List<PlainSymbol>(), start: Size = 0
+  while start < text.size {
+    lead = text[start]
+    size = if lead >= 0xe0 { 3 } else if lead >= 0xc0 { 2 } else { 1 }
+    var end = start + 1, bits = Int(lead) & if size == 1 { 0x7f } else { 0x1f }
+    while end < min(start + size, text.size) and (text[end] >> 6) == 2 {
+      bits = (bits << 6) | (text[end] & 0x3f)
+      end += 1
+    }
+
+    code = bits + [0, 0x80, 0x880][size - 1]
+    if (lead >> 6) == 2 or end < start + size {
+      symbols.push(PlainSymbol { start, end, class: "damaged", width: 1 })
+    } else if @classes.first_where(line => line.first <= code <= line.last) is some(line) {
+      symbols.push(PlainSymbol { start, end, class: line.name, width: line.width })
+    } else {
+      symbols.push(PlainSymbol { start, end, class: "other", width: 1 })
+    }
+
+    start = end
+  }
+
+  symbols
+}
+
+fn segment_starts(rules: [PlainRule], classes: [Text]) -> List<Size> {
+  var starts = List<Size>()
+  for gap in 0..classes.size {
+    if starts.last() is some(start) {
+      winner = rules.first_where(rule => rule.applies(classes[start..gap], classes[gap..]))
+      if winner is some(rule) and rule.joins { continue }
+    }
+
+    starts.push(gap)
+  }
+
+  starts
+}
+
+fn PlainRule.applies(self, before: [Text], after: [Text]) -> Bool {
+  if not matches(@after, after.first_items(@after.size)) { return false }
+  for skipped in 0..=if @is_anchored { 0 } else { before.size } {
+    if matches(@before, before[skipped..]) { return true }
+  }
+
+  false
+}
+
+fn matches(terms: [Text], classes: [Text]) -> Bool {
+  term = terms.first() else return classes.is_empty()
+  names = term.trim_suffix("*")
+  takes_first = classes.first() is some(class) and (names == "any" or names.split(',').has(class))
+  if term.ends_with("*") {
+    matches(terms[1..], classes) or (takes_first and matches(terms, classes[1..]))
+  } else {
+    takes_first and matches(terms[1..], classes[1..])
+  }
+}
+
+pub fn PlainRules.source(self) -> Text {
+  var source = ""
+  for line in @classes {
+    source.add("class {line.name} {line.width} {line.first.hex(1)}-{line.last.hex(1)}\n")
+  }
+
+  for rule in @character_rules { source.add("character {rule.source()}\n") }
+  source
+}
+
+fn PlainRule.source(self) -> Text {
+  verdict = if @joins { "join" } else { "split" }
+  "{verdict} {if @is_anchored { "^" } else { "" }} {@before.join(" ")} | {@after.join(" ")}"
+}
+
+// There are few codes, so that rules often apply. They're at the edges of each length.
+const codes = [0, 0x7f, 0x80, 0x87f, 0x880, 0x2087f]
+
+const spellings: List<List<u8>> = [
+  [0],
+  [0x7f],
+  [0xc0, 0x80],
+  [0xdf, 0xbf],
+  [0xe0, 0x80, 0x80],
+  [0xff, 0xbf, 0xbf],
+]
+
+const class_names: List<Text> = ["a", "b", "c", "other", "damaged"]
+
+pub fn draw_rules(edit rng: Rng) -> PlainRules {
+  var rules = PlainRules { classes: [], character_rules: [] }
+  for i in 0..3 + rng.below(3) {
+    first = rng.below(codes.size)
+    last = min(first + rng.below(2), codes.size - 1)
+    name = class_names[if i < 3 { i } else { rng.below(class_names.size) }]
+    rules.classes.push(ClassLine {
+      name,
+      width: u8(rng.below(4)),
+      first: codes[first],
+      last: codes[last],
+    })
+  }
+
+  for _ in 0..rng.below(6) {
+    rules.character_rules.push(draw_rule(edit rng, max_after: 1))
+  }
+
+  rules
+}
+
+fn draw_rule(edit rng: Rng, max_after: Size) -> PlainRule {
+  PlainRule {
+    joins: rng.chance(0.7),
+    is_anchored: rng.chance(0.25),
+    before: List.filled_by(
+      1 + rng.below(3),
+      _ => draw_classes(edit rng) + "*".repeat(Int(rng.chance(0.4))),
+    ),
+    after: List.filled_by(1 + rng.below(max_after), _ => draw_classes(edit rng)),
+  }
+}
+
+fn draw_classes(edit rng: Rng) -> Text {
+  if rng.chance(0.25) { "any" } else { rng.sample(class_names, 1 + rng.below(3)).join(",") }
+}
+
+// Mostly whole symbols, with some that are cut short and some stray bytes.
+pub fn draw_text(edit rng: Rng, max_symbols: Size) -> List<u8> {
+  var text = List<u8>()
+  for _ in 0..rng.below(max_symbols + 1) {
+    spelling = spellings[rng.below(spellings.size)]
+    match rng.below(12) {
+      0 => text.extend(rng.bytes(1))
+      1 => text.extend(spelling[..spelling.size - 1])
+      else => text.extend(spelling)
+    }
+  }
+
+  text
+}
+
+// Cuts the text into chunks, some of them empty.
+pub fn draw_chunks(edit rng: Rng, text: [u8]) -> List<List<u8>> {
+  var chunks = List<List<u8>>(), at: Size = 0
+  longest = [1, 3, 8, 200][rng.below(4)]
+  while at < text.size {
+    chunk = text[at..].first_items(rng.below(longest + 1))
+    chunks.push(copy chunk)
+    at += chunk.size
+  }
+
+  chunks
+}
