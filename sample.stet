@@ -26,4 +26,11 @@ pub const rules = """
   character join  any | accent,joiner
   character join  picture accent* joiner | picture
   character join  ^ flag | flag
+
+  word join letter,digit | letter,digit
+  word join letter | quote letter
+  word join letter quote | letter
+  word join digit | point digit
+  word join digit point | digit
+  word join space | space
   """

@@ -3,8 +3,9 @@
 import ./compiler/tables { State, Step, Tables, first_state, step, step_at_end }
 import ./tercet
 
-// A visible character. `start` and `end` count bytes from the start of the text.
-pub data Character { start: Size, end: Size, width: u8 }
+// A visible character. `start` and `end` count bytes from the start of the text, and `starts_word`
+// says whether there's a word boundary at `start`.
+pub data Character { start: Size, end: Size, width: u8, starts_word: Bool }
 
 // The character that has begun and not yet ended.
 type OpenCharacter { state: State = first_state, start: Size = 0 }
@@ -70,7 +71,8 @@ inline fn OpenCharacter.advance<E>(
   report: fn(Character) fails E,
 ) fails E {
   if next.mark != :continues {
-    report(Character { start: @start, end: offset, width: next.width })
+    starts_word = next.mark == :ends_first_in_word
+    report(Character { start: @start, end: offset, width: next.width, starts_word })
     @start = offset
   }
 

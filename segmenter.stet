@@ -1,4 +1,4 @@
-// Finds the edges of visible characters in Tercet text, by rules that you give it.
+// Finds the edges of visible characters and words in Tercet text, by rules that you give it.
 
 pub module
 
@@ -21,5 +21,24 @@ pub fn characters(compiled: Tables, text: [u8]) -> List<Character> {
   var segmenter = Segmenter(compiled), found = List<Character>()
   segmenter.feed(text, character => found.push(character))
   segmenter.finish(character => found.push(character))
+  found
+}
+
+// The bytes between two word boundaries. What lies between words, such as a space, is one too.
+pub data Word { start: Size, end: Size, width: Int }
+
+// The words of a text that's all at hand.
+pub fn words(compiled: Tables, text: [u8]) -> List<Word> {
+  var found = List<Word>()
+  for character in characters(compiled, text) {
+    if character.starts_word {
+      found.push(Word { start: character.start, end: character.start, width: 0 })
+    }
+
+    edit word = found[found.size - 1]
+    word.end = character.end
+    word.width += character.width
+  }
+
   found
 }

@@ -9,13 +9,18 @@ data ClassLine { name: Text, width: u8, first: Int, last: Int }
 // Each term is as it's written, such as "a,b*".
 data PlainRule { joins: Bool, is_anchored: Bool, before: List<Text>, after: List<Text> }
 
-pub type PlainRules { classes: List<ClassLine>, character_rules: List<PlainRule> }
+pub type PlainRules {
+  classes: List<ClassLine>,
+  character_rules: List<PlainRule>,
+  word_rules: List<PlainRule>,
+}
 
 data PlainSymbol { start: Size, end: Size, class: Text, width: u8 }
 
 pub fn PlainRules.characters(self, text: [u8]) -> List<Character> {
   symbols = @symbols(text)
   starts = segment_starts(@character_rules, symbols.map(symbol => symbol.class))
+  word_starts = segment_starts(@word_rules, starts.map(start => symbols[start].class))
   var found = List<Character>()
   for i, start in starts {
     inside = symbols[start..starts.get(i + 1) else symbols.size]
@@ -23,6 +28,7 @@ pub fn PlainRules.characters(self, text: [u8]) -> List<Character> {
       start: inside[0].start,
       end: inside[inside.size - 1].end,
       width: inside.map(symbol => symbol.width).max() else panic("a character has a symbol"),
+      starts_word: word_starts.has(i),
     })
   }
 
@@ -96,6 +102,7 @@ pub fn PlainRules.source(self) -> Text {
   }
 
   for rule in @character_rules { source.add("character {rule.source()}\n") }
+  for rule in @word_rules { source.add("word {rule.source()}\n") }
   source
 }
 
@@ -119,7 +126,7 @@ const spellings: List<List<u8>> = [
 const class_names: List<Text> = ["a", "b", "c", "other", "damaged"]
 
 pub fn draw_rules(edit rng: Rng) -> PlainRules {
-  var rules = PlainRules { classes: [], character_rules: [] }
+  var rules = PlainRules { classes: [], character_rules: [], word_rules: [] }
   for i in 0..3 + rng.below(3) {
     first = rng.below(codes.size)
     last = min(first + rng.below(2), codes.size - 1)
@@ -136,6 +143,7 @@ pub fn draw_rules(edit rng: Rng) -> PlainRules {
     rules.character_rules.push(draw_rule(edit rng, max_after: 1))
   }
 
+  for _ in 0..rng.below(6) { rules.word_rules.push(draw_rule(edit rng, max_after: 2)) }
   rules
 }
 

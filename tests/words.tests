@@ -1,0 +1,40 @@
+import segmenter { Segmenter, Word }
+import segmenter/sample
+import segmenter/tercet
+
+const tables = segmenter.compile(sample.rules)
+
+fn words_of(text: Str) -> Text? {
+  bytes = try tercet.from_text(text)
+  segmenter.words(tables, bytes)
+    .map(word => tercet.to_text_lossy(bytes[word.start..word.end]))
+    .join("|")
+}
+
+test words_of {
+  ""                       => ""
+  "one  two"               => "one|  |two"
+  "can't 'go'"             => "can't| |'|go|'"
+  "a''b"                   => "a|'|'|b"
+  "3.14, 2."               => "3.14|,| |2|."
+  "cafe\u{301}'\u{301}s x" => "cafe\u{301}'\u{301}s| |x"
+  "日本🇫🇷🇯🇵"               => "日|本|🇫🇷|🇯🇵"
+}
+
+test "a word is as wide as its characters together" {
+  expect segmenter.words(tables, try tercet.from_text("Ａe\u{301} "))
+    == [Word { start: 0, end: 6, width: 3 }, Word { start: 6, end: 7, width: 1 }]
+}
+
+test "the boundary before a quote waits for what follows the quote" {
+  (next, starts_word) = each(("t", false), (" ", true))
+  var stream = Segmenter(tables), starts = List<Bool>()
+  stream.feed("can'", character => starts.push(character.starts_word))
+  expect starts == [true, false, false]
+  stream.feed(next, character => starts.push(character.starts_word))
+  expect starts == [true, false, false, starts_word]
+}
+
+test "the sample's tables are small" {
+  expect tables.state_count() == 27 and tables.size_in_bytes() < 8192
+}
