@@ -22,6 +22,14 @@ pub type Segmenter {
 
 pub fn Segmenter.new(tables: Tables) -> Segmenter { Segmenter { tables } }
 
+// A segmenter that's already inside a character, as some text would have left it.
+pub fn resume(tables: Tables, state: State) -> Segmenter {
+  Segmenter { tables, open: OpenCharacter { state } }
+}
+
+// The width so far of the character that hasn't ended, or 0 if there's none.
+internal fn Segmenter.open_width(self) -> u8 { step_at_end(@tables, @open.state).width }
+
 // Reports each character that the chunk brings to an end. A character ends when the first symbol of
 // the next has arrived. If `report` fails, the chunk counts as not having been fed.
 pub fn Segmenter.feed<E>(edit self, chunk: [u8], report: fn(Character) fails E) fails E {

@@ -1,10 +1,13 @@
-// Finds the edges of visible characters and words in Tercet text, by rules that you give it.
+// Finds the edges of visible characters and words in Tercet text, by rules that you give it,
+// and fits such text to a column.
 
 pub module
 
+import ./column
 import ./compiler/syntax
 import ./compiler/tables
 import ./scanner
+import ./tally
 
 pub type Tables = tables.Tables
 pub type BadLine = syntax.BadLine
@@ -12,6 +15,11 @@ pub type Problem = syntax.Problem
 pub type TooComplex = tables.TooComplex
 pub type Segmenter = scanner.Segmenter
 pub type Character = scanner.Character
+pub type Column = column.Column
+pub type UnstableEllipsis = column.UnstableEllipsis
+pub type Ruler = column.Ruler
+pub type Fit = tally.Fit
+pub type Outcome = tally.Outcome
 
 // Compiles classes and joining rules, in the format that README.md describes.
 pub fn compile(rules: Str) -> Tables fails BadLine | TooComplex { tables.compile(rules) }

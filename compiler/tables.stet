@@ -51,3 +51,7 @@ pub fn step(tables: Tables, state: State, code: CodeOrDamaged) -> Step {
 pub fn step_at_end(tables: Tables, state: State) -> Step {
   tables.steps[Int(state) + tables.columns - 1]
 }
+
+pub fn each_state<E>(tables: Tables, visit: fn(State) fails E) fails E {
+  for row in 0..tables.state_count() { visit(u16(row * tables.columns)) }
+}

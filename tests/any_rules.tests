@@ -1,7 +1,7 @@
 // What has to hold under any rules, tried on rules and texts that are drawn at random.
 
 import random
-import segmenter { Character, Segmenter }
+import segmenter { Character, Column, Ruler, Segmenter }
 import ./plain
 
 test "any chunks give the plain segmenter's answers" (seed: u64) {
@@ -45,4 +45,29 @@ test "each byte is in exactly one character" (seed: u64, text: List<u8>) {
   }
 
   expect covered == text.size
+}
+
+test "a ruler finds the plain fit, and the result is never wider than the column" (seed: u64) {
+  var rng = random.new(seed)
+  rules = plain.draw_rules(edit rng)
+  tables = segmenter.compile(rules.source())
+  for widths in [4, 8, 16, 60] {
+    ellipsis = plain.draw_text(edit rng, 3)
+    column = Column(tables, rng.below(widths), ellipsis) catch _ {
+      // One symbol can't fall apart, so it's only refused if it's a stray trail byte.
+      expect rules.symbols(ellipsis).size > 1 or (ellipsis[0] >> 6) == 2
+      continue
+    }
+
+    var ruler = Ruler(column)
+    for _ in 0..3 {
+      text = plain.draw_text(edit rng, column.width + 3)
+      for chunk in plain.draw_chunks(edit rng, text) { ruler.feed(chunk) }
+      fit = ruler.finish()
+      expect fit == rules.fit(text, column.width, ellipsis)
+      if fit.outcome == :truncated {
+        expect rules.width(text[..fit.kept] + ellipsis) <= column.width
+      }
+    }
+  }
 }

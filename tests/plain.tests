@@ -2,7 +2,7 @@
 // also draws rules and texts at random, to compare the two on.
 
 import random { Rng }
-import segmenter { Character }
+import segmenter { Character, Fit }
 
 data ClassLine { name: Text, width: u8, first: Int, last: Int }
 
@@ -15,7 +15,7 @@ pub type PlainRules {
   word_rules: List<PlainRule>,
 }
 
-data PlainSymbol { start: Size, end: Size, class: Text, width: u8 }
+pub data PlainSymbol { start: Size, end: Size, class: Text, width: u8 }
 
 pub fn PlainRules.characters(self, text: [u8]) -> List<Character> {
   symbols = @symbols(text)
@@ -35,7 +35,25 @@ pub fn PlainRules.characters(self, text: [u8]) -> List<Character> {
   found
 }
 
-fn PlainRules.symbols(self, text: [u8]) -> List<PlainSymbol> {
+pub fn PlainRules.width(self, text: [u8]) -> Int { @characters(text).sum(each => Int(each.width)) }
+
+// Tries every run of whole characters, from the longest down.
+pub fn PlainRules.fit(self, text: [u8], column_width: Size, ellipsis: [u8]) -> Fit {
+  if @width(text) <= column_width {
+    return Fit { outcome: :whole, kept: text.size, width: @width(text) }
+  }
+
+  for dropped in reverse @characters(text) {
+    width = @width(text[..dropped.start]) + @width(ellipsis)
+    if width <= column_width {
+      return Fit { outcome: :truncated, kept: dropped.start, width }
+    }
+  }
+
+  Fit { outcome: :no_room, kept: 0, width: 0 }
+}
+
+pub fn PlainRules.symbols(self, text: [u8]) -> List<PlainSymbol> {
   var symbols = List<PlainSymbol>(), start: Size = 0
   while start < text.size {
     lead = text[start]
