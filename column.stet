@@ -1,6 +1,6 @@
 // Works out how much of a text fits in a column, without keeping any of the text.
 
-import ./compiler/tables { Tables, each_state }
+import ./compiler/tables { Tables, each_state, widest }
 import ./scanner { Segmenter }
 import ./tally { Fit, Tally }
 import ./tercet
@@ -49,12 +49,13 @@ fn added_width(take segmenter: Segmenter, text: [u8]) -> Size {
 }
 
 // Measures one text after another against a column.
-pub type Ruler { segmenter: Segmenter, tally: Tally }
+pub type Ruler { segmenter: Segmenter, tally: Tally, widest: u8 }
 
 pub fn Ruler.new(column: Column) -> Ruler {
   Ruler {
     segmenter: Segmenter(column.tables),
     tally: Tally { column_width: column.width, ellipsis_width: column.ellipsis_width },
+    widest: widest(column.tables),
   }
 }
 
@@ -71,6 +72,13 @@ pub fn Ruler.feed(edit self, chunk: [u8]) {
 pub fn Ruler.has_overflowed(self) -> Bool {
   // A character never gets narrower, so there's no need to wait for the open one to end.
   @tally.seen.width + @segmenter.open_width() > @tally.column_width
+}
+
+// How many of the text's first bytes will be kept, however it goes on. After an overflow, that's
+// all that will be.
+pub fn Ruler.settled(self) -> Size {
+  // The open character counts if it fits however wide it grows, as it may go on for ever.
+  if @tally.has_room_for(@widest) { @segmenter.open_end() } else { @tally.short.size }
 }
 
 // Ends the text, and makes the ruler ready for another.

@@ -30,6 +30,9 @@ pub fn resume(tables: Tables, state: State) -> Segmenter {
 // The width so far of the character that hasn't ended, or 0 if there's none.
 internal fn Segmenter.open_width(self) -> u8 { step_at_end(@tables, @open.state).width }
 
+// Where the last whole symbol ends.
+internal fn Segmenter.open_end(self) -> Size { @size - @partial_size }
+
 // Reports each character that the chunk brings to an end. A character ends when the first symbol of
 // the next has arrived. If `report` fails, the chunk counts as not having been fed.
 pub fn Segmenter.feed<E>(edit self, chunk: [u8], report: fn(Character) fails E) fails E {
@@ -44,7 +47,7 @@ pub fn Segmenter.feed<E>(edit self, chunk: [u8], report: fn(Character) fails E) 
       return
     }
 
-    open.advance(step(@tables, open.state, symbol.code), @size - @partial_size, report)
+    open.advance(step(@tables, open.state, symbol.code), @open_end(), report)
     at = symbol.size - @partial_size
   }
 
@@ -64,7 +67,7 @@ pub fn Segmenter.feed<E>(edit self, chunk: [u8], report: fn(Character) fails E) 
 pub fn Segmenter.finish<E>(edit self, report: fn(Character) fails E) fails E {
   var open = copy @open
   if @partial_size > 0 {
-    open.advance(step(@tables, open.state, tercet.damaged), @size - @partial_size, report)
+    open.advance(step(@tables, open.state, tercet.damaged), @open_end(), report)
   }
 
   open.advance(step_at_end(@tables, open.state), @size, report)

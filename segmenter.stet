@@ -8,6 +8,7 @@ import ./compiler/syntax
 import ./compiler/tables
 import ./scanner
 import ./tally
+import ./writer
 
 pub type Tables = tables.Tables
 pub type BadLine = syntax.BadLine
@@ -18,6 +19,7 @@ pub type Character = scanner.Character
 pub type Column = column.Column
 pub type UnstableEllipsis = column.UnstableEllipsis
 pub type Ruler = column.Ruler
+pub type Writer = writer.Writer
 pub type Fit = tally.Fit
 pub type Outcome = tally.Outcome
 
@@ -49,4 +51,12 @@ pub fn words(compiled: Tables, text: [u8]) -> List<Word> {
   }
 
   found
+}
+
+// Truncates a text that's all at hand.
+pub fn truncate(to: Column, text: [u8]) -> List<u8> {
+  var stream = Writer(to), out = List<u8>()
+  stream.write(text, edit out)
+  _ = stream.finish(edit out)
+  out
 }

@@ -13,7 +13,7 @@ const max_steps = 1 << 16
 pub data Step { next: State, mark: Mark, width: u8 }
 
 // Compiled classes and rules. Any number of segmenters and columns can share them.
-pub type Tables { classes: ClassTable, steps: List<Step>, columns: Size }
+pub type Tables { classes: ClassTable, steps: List<Step>, columns: Size, widest: u8 }
 
 pub data TooComplex {}
 
@@ -36,7 +36,8 @@ pub fn compile(source: Str) -> Tables fails BadLine | TooComplex {
     }
   })
 
-  Tables { classes: ClassTable(rules.ranges), steps, columns: machine.columns }
+  widest = rules.kinds.map(kind => kind.width).max() else panic("two kinds are built in")
+  Tables { classes: ClassTable(rules.ranges), steps, columns: machine.columns, widest }
 }
 
 pub fn Tables.state_count(self) -> Size { @steps.size / @columns }
@@ -51,6 +52,9 @@ pub fn step(tables: Tables, state: State, code: CodeOrDamaged) -> Step {
 pub fn step_at_end(tables: Tables, state: State) -> Step {
   tables.steps[Int(state) + tables.columns - 1]
 }
+
+// No character is wider than this.
+pub fn widest(tables: Tables) -> u8 { tables.widest }
 
 pub fn each_state<E>(tables: Tables, visit: fn(State) fails E) fails E {
   for row in 0..tables.state_count() { visit(u16(row * tables.columns)) }

@@ -1,7 +1,7 @@
 // What has to hold under any rules, tried on rules and texts that are drawn at random.
 
 import random
-import segmenter { Character, Column, Ruler, Segmenter }
+import segmenter { Character, Column, Ruler, Segmenter, Writer }
 import ./plain
 
 test "any chunks give the plain segmenter's answers" (seed: u64) {
@@ -68,6 +68,29 @@ test "a ruler finds the plain fit, and the result is never wider than the column
       if fit.outcome == :truncated {
         expect rules.width(text[..fit.kept] + ellipsis) <= column.width
       }
+    }
+  }
+}
+
+test "a writer writes the plain fit, and never takes back what it has flushed" (seed: u64) {
+  var rng = random.new(seed)
+  rules = plain.draw_rules(edit rng)
+  tables = segmenter.compile(rules.source())
+  for widths in [4, 8, 16, 60] {
+    column = Column(tables, rng.below(widths), [0x7f])
+    var writer = Writer(column), buffer = List<u8>(), sent = List<u8>(), expected = List<u8>()
+    for _ in 0..3 {
+      text = plain.draw_text(edit rng, column.width + 3)
+      for chunk in plain.draw_chunks(edit rng, text) {
+        writer.write(chunk, edit buffer)
+        if rng.chance(0.5) { writer.flush(edit buffer, bytes => sent.extend(bytes)) }
+      }
+
+      fit = rules.fit(text, column.width, column.ellipsis)
+      expect writer.finish(edit buffer) == fit
+      expected.extend(text[..fit.kept])
+      if fit.outcome == :truncated { expected.extend(column.ellipsis) }
+      expect sent + buffer == expected
     }
   }
 }

@@ -1,0 +1,76 @@
+import segmenter { Column, Writer }
+import segmenter/sample
+import segmenter/tercet
+
+const tables = segmenter.compile(sample.rules)
+
+fn encoded(text: Str) -> List<u8> {
+  tercet.from_text(text) else panic("a test's text fits Tercet")
+}
+
+fn truncated(text: Str, width: Size, ellipsis: Str) -> Text {
+  tercet.to_text_lossy(segmenter.truncate(Column(tables, width, encoded(ellipsis)), encoded(text)))
+}
+
+test truncated {
+  "", 0, "…"               => ""
+  "hello", 5, "…"          => "hello"
+  "hello", 4, "…"          => "hel…"
+  "hello", 4, "..."        => "h..."
+  "hello", 4, ""           => "hell"
+  "hello", 1, "…"          => "…"
+  "hello", 2, "..."        => ""
+  "he", 2, "..."           => "he"
+  "日本語", 4, "…"         => "日…"
+  "cafe\u{301}", 4, "…"    => "cafe\u{301}"
+  "cafe\u{301}s!", 5, "…"  => "cafe\u{301}…"
+  "cafe\u{301}s", 4, "…"   => "caf…"
+  "🇫🇷🇯🇵🇺🇸", 5, "…"         => "🇫🇷🇯🇵…"
+  "a👩\u{200d}👧b", 3, "…" => "a…"
+}
+
+type Letter = narrow | wide
+
+test "a letter is kept with all of its accents, or not at all" (
+  letters: List<(Letter, u8)>,
+  width: u8,
+) {
+  pieces = letters.map(((letter, accents)) => {
+    (if letter == :wide { "Ａ" } else { "e" }) + "\u{301}".repeat(accents)
+  })
+
+  shown = truncated(pieces.join(""), width % 16, "…").trim_suffix("…")
+  expect List.filled_by(pieces.size + 1, count => pieces[..count].join("")).has(shown)
+}
+
+test "accents of no width stay with their letter, even under rules that don't join them" {
+  unjoined = segmenter.compile("class accent 0 301")
+  shown = segmenter.truncate(Column(unjoined, 2, "."), encoded("a\u{301}\u{301}b\u{301}c"))
+  expect shown == encoded("a\u{301}\u{301}.")
+}
+
+test "a long character passes through the buffer, or is dropped, without filling it" {
+  accents = encoded("\u{301}".repeat(50))
+  (start, sent_in_all) = each(("a", 1 + 200 * 100), ("abcdefghijk", 10))
+  column = Column(tables, 10, ".")
+  var writer = Writer(column), buffer = List<u8>(), sent = 0
+  writer.write(start, edit buffer)
+  for _ in 0..200 {
+    writer.write(accents, edit buffer)
+    writer.flush(edit buffer, bytes => sent += bytes.size)
+    expect buffer.is_empty()
+  }
+
+  _ = writer.finish(edit buffer)
+  expect sent + buffer.size == sent_in_all
+}
+
+test "a long character in the last column is kept whole, or taken back whole" {
+  text = "ab" + "\u{301}".repeat(5000)
+  (more, expected) = each(("", text), ("c", "a…"))
+  column = Column(tables, 2, encoded("…"))
+  var writer = Writer(column), out = encoded("| ")
+  for chunk in encoded(text + more).chunks(7) { writer.write(chunk, edit out) }
+  _ = writer.finish(edit out)
+  expect out == encoded("| " + expected)
+}
