@@ -51,14 +51,22 @@ pub fn Segmenter.feed<E>(edit self, chunk: [u8], report: fn(Character) fails E) 
     at = symbol.size - @partial_size
   }
 
+  // Checking the sum once here keeps the check out of the loop.
+  size: Size = @size + chunk.size
   while at < chunk.size {
-    symbol = tercet.symbol_at(chunk, at) else break
-    open.advance(step(@tables, open.state, symbol.code), @size + at, report)
-    at += symbol.size
+    // A symbol of one byte is its own code. This copy of the step skips the table's first stage.
+    if chunk[at] < 0x80 {
+      open.advance(step(@tables, open.state, chunk[at]), @size + at, report)
+      at += 1
+    } else {
+      symbol = tercet.symbol_at(chunk, at) else break
+      open.advance(step(@tables, open.state, symbol.code), @size + at, report)
+      at += symbol.size
+    }
   }
 
   @open = open
-  @size += chunk.size
+  @size = size
   @partial_size = chunk.size - at
   @partial[..@partial_size].copy_from(chunk[at..])
 }

@@ -10,11 +10,18 @@ const block_count = damaged / block_size + 1
 
 type Block = [u8; block_size]
 
-pub type ClassTable { block_numbers: [u16; block_count], blocks: List<Block> }
+// The symbols of one byte are the commonest, so their kinds are also kept where one load finds
+// them.
+pub type ClassTable {
+  one_byte_kinds: [u8; 128],
+  block_numbers: [u16; block_count],
+  blocks: List<Block>,
+}
 
 pub fn ClassTable.new(ranges: [CodeRange]) -> ClassTable {
   kinds = kind_of_each_code(ranges)
-  var table = ClassTable { block_numbers: [0; block_count], blocks: [] }
+  var table = ClassTable { one_byte_kinds: [0; 128], block_numbers: [0; block_count], blocks: [] }
+  table.one_byte_kinds.copy_from(kinds[..128])
   var numbers = Map<Block, u16>()
   for i in 0..block_count {
     var block: Block = [0; block_size]
@@ -31,10 +38,11 @@ pub fn ClassTable.new(ranges: [CodeRange]) -> ClassTable {
 }
 
 pub fn ClassTable.kind_of(self, code: CodeOrDamaged) -> u8 {
+  if code < 128 { return @one_byte_kinds[code] }
   @blocks[@block_numbers[code / block_size]][code % block_size]
 }
 
-pub fn ClassTable.size_in_bytes(self) -> Int { 2 * block_count + @blocks.size * block_size }
+pub fn ClassTable.size_in_bytes(self) -> Int { 128 + 2 * block_count + @blocks.size * block_size }
 
 fn kind_of_each_code(ranges: [CodeRange]) -> List<u8> {
   var kinds = List.filled(block_count * block_size, unlisted_kind)

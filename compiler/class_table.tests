@@ -17,7 +17,7 @@ test "blocks that are alike are stored once" {
   // The blocks are all unlisted, all of kind 2, and the one that holds `damaged`.
   table = ClassTable([CodeRange { first: 0x4e00, last: 0x9fff, kind: 2 }])
   expect table.blocks.size == 3
-  expect table.size_in_bytes() == 4166 + 3 * 64
+  expect table.size_in_bytes() == 128 + 4166 + 3 * 64
 }
 
 test "every code reads back when no two blocks are alike" {
