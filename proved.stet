@@ -1,7 +1,8 @@
 // Laws about several calls. Each is a function that makes those calls, and is only here to be
 // proved.
 
-import ./scanner { Character }
+import ./compiler/tables { Tables }
+import ./scanner { Character, Segmenter, last_boundary }
 import ./tally { Fit, Tally }
 
 spec fn width_of(characters: [Character]) -> Int {
@@ -58,4 +59,26 @@ pub fn fit_characters(characters: [Character], column_width: Size, ellipsis_widt
   }
 
   tally.fit()
+}
+
+// Each character begins where the one before it ended, and the first begins at 0.
+spec fn is_chain(characters: [Character]) -> Bool {
+  last = characters.last() else return true
+  before = characters[..characters.size - 1]
+  is_chain(before) and end_of(before) == last.start <= last.end
+}
+
+// No report goes back over an earlier one, whatever the tables and the chunks are.
+pub fn segment_chunks(tables: Tables, chunks: [List<u8>]) -> List<Character> {
+  claim is_chain(result)
+
+  var segmenter = Segmenter(tables), found = List<Character>()
+  for chunk in chunks {
+    invariant is_chain(found) and end_of(found) == last_boundary(segmenter)
+
+    segmenter.feed(chunk, character => found.push(character))
+  }
+
+  segmenter.finish(character => found.push(character))
+  found
 }

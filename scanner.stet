@@ -19,6 +19,7 @@ pub type Segmenter {
   partial: [u8; 3] = [0; 3],
   partial_size: Size = 0,
 } where partial_size <= 2
+  claim @open.start + @partial_size <= @size
 
 pub fn Segmenter.new(tables: Tables) -> Segmenter { Segmenter { tables } }
 
@@ -33,9 +34,14 @@ internal fn Segmenter.open_width(self) -> u8 { step_at_end(@tables, @open.state)
 // Where the last whole symbol ends.
 internal fn Segmenter.open_end(self) -> Size { @size - @partial_size }
 
+// The last boundary that has been reported.
+pub spec fn last_boundary(segmenter: Segmenter) -> Int { segmenter.open.start }
+
 // Reports each character that the chunk brings to an end. A character ends when the first symbol of
 // the next has arrived. If `report` fails, the chunk counts as not having been fed.
 pub fn Segmenter.feed<E>(edit self, chunk: [u8], report: fn(Character) fails E) fails E {
+  claim if succeeds { @size == old @size + chunk.size } else { identical(self, old self) }
+
   var open = @open, at: Size = 0
   if @partial_size > 0 {
     var joined = @partial
