@@ -74,3 +74,16 @@ test "a long character in the last column is kept whole, or taken back whole" {
   _ = writer.finish(edit out)
   expect out == encoded("| " + expected)
 }
+
+test "a caller can stop at the overflow, and gets the same text" {
+  text = encoded("one 日本語 two")
+  column = Column(tables, 8, ".")
+  var writer = Writer(column), out = List<u8>(), bytes_read = 0
+  while not writer.has_overflowed() {
+    writer.write([text[bytes_read]], edit out)
+    bytes_read += 1
+  }
+
+  _ = writer.finish(edit out)
+  expect bytes_read == encoded("one 日本語").size and out == encoded("one 日.")
+}
