@@ -22,3 +22,14 @@
    that fits with the ellipsis, and what's written is never wider than the column.
 5. Truncation never separates a letter from its accents.
 6. The segmenter and the writer use no more memory for a long text than for a short one.
+
+## Other rules that a user would notice
+- The ellipsis is counted at the width that it has alone, even where the rules would join it to the
+  last character that's kept.
+- A line break is a character like any other, so a writer doesn't start a new line after one.
+- A writer doesn't pad, and copies damaged bytes as they are.
+- What lies between words, such as a space, is reported as a word too. Empty text has no characters
+  and no words.
+- After `finish`, a segmenter, a ruler or a writer is ready for another text, and offsets start at 0.
+- If a segmenter's `report` fails, the whole chunk counts as not fed. Feeding it again repeats that
+  chunk's earlier reports.
