@@ -43,10 +43,8 @@ pub fn fit_characters(characters: [Character], column_width: Size, ellipsis_widt
   var tally = Tally { column_width, ellipsis_width }
   spec var count = 0
   for at, character in characters {
-    invariant tally.column_width == column_width and tally.ellipsis_width == ellipsis_width
     invariant tally.seen.size == end_of(characters[..at])
       and tally.seen.width == width_of(characters[..at])
-    invariant 0 <= count <= at
     invariant tally.short.size == end_of(characters[..count])
       and tally.short.width == width_of(characters[..count])
     invariant count == 0 or tally.short.width + ellipsis_width <= column_width
