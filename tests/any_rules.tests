@@ -51,7 +51,7 @@ test "a ruler finds the plain fit, and the result is never wider than the column
   var rng = random.new(seed)
   rules = plain.draw_rules(edit rng)
   tables = segmenter.compile(rules.source())
-  for widths in [4, 8, 16, 60] {
+  for widths in [4, 8, 16, 60, 1000] {
     ellipsis = plain.draw_text(edit rng, 3)
     column = Column(tables, rng.below(widths), ellipsis) catch _ {
       // One symbol can't fall apart, so it's only refused if it's a stray trail byte.
@@ -61,7 +61,7 @@ test "a ruler finds the plain fit, and the result is never wider than the column
 
     var ruler = Ruler(column)
     for _ in 0..3 {
-      text = plain.draw_text(edit rng, column.width + 3)
+      text = plain.draw_text(edit rng, min(column.width, 60) + 3)
       for chunk in plain.draw_chunks(edit rng, text) { ruler.feed(chunk) }
       fit = ruler.finish()
       expect fit == rules.fit(text, column.width, ellipsis)
@@ -76,11 +76,11 @@ test "a writer writes the plain fit, and never takes back what it has flushed" (
   var rng = random.new(seed)
   rules = plain.draw_rules(edit rng)
   tables = segmenter.compile(rules.source())
-  for widths in [4, 8, 16, 60] {
+  for widths in [4, 8, 16, 60, 1000] {
     column = Column(tables, rng.below(widths), [0x7f])
     var writer = Writer(column), buffer = List<u8>(), sent = List<u8>(), expected = List<u8>()
     for _ in 0..3 {
-      text = plain.draw_text(edit rng, column.width + 3)
+      text = plain.draw_text(edit rng, min(column.width, 60) + 3)
       for chunk in plain.draw_chunks(edit rng, text) {
         writer.write(chunk, edit buffer)
         if rng.chance(0.5) { writer.flush(edit buffer, bytes => sent.extend(bytes)) }

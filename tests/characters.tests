@@ -30,6 +30,12 @@ test shown {
   "❤❤\u{fe0f}"               => "❤1 ❤\u{fe0f}2"
 }
 
+test "a joined character is as wide as its widest symbol, at any width" {
+  width = u8(each(0..256))
+  wide = segmenter.compile("class a {width} 61\nclass b 0 62\ncharacter join any | any")
+  expect segmenter.characters(wide, each("ab", "ba", "bab")).map(found => found.width) == [width]
+}
+
 test "damaged bytes are characters too" {
   found = segmenter.characters(tables, [0x80, 0xe0, 0x80, 'a', 0xc0])
   expect found.map(each => (each.start, each.end, each.width))

@@ -145,13 +145,14 @@ const class_names: List<Text> = ["a", "b", "c", "other", "damaged"]
 
 pub fn draw_rules(edit rng: Rng) -> PlainRules {
   var rules = PlainRules { classes: [], character_rules: [], word_rules: [] }
+  widths = [4, 4, 16, 256][rng.below(4)]
   for i in 0..3 + rng.below(3) {
     first = rng.below(codes.size)
     last = min(first + rng.below(2), codes.size - 1)
     name = class_names[if i < 3 { i } else { rng.below(class_names.size) }]
     rules.classes.push(ClassLine {
       name,
-      width: u8(rng.below(4)),
+      width: u8(rng.below(widths)),
       first: codes[first],
       last: codes[last],
     })

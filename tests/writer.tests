@@ -75,6 +75,20 @@ test "a long character in the last column is kept whole, or taken back whole" {
   expect out == encoded("| " + expected)
 }
 
+test "a character isn't flushed while an accent could make it too wide" {
+  width = each(2, 4, 100, 255)
+  wide = segmenter.compile("class accent {width} 5E\ncharacter join any | accent")
+  column = Column(wide, width + 1, ".")
+  var writer = Writer(column), buffer = List<u8>(), sent = List<u8>()
+  for byte in "ab^c".bytes {
+    writer.write([byte], edit buffer)
+    writer.flush(edit buffer, bytes => sent.extend(bytes))
+  }
+
+  _ = writer.finish(edit buffer)
+  expect sent == "a".bytes and buffer == ".".bytes
+}
+
 test "a caller can stop at the overflow, and gets the same text" {
   text = encoded("one 日本語 two")
   column = Column(tables, 8, ".")
