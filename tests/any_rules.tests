@@ -21,6 +21,16 @@ test "any chunks give the plain segmenter's answers" (seed: u64) {
   }
 }
 
+test "words have the plain segmenter's edges and widths" (seed: u64) {
+  var rng = random.new(seed)
+  rules = plain.draw_rules(edit rng)
+  tables = segmenter.compile(rules.source())
+  for _ in 0..20 {
+    text = plain.draw_text(edit rng, 24)
+    expect segmenter.words(tables, text) == rules.words(text)
+  }
+}
+
 test "what has been reported stands, however the text goes on" (seed: u64) {
   var rng = random.new(seed)
   rules = plain.draw_rules(edit rng)

@@ -2,7 +2,7 @@
 // also draws rules and texts at random, to compare the two on.
 
 import random { Rng }
-import segmenter { Character, Fit }
+import segmenter { Character, Fit, Word }
 
 data ClassLine { name: Text, width: u8, first: Int, last: Int }
 
@@ -36,6 +36,15 @@ pub fn PlainRules.characters(self, text: [u8]) -> List<Character> {
 }
 
 pub fn PlainRules.width(self, text: [u8]) -> Int { @characters(text).sum(each => Int(each.width)) }
+
+pub fn PlainRules.words(self, text: [u8]) -> List<Word> {
+  characters = @characters(text)
+  edges = characters.filter(each => each.starts_word).map(each => each.start) + [text.size]
+  List.filled_by(edges.size - 1, i => {
+    inside = characters.filter(each => edges[i] <= each.start < edges[i + 1])
+    Word { start: edges[i], end: edges[i + 1], width: inside.sum(each => Int(each.width)) }
+  })
+}
 
 // Tries every run of whole characters, from the longest down.
 pub fn PlainRules.fit(self, text: [u8], column_width: Size, ellipsis: [u8]) -> Fit {

@@ -26,6 +26,12 @@ test "a word is as wide as its characters together" {
     == [Word { start: 0, end: 6, width: 3 }, Word { start: 6, end: 7, width: 1 }]
 }
 
+test "a word can have no width, or more than a character can" {
+  wide = segmenter.compile("class a 0 61\nclass b 255 62\nword join b | a,b")
+  expect segmenter.words(wide, "abba")
+    == [Word { start: 0, end: 1, width: 0 }, Word { start: 1, end: 4, width: 510 }]
+}
+
 test "the boundary before a quote waits for what follows the quote" {
   (next, starts_word) = each(("t", false), (" ", true))
   var stream = Segmenter(tables), starts = List<Bool>()
