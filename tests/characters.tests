@@ -81,3 +81,26 @@ test "rules that need too many states are refused" {
     "class a 1 61\ncharacter join any | other\ncharacter split a {"any ".repeat(each(14, 40))}| a\n"
   expect segmenter.compile(start + "character join any | any") fails TooComplex {}
 }
+
+// Makes characters of `states - 1` symbols. The tables need a state for each count, from none up,
+// and have a column for each kind and one for the end of the text.
+fn counting_rules(states: Size, columns: Size) -> Text {
+  built_in_kinds = 2
+  classes = List.filled_by(columns - 1 - built_in_kinds, i => "class c{i} 1 {i.hex(1)}\n")
+  "{classes.join("")}character split ^ {"any ".repeat(states - 1)}| any\ncharacter join any | any"
+}
+
+test "tables of exactly 65,536 steps work, up to their last step" {
+  full = segmenter.compile(counting_rules(states: 256, columns: 256))
+  expect full.state_count() == 256
+
+  // FC is of the last kind, and takes two bytes. The text ends in the last state.
+  found = segmenter.characters(full, encoded("\u{fc}".repeat(2 * 255)))
+  expect found.map(each => (each.start, each.end)) == [(0, 510), (510, 1020)]
+}
+
+test "the next size of tables is refused" {
+  // 65,537 is prime, so the next is 65,538.
+  expect segmenter.compile(counting_rules(states: 331, columns: 198)) fails TooComplex {}
+  expect segmenter.compile(counting_rules(states: 330, columns: 198)).state_count() == 330
+}
