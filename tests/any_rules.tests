@@ -82,6 +82,8 @@ test "a ruler finds the plain fit, and the result is never wider than the column
   }
 }
 
+data Unsent {}
+
 test "a writer writes the plain fit, and never takes back what it has flushed" (seed: u64) {
   var rng = random.new(seed)
   rules = plain.draw_rules(edit rng)
@@ -93,6 +95,10 @@ test "a writer writes the plain fit, and never takes back what it has flushed" (
       text = plain.draw_text(edit rng, min(column.width, 60) + 3)
       for chunk in plain.draw_chunks(edit rng, text) {
         writer.write(chunk, edit buffer)
+        if rng.chance(0.25) {
+          writer.flush(edit buffer, _ => fail Unsent {}) catch _ {}
+        }
+
         if rng.chance(0.5) { writer.flush(edit buffer, bytes => sent.extend(bytes)) }
       }
 

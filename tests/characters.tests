@@ -75,6 +75,19 @@ test "a chunk whose report failed can be fed again" {
   expect found == segmenter.characters(tables, text)
 }
 
+test "a text whose last report failed can be finished again" {
+  // The end of this text brings two reports, since its last symbol is cut short.
+  (text, refused_start) = ("a".bytes + [0xe0], each(0, 1))
+  var stream = Segmenter(tables), found = List<Character>()
+  stream.feed(text, character => found.push(character))
+  expect stream.finish(character => if character.start == refused_start {
+    fail Refused {}
+  }) fails Refused {}
+
+  stream.finish(character => found.push(character))
+  expect found == segmenter.characters(tables, text)
+}
+
 test "rules that need too many states are refused" {
   // The machine has to remember which of the last n symbols were an `a`.
   start =

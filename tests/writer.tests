@@ -89,6 +89,21 @@ test "a character isn't flushed while an accent could make it too wide" {
   expect sent == "a".bytes and buffer == ".".bytes
 }
 
+data Unsent {}
+
+test "bytes that couldn't be sent stay in the list, for the next flush" {
+  column = Column(tables, 8, ".")
+  var writer = Writer(column), buffer = List<u8>(), sent = List<u8>()
+  writer.write("one two", edit buffer)
+  expect writer.flush(edit buffer, _ => fail Unsent {}) fails Unsent {}
+  expect buffer == "one two".bytes
+
+  writer.write(" three", edit buffer)
+  writer.flush(edit buffer, bytes => sent.extend(bytes))
+  _ = writer.finish(edit buffer)
+  expect sent == "one two".bytes and buffer == ".".bytes
+}
+
 test "a caller can stop at the overflow, and gets the same text" {
   text = encoded("one 日本語 two")
   column = Column(tables, 8, ".")
