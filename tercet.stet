@@ -11,6 +11,8 @@ pub module
 
 must only panic explicitly
 
+import ./model/symbols { first_symbol }
+
 const first_of_two = 0x80
 const first_of_three = 0x880
 pub const max_code = 0x2087f
@@ -47,6 +49,7 @@ pub fn put(edit out: List<u8>, code: Code) {
 pub inline fn symbol_at(bytes: [u8], at: Size) -> Symbol? {
   require at < bytes.size
 
+  claim result == first_symbol(bytes[at..])
   claim if result is some(symbol) { at + symbol.size <= bytes.size } else { bytes.size - at < 3 }
 
   // Damage never swallows the start of the next symbol.
