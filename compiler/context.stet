@@ -1,5 +1,8 @@
 // Decides whether a gap is joined or split, from what came before it and what comes after.
 
+part proofs/context
+
+import ../model/rules as model { ClassList }
 import ./syntax { Rule, Verdict }
 
 // The first `terms` terms before a rule's gap match the text that has been read.
@@ -9,19 +12,53 @@ data Match { rule: Size, terms: Size }
 // are sorted, so that texts which the rules can't tell apart have equal contexts.
 pub type Context { matches: List<Match> }
 
+// The context has the matches that a character or word with these classes leads to, and no others.
+pub spec fn Context.describes(self, rules: [Rule], before: [Size]) -> Bool {
+  opaque
+
+  every each: Match { @matches.has(each) == is_true_of(rules, each, before) }
+}
+
+// A repeated term that comes next may already have taken some of the text.
+spec fn is_true_of(rules: [Rule], each: Match, before: [Size]) -> Bool {
+  rule = rules.get(each.rule) else return false
+  each.terms <= rule.before.size
+    and model.matches(rule, each.terms + Int(is_repeated(rule, each.terms)), before)
+}
+
+spec fn is_repeated(rule: Rule, term: Int) -> Bool { rule.before.get(term)?.is_repeated else false }
+
 // The context at the start of a character or a word.
 pub fn Context.new(rules: [Rule]) -> Context {
+  claim result.describes(rules, [])
+
   var matches = List<Match>()
   for index, rule in rules {
+    invariant every each: Match {
+      matches.has(each) == (each.rule < index and skips(rules[each.rule], 0, each.terms))
+    }
+
     add_match(edit matches, rule, Match { rule: index, terms: 0 })
+  }
+
+  prove every each: Match { matches.has(each) == is_true_of(rules, each, []) } by {
+    if each.rule < rules.size { matches_nothing(rules[each.rule], each.terms) }
   }
 
   Context { matches }
 }
 
 pub fn Context.followed_by(self, rules: [Rule], class: Size) -> Context {
+  claim every before: ClassList {
+    if @describes(rules, before.items) { result.describes(rules, before.items + [class]) }
+  }
+
   var matches = List<Match>()
-  for so_far in @matches {
+  for at, so_far in @matches {
+    invariant every each: Match {
+      matches.has(each) == any i in 0..at { leads_to(rules, @matches[i], class, each) }
+    }
+
     rule = rules[so_far.rule]
     if rule.before.get(so_far.terms) is some(term) and term.classes.has(class) {
       terms = if term.is_repeated { so_far.terms } else { so_far.terms + 1 }
@@ -29,7 +66,12 @@ pub fn Context.followed_by(self, rules: [Rule], class: Size) -> Context {
     }
   }
 
+  spec carried = matches
   for index, rule in rules {
+    invariant every each: Match {
+      matches.has(each) == (carried.has(each) or (each.rule < index and begins(rules, each)))
+    }
+
     if not rule.is_anchored {
       add_match(edit matches, rule, Match { rule: index, terms: 0 })
     }
@@ -37,13 +79,36 @@ pub fn Context.followed_by(self, rules: [Rule], class: Size) -> Context {
 
   matches.sort_by(each => (each.rule, each.terms))
   matches.dedup()
+  prove every each: Match { matches.has(each) == is_next(rules, @matches, class, each) }
+  prove every before: ClassList {
+    if @describes(rules, before.items) {
+      Context { matches }.describes(rules, before.items + [class])
+    }
+  } by {
+    next_describes(rules, self, class, Context { matches }, before.items)
+  }
+
   Context { matches }
 }
 
 // Also adds the matches that skip the repeated terms which come next.
 fn add_match(edit matches: List<Match>, rule: Rule, first: Match) {
+  proved require first.terms <= rule.before.size
+  claim every each: Match {
+    matches.has(each)
+      == ((old matches).has(each)
+        or (each.rule == first.rule and skips(rule, first.terms, each.terms)))
+  }
+
   matches.push(first)
   for terms in first.terms..rule.before.size {
+    invariant skips(rule, first.terms, terms)
+    invariant every each: Match {
+      matches.has(each)
+        == ((old matches).has(each)
+          or (each.rule == first.rule and first.terms <= each.terms <= terms))
+    }
+
     if not rule.before[terms].is_repeated { break }
     matches.push(Match { ..first, terms: terms + 1 })
   }
@@ -60,6 +125,19 @@ pub fn Context.verdict(self, rules: [Rule], upcoming: [Size]) -> Verdict {
   }
 
   claim result == :split or any index in 0..rules.size { @applies(rules, index, upcoming) }
+
+  // So it's what the rules say of the text itself.
+  claim every before: ClassList {
+    if @describes(rules, before.items) {
+      (result == :join) == model.joins(rules, before.items, upcoming)
+    }
+  }
+
+  prove every before: ClassList {
+    if @describes(rules, before.items) { is_decided(self, rules, before.items, upcoming) }
+  } by {
+    earliest_decides(self, rules, before.items, upcoming)
+  }
 
   winner = @matches
       .filter(
@@ -84,5 +162,5 @@ spec fn Context.applies(self, rules: [Rule], index: Int, upcoming: [Size]) -> Bo
   rule = rules.get(index) else return false
   (any each in @matches { each.rule == index and each.terms == rule.before.size })
     and rule.after.size <= upcoming.size
-    and every i in 0..rule.after.size { rule.after[i].has(upcoming[i]) }
+    and every i in 0..rule.after.size { model.is_among(upcoming[i], rule.after[i]) }
 }

@@ -1,10 +1,45 @@
 // What classes and rules mean, as README.md defines them. Nothing here knows of tables or states.
 
-import ../compiler/syntax { CodeRange, damaged_kind, unlisted_kind }
+import ../compiler/syntax { Classes, CodeRange, Rule, damaged_kind, unlisted_kind }
 import ../tercet { damaged }
+
+// Lets `every` range over lists of any length, where a List would stop at what memory can hold.
+pub spec data ClassList { items: List<Size> }
 
 // The position of a code's kind. Where two ranges hold the code, the earlier wins.
 pub spec fn kind_number(ranges: [CodeRange], code: Int) -> u8 {
   if code == damaged { return damaged_kind }
   ranges.first_where(range => range.first <= code <= range.last)?.kind else unlisted_kind
+}
+
+pub spec fn is_among(class: Size, classes: Classes) -> Bool {
+  classes is :all or (classes is :only(listed) and listed.has(class))
+}
+
+// Whether the first `count` terms before a rule's gap match the end of `before`, or all of it if
+// the rule is anchored.
+pub spec fn matches(rule: Rule, count: Int, before: [Size]) -> Bool {
+  decreases count + before.size
+
+  if count <= 0 { return before.is_empty() or not rule.is_anchored }
+  term = rule.before.get(count - 1) else return false
+  if term.is_repeated and matches(rule, count - 1, before) { return true }
+
+  class = before.last() else return false
+  is_among(class, term.classes)
+    and matches(rule, if term.is_repeated { count } else { count - 1 }, before[..before.size - 1])
+}
+
+// `before` has the classes of the character or word so far, and `after` those that follow the gap.
+pub spec fn applies(rule: Rule, before: [Size], after: [Size]) -> Bool {
+  matches(rule, rule.before.size, before)
+    and rule.after.size <= after.size
+    and every i in 0..rule.after.size { is_among(after[i], rule.after[i]) }
+}
+
+// The earliest rule that applies decides, and a gap that no rule applies to is split.
+pub spec fn joins(rules: [Rule], before: [Size], after: [Size]) -> Bool {
+  opaque
+
+  rules.first_where(rule => applies(rule, before, after)) is some(rule) and rule.verdict == :join
 }
