@@ -26,18 +26,22 @@ TooComplex is Shown {
 pub fn compile(source: Str) -> Tables fails BadLine | TooComplex {
   rules = syntax.parse(source)
   machine = joining.compile(rules) else fail TooComplex {}
-  if machine.moves.size > max_steps { fail TooComplex {} }
+  columns = rules.kinds.size + 1
+  if machine.state_count() * columns > max_steps { fail TooComplex {} }
 
-  steps = machine.moves.map(move => {
-    Step {
-      next: u16(move.next * machine.columns),
-      mark: move.output.mark,
-      width: move.output.width,
+  var steps = List<Step>()
+  for row in machine.rows {
+    for move in row {
+      steps.push(Step {
+        next: u16(move.next * columns),
+        mark: move.output.mark,
+        width: move.output.width,
+      })
     }
-  })
+  }
 
   widest = rules.kinds.map(kind => kind.width).max() else panic("two kinds are built in")
-  Tables { classes: ClassTable(rules.ranges), steps, columns: machine.columns, widest }
+  Tables { classes: ClassTable(rules.ranges), steps, columns, widest }
 }
 
 pub fn Tables.state_count(self) -> Size { @steps.size / @columns }
