@@ -16,7 +16,7 @@ pub data Output { mark: Mark, width: u8 }
 
 // Each machine has a column for each kind, and a last one for the end of the text. Returns none if
 // the rules need too many states.
-pub fn compile(rules: Rules) -> Machine<Output>? {
+pub fn compile(rules: Rules) -> Machine<Both, Output>? {
   columns = rules.kinds.size + 1
   no_character: OpenCharacter? = none
   characters = try machine.build(no_character, columns, (open, column) => {
@@ -75,12 +75,12 @@ fn word_step(rules: [Rule], word: OpenWord?, next_class: Size?) -> (OpenWord?, B
   (next_class.map(class => OpenWord { before: with_open, open_class: class }), starts_word)
 }
 
-data Both { character: Size, word: Size }
+pub data Both { character: Size, word: Size }
 
 // The word machine only sees the first symbol of each character.
 fn combined_step(
-  characters: Machine<u8?>,
-  words: Machine<Bool>,
+  characters: Machine<OpenCharacter?, u8?>,
+  words: Machine<OpenWord?, Bool>,
   states: Both,
   column: Size,
 ) -> (Both, Output) {
