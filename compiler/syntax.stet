@@ -1,5 +1,6 @@
 // Reads classes and joining rules from text. README.md describes the format.
 
+import ../model/rules as model
 import ../tercet { Code }
 
 // The class table stores a kind in a byte.
@@ -69,6 +70,8 @@ pub fn Classes.has(self, class: Size) -> Bool {
 }
 
 pub fn parse(source: Str) -> Rules fails BadLine {
+  claim if succeeds { model.has_every_kind(result) }
+
   var rules = Rules {}
   for index, line in source.lines() {
     (content, _) = line.cut('#')

@@ -1,15 +1,26 @@
 // What classes and rules mean, as README.md defines them. Nothing here knows of tables or states.
 
-import ../compiler/syntax { Classes, CodeRange, Rule, damaged_kind, unlisted_kind }
-import ../tercet { damaged }
+import ../compiler/syntax { Classes, CodeRange, Kind, Rule, Rules, damaged_kind, unlisted_kind }
+import ../tercet { Symbol, damaged }
 
 // Lets `every` range over lists of any length, where a List would stop at what memory can hold.
 pub spec data ClassList { items: List<Size> }
+
+pub spec data SymbolList { items: List<Symbol> }
 
 // The position of a code's kind. Where two ranges hold the code, the earlier wins.
 pub spec fn kind_number(ranges: [CodeRange], code: Int) -> u8 {
   if code == damaged { return damaged_kind }
   ranges.first_where(range => range.first <= code <= range.last)?.kind else unlisted_kind
+}
+
+// Rules that were read from text have a kind for every code.
+pub spec fn kind_of(rules: Rules, code: Int) -> Kind {
+  rules.kinds.get(kind_number(rules.ranges, code)) else Kind { class: 0, width: 0 }
+}
+
+pub spec fn has_every_kind(rules: Rules) -> Bool {
+  rules.kinds.size >= 2 and every range in rules.ranges { range.kind < rules.kinds.size }
 }
 
 pub spec fn is_among(class: Size, classes: Classes) -> Bool {
