@@ -1,9 +1,14 @@
 // Packs the class table and the state machine in the form that the segmenter runs.
 
-import ../tercet { CodeOrDamaged }
+part proofs/tables
+
+import ../model/progress { progress_after, widest_of }
+import ../model/rules as model { SymbolList, has_every_kind, kind_number, kind_of }
+import ../tercet { CodeOrDamaged, Symbol }
 import ./class_table { ClassTable }
-import ./joining { Mark }
-import ./syntax { BadLine }
+import ./joining { Mark, Output, output_for }
+import ./machine { Move, is_closed }
+import ./syntax { BadLine, Rules }
 
 // A State is the position of its row in the steps, so that a step needs no multiplication.
 pub type State = u16
@@ -24,24 +29,38 @@ TooComplex is Shown {
 }
 
 pub fn compile(source: Str) -> Tables fails BadLine | TooComplex {
-  rules = syntax.parse(source)
-  machine = joining.compile(rules) else fail TooComplex {}
-  columns = rules.kinds.size + 1
-  if machine.state_count() * columns > max_steps { fail TooComplex {} }
+  // The tables do what the rules say, after any symbols.
+  claim if succeeds { follow_rules(result, syntax.parse(source)) }
 
-  var steps = List<Step>()
-  for row in machine.rows {
-    for move in row {
-      steps.push(Step {
-        next: u16(move.next * columns),
-        mark: move.output.mark,
-        width: move.output.width,
-      })
-    }
+  rules = syntax.parse(source)
+  rows = (joining.compile(rules) else fail TooComplex {}).rows
+  columns = rules.kinds.size + 1
+  if rows.size * columns > max_steps { fail TooComplex {} }
+
+  classes = ClassTable(rules.ranges)
+  steps = packed(rows, columns)
+  prove every symbols: SymbolList { are_right_after(classes, steps, rules, symbols.items) } by {
+    packing_is_right(classes, steps, rows, rules, symbols.items)
   }
 
   widest = rules.kinds.map(kind => kind.width).max() else panic("two kinds are built in")
-  Tables { classes: ClassTable(rules.ranges), steps, columns, widest }
+  Tables { classes, steps, columns, widest }
+}
+
+fn packed(rows: [List<Move<Output>>], columns: Size) -> List<Step> {
+  proved require is_closed(rows, columns, rows.size)
+  claim is_packed(result, rows, columns)
+
+  var steps = List<Step>()
+  for number, row in rows {
+    invariant is_packed(steps, rows[..number], columns)
+
+    steps.append(row.map(move => {
+      Step { next: u16(move.next * columns), mark: move.output.mark, width: move.output.width }
+    }))
+  }
+
+  steps
 }
 
 pub fn Tables.state_count(self) -> Size { @steps.size / @columns }
@@ -50,10 +69,14 @@ pub fn Tables.state_count(self) -> Size { @steps.size / @columns }
 pub fn Tables.size_in_bytes(self) -> Int { @classes.size_in_bytes() + 4 * @steps.size }
 
 pub fn step(tables: Tables, state: State, code: CodeOrDamaged) -> Step {
+  claim result == step_for(tables, state, code)
+
   tables.steps[Int(state) + tables.classes.kind_of(code)]
 }
 
 pub fn step_at_end(tables: Tables, state: State) -> Step {
+  claim result == last_step_for(tables, state)
+
   tables.steps[Int(state) + tables.columns - 1]
 }
 
@@ -62,4 +85,59 @@ pub fn widest(tables: Tables) -> u8 { tables.widest }
 
 pub fn each_state<E>(tables: Tables, visit: fn(State) fails E) fails E {
   for row in 0..tables.state_count() { visit(u16(row * tables.columns)) }
+}
+
+pub spec fn follow_rules(tables: Tables, rules: Rules) -> Bool {
+  opaque
+
+  tables.widest == widest_of(rules.kinds)
+    and tables.columns == rules.kinds.size + 1
+    and every symbols: SymbolList {
+      are_right_after(tables.classes, tables.steps, rules, symbols.items)
+    }
+}
+
+pub spec fn step_for(tables: Tables, state: State, code: CodeOrDamaged) -> Step {
+  step_in(tables.steps, state + tables.classes.kind_of(code))
+}
+
+pub spec fn last_step_for(tables: Tables, state: State) -> Step {
+  step_in(tables.steps, state + tables.columns - 1)
+}
+
+spec fn step_in(steps: [Step], at: Int) -> Step {
+  steps.get(at) else Step { next: first_state, mark: :continues, width: 0 }
+}
+
+spec fn state_in(classes: ClassTable, steps: [Step], symbols: [Symbol]) -> State {
+  last = symbols.last() else return first_state
+  step_in(
+    steps,
+    state_in(classes, steps, symbols[..symbols.size - 1]) + classes.kind_of(last.code),
+  ).next
+}
+
+pub spec fn has_output(step: Step, output: Output) -> Bool {
+  step.mark == output.mark and step.width == output.width
+}
+
+// The state is a whole row of the steps. Any symbol that comes next has the output that the rules
+// call for, and so has the end of the text.
+spec fn are_right_after(
+  classes: ClassTable,
+  steps: [Step],
+  rules: Rules,
+  symbols: [Symbol],
+) -> Bool {
+  (state, progress) = (state_in(classes, steps, symbols), progress_after(rules, symbols))
+  columns = rules.kinds.size + 1
+  state % columns == 0
+    and state + columns <= steps.size
+    and has_output(step_in(steps, state + columns - 1), output_for(rules, progress, none))
+    and every code: CodeOrDamaged {
+      has_output(
+        step_in(steps, state + classes.kind_of(code)),
+        output_for(rules, progress, kind_of(rules, code)),
+      )
+    }
 }
