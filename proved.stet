@@ -2,7 +2,8 @@
 // proved.
 
 import ./compiler/tables { Tables }
-import ./scanner { Character, Segmenter, last_boundary }
+import ./model/scan { characters_of, ended_in, span_of, text_ends, text_goes_on }
+import ./scanner { Character, Segmenter }
 import ./tally { Fit, Tally }
 
 spec fn width_of(characters: [Character]) -> Int {
@@ -66,17 +67,35 @@ spec fn is_chain(characters: [Character]) -> Bool {
   is_chain(before) and end_of(before) == last.start <= last.end
 }
 
-// No report goes back over an earlier one, whatever the tables and the chunks are.
+spec fn whole_text(chunks: [List<u8>]) -> [u8] {
+  last = chunks.last() else return []
+  whole_text(chunks[..chunks.size - 1]) + last
+}
+
 pub fn segment_chunks(tables: Tables, chunks: [List<u8>]) -> List<Character> {
+  // The reports are the plain loop's, so the chunks make no difference.
+  claim result.map(span_of) == characters_of(tables, whole_text(chunks))
+
+  // No report goes back over an earlier one.
   claim is_chain(result)
 
   var segmenter = Segmenter(tables), found = List<Character>()
-  for chunk in chunks {
-    invariant is_chain(found) and end_of(found) == last_boundary(segmenter)
+  for at, chunk in chunks {
+    spec text = whole_text(chunks[..at])
 
-    segmenter.feed(chunk, character => found.push(character))
+    invariant segmenter.has_read(text) and found.map(span_of) == ended_in(tables, text)
+    invariant is_chain(found) and end_of(found) == segmenter.place().start
+
+    proof text_goes_on(tables, text, chunk)
+    segmenter.feed(chunk, character => {
+      invariant found.map(span_of) == ended_in(tables, text) + segmenter.latest_reports()
+      invariant is_chain(found)
+
+      found.push(character)
+    })
   }
 
+  proof text_ends(tables, whole_text(chunks))
   segmenter.finish(character => found.push(character))
   found
 }

@@ -1,6 +1,8 @@
 // Runs the tables over text that arrives in chunks.
 
 import ./compiler/tables { State, Step, Tables, first_state, step, step_at_end }
+import ./model/scan { Place, Span, final_reports, place_after, place_in, reports, span_of }
+import ./model/symbols { cut_short, first_symbol, first_symbol_stays, leftover, whole_symbols }
 import ./tercet
 
 // A visible character. `start` and `end` count bytes from the start of the text, and `starts_word`
@@ -18,8 +20,11 @@ pub type Segmenter {
   // The first bytes of a symbol that the last chunk ended inside.
   partial: [u8; 3] = [0; 3],
   partial_size: Size = 0,
+  // What the latest call has passed to its `report`. Claims can't name a closure's calls.
+  reported: ProofOnly<List<Span>> = proof_only([]),
 } where partial_size <= 2
   claim @open.start + @partial_size <= @size
+  claim first_symbol(@partial[..@partial_size]) is none
 
 pub fn Segmenter.new(tables: Tables) -> Segmenter { Segmenter { tables } }
 
@@ -34,39 +39,84 @@ internal fn Segmenter.open_width(self) -> u8 { step_at_end(@tables, @open.state)
 // Where the last whole symbol ends.
 internal fn Segmenter.open_end(self) -> Size { @size - @partial_size }
 
-// The last boundary that has been reported.
-pub spec fn last_boundary(segmenter: Segmenter) -> Int { segmenter.open.start }
+pub spec fn Segmenter.tables_used(self) -> Tables { @tables }
+
+pub spec fn Segmenter.place(self) -> Place { @open.place(@size - @partial_size) }
+
+pub spec fn Segmenter.latest_reports(self) -> [Span] { @reported }
+
+pub spec fn Segmenter.pending(self) -> [u8] { @partial[..@partial_size] }
+
+spec fn OpenCharacter.place(self, end: Int) -> Place { Place { state: @state, start: @start, end } }
+
+pub spec fn Segmenter.has_read(self, text: [u8]) -> Bool {
+  @size == text.size and @place() == place_in(@tables, text) and @pending() == leftover(text)
+}
+
+// What the plain loop would report of a chunk that came next.
+pub spec fn Segmenter.due(self, chunk: [u8]) -> [Span] {
+  reports(@tables, @place(), whole_symbols(@pending() + chunk))
+}
+
+// The same, if the text ended here.
+pub spec fn Segmenter.due_at_end(self) -> [Span] {
+  final_reports(@tables, @place(), cut_short(@pending()))
+}
 
 // Reports each character that the chunk brings to an end. A character ends when the first symbol of
 // the next has arrived. If `report` fails, the chunk counts as not having been fed.
 pub fn Segmenter.feed<E>(edit self, chunk: [u8], report: fn(Character) fails E) fails E {
-  claim if succeeds { @size == old @size + chunk.size } else { identical(self, old self) }
+  claim if succeeds {
+    @size == old @size + chunk.size
+  } else {
+    identical(self, Segmenter { ..old self, reported: @reported })
+  }
 
+  // It gets where the plain loop does, and reports the same characters in the same order.
+  spec bytes = (old self).pending() + chunk
+  spec goal = place_after(old @tables, (old self).place(), whole_symbols(bytes))
+  spec due = (old self).due(chunk)
+  claim if succeeds {
+    @place() == goal and @pending() == leftover(bytes) and @reported == due
+  }
+
+  @reported = proof_only([])
   var open = @open, at: Size = 0
   if @partial_size > 0 {
     var joined = @partial
     joined_size = min(@partial_size + chunk.size, 3)
     joined[@partial_size..joined_size].copy_from(chunk[..joined_size - @partial_size])
+    prove joined[..joined_size] + bytes[joined_size..] == bytes
+    proof first_symbol_stays(joined[..joined_size], bytes[joined_size..])
     symbol = tercet.symbol_at(joined[..joined_size], 0) else {
       (@partial, @partial_size) = (joined, joined_size)
       @size += chunk.size
       return
     }
 
-    open.advance(step(@tables, open.state, symbol.code), @open_end(), report)
+    open.advance(step(@tables, open.state, symbol.code), @open_end(), edit @reported, report)
     at = symbol.size - @partial_size
+    prove bytes[symbol.size..] == chunk[at..]
   }
 
   // Checking the sum once here keeps the check out of the loop.
   size: Size = @size + chunk.size
   while at < chunk.size {
+    spec rest = whole_symbols(chunk[at..])
+    spec here = open.place(@size + at)
+
+    invariant at <= chunk.size and open.start <= @size + at
+    invariant leftover(chunk[at..]) == leftover(bytes)
+    invariant place_after(@tables, here, rest) == goal
+    invariant @reported + reports(@tables, here, rest) == due
+
     // A symbol of one byte is its own code. This copy of the step skips the table's first stage.
     if chunk[at] < 0x80 {
-      open.advance(step(@tables, open.state, chunk[at]), @size + at, report)
+      open.advance(step(@tables, open.state, chunk[at]), @size + at, edit @reported, report)
       at += 1
     } else {
       symbol = tercet.symbol_at(chunk, at) else break
-      open.advance(step(@tables, open.state, symbol.code), @size + at, report)
+      open.advance(step(@tables, open.state, symbol.code), @size + at, edit @reported, report)
       at += symbol.size
     }
   }
@@ -79,12 +129,19 @@ pub fn Segmenter.feed<E>(edit self, chunk: [u8], report: fn(Character) fails E) 
 
 // Reports what's left of the text, and makes the segmenter ready for another.
 pub fn Segmenter.finish<E>(edit self, report: fn(Character) fails E) fails E {
-  var open = copy @open
-  if @partial_size > 0 {
-    open.advance(step(@tables, open.state, tercet.damaged), @open_end(), report)
+  claim if succeeds {
+    @reported == (old self).due_at_end() and @place() == Place {} and @pending() == []
+  } else {
+    identical(self, Segmenter { ..old self, reported: @reported })
   }
 
-  open.advance(step_at_end(@tables, open.state), @size, report)
+  @reported = proof_only([])
+  var open = copy @open
+  if @partial_size > 0 {
+    open.advance(step(@tables, open.state, tercet.damaged), @open_end(), edit @reported, report)
+  }
+
+  open.advance(step_at_end(@tables, open.state), @size, edit @reported, report)
   (@open, @size, @partial_size) = (OpenCharacter {}, 0, 0)
 }
 
@@ -93,11 +150,14 @@ inline fn OpenCharacter.advance<E>(
   edit self,
   next: Step,
   offset: Size,
+  edit reported: ProofOnly<List<Span>>,
   report: fn(Character) fails E,
 ) fails E {
   if next.mark != :continues {
     starts_word = next.mark == :ends_first_in_word
-    report(Character { start: @start, end: offset, width: next.width, starts_word })
+    character = Character { start: @start, end: offset, width: next.width, starts_word }
+    report(character)
+    reported = proof_only(reported + [span_of(character)])
     @start = offset
   }
 

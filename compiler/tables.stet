@@ -98,10 +98,14 @@ pub spec fn follow_rules(tables: Tables, rules: Rules) -> Bool {
 }
 
 pub spec fn step_for(tables: Tables, state: State, code: CodeOrDamaged) -> Step {
+  opaque
+
   step_in(tables.steps, state + tables.classes.kind_of(code))
 }
 
 pub spec fn last_step_for(tables: Tables, state: State) -> Step {
+  opaque
+
   step_in(tables.steps, state + tables.columns - 1)
 }
 
