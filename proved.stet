@@ -1,7 +1,8 @@
 // Laws about several calls. Each is a function that makes those calls, and is only here to be
 // proved.
 
-import ./compiler/tables { Tables }
+import ./compiler/tables { Tables, are_compiled }
+import ./model/boundaries { characters_cover_text, is_chain }
 import ./model/scan { characters_of, ended_in, span_of, text_ends, text_goes_on }
 import ./scanner { Character, Segmenter }
 import ./tally { Fit, Tally }
@@ -60,13 +61,6 @@ pub fn fit_characters(characters: [Character], column_width: Size, ellipsis_widt
   tally.fit()
 }
 
-// Each character begins where the one before it ended, and the first begins at 0.
-spec fn is_chain(characters: [Character]) -> Bool {
-  last = characters.last() else return true
-  before = characters[..characters.size - 1]
-  is_chain(before) and end_of(before) == last.start <= last.end
-}
-
 spec fn whole_text(chunks: [List<u8>]) -> [u8] {
   last = chunks.last() else return []
   whole_text(chunks[..chunks.size - 1]) + last
@@ -76,25 +70,26 @@ pub fn segment_chunks(tables: Tables, chunks: [List<u8>]) -> List<Character> {
   // The reports are the plain loop's, so the chunks make no difference.
   claim result.map(span_of) == characters_of(tables, whole_text(chunks))
 
-  // No report goes back over an earlier one.
-  claim is_chain(result)
+  // Each byte is in exactly one character.
+  claim if are_compiled(tables) {
+    is_chain(result.map(span_of)) and end_of(result) == whole_text(chunks).size
+  }
 
   var segmenter = Segmenter(tables), found = List<Character>()
   for at, chunk in chunks {
     spec text = whole_text(chunks[..at])
 
     invariant segmenter.has_read(text) and found.map(span_of) == ended_in(tables, text)
-    invariant is_chain(found) and end_of(found) == segmenter.place().start
 
     proof text_goes_on(tables, text, chunk)
     segmenter.feed(chunk, character => {
       invariant found.map(span_of) == ended_in(tables, text) + segmenter.latest_reports()
-      invariant is_chain(found)
 
       found.push(character)
     })
   }
 
+  proof if are_compiled(tables) { characters_cover_text(tables, whole_text(chunks)) }
   proof text_ends(tables, whole_text(chunks))
   segmenter.finish(character => found.push(character))
   found

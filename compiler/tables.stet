@@ -30,7 +30,9 @@ TooComplex is Shown {
 
 pub fn compile(source: Str) -> Tables fails BadLine | TooComplex {
   // The tables do what the rules say, after any symbols.
-  claim if succeeds { follow_rules(result, syntax.parse(source)) }
+  claim if succeeds {
+    follow_rules(result, syntax.parse(source)) and are_compiled(result)
+  }
 
   rules = syntax.parse(source)
   rows = (joining.compile(rules) else fail TooComplex {}).rows
@@ -90,11 +92,20 @@ pub fn each_state<E>(tables: Tables, visit: fn(State) fails E) fails E {
 pub spec fn follow_rules(tables: Tables, rules: Rules) -> Bool {
   opaque
 
-  tables.widest == widest_of(rules.kinds)
+  has_every_kind(rules)
+    and tables.widest == widest_of(rules.kinds)
     and tables.columns == rules.kinds.size + 1
     and every symbols: SymbolList {
       are_right_after(tables.classes, tables.steps, rules, symbols.items)
     }
+}
+
+// True of all the tables that a caller can get. It isn't a claim on the type, because a program
+// whose tables are a constant would then have to prove it from their value.
+pub spec fn are_compiled(tables: Tables) -> Bool {
+  opaque
+
+  any rules: Rules { follow_rules(tables, rules) }
 }
 
 pub spec fn step_for(tables: Tables, state: State, code: CodeOrDamaged) -> Step {
@@ -107,6 +118,36 @@ pub spec fn last_step_for(tables: Tables, state: State) -> Step {
   opaque
 
   step_in(tables.steps, state + tables.columns - 1)
+}
+
+// Some text leads to this state.
+pub spec fn is_reached(tables: Tables, state: State) -> Bool {
+  opaque
+
+  are_compiled(tables) and any symbols: SymbolList { state_after(tables, symbols.items) == state }
+}
+
+pub spec fn state_after(tables: Tables, symbols: [Symbol]) -> State {
+  state_in(tables.classes, tables.steps, symbols)
+}
+
+pub spec fn has_open_character(tables: Tables, state: State) -> Bool {
+  last_step_for(tables, state).mark != :continues
+}
+
+// What the segmenter and the ruler rely on, whatever the rules were. Each symbol is in a character,
+// which never gets narrower, is never wider than `widest`, and ends at the width that it has
+// reached.
+pub spec fn is_sound_step(tables: Tables, state: State, step: Step) -> Bool {
+  width = last_step_for(tables, state).width
+  is_reached(tables, step.next)
+    and has_open_character(tables, step.next)
+    and last_step_for(tables, step.next).width <= widest(tables)
+    and if step.mark == :continues {
+      last_step_for(tables, step.next).width >= width
+    } else {
+      has_open_character(tables, state) and step.width == width
+    }
 }
 
 spec fn step_in(steps: [Step], at: Int) -> Step {

@@ -17,6 +17,8 @@ pub spec fn span_of(character: Character) -> Span {
   }
 }
 
+pub spec fn end_of(spans: [Span]) -> Int { spans.last()?.end else 0 }
+
 // The loop's state, and the bytes of the character that hasn't ended.
 pub spec data Place { state: State = first_state, start: Int = 0, end: Int = 0 }
 

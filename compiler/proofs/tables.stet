@@ -72,3 +72,82 @@ proof fn packing_is_right(
     prove is_step_for(steps.get(number * columns + column), rows[number][column], columns)
   }
 }
+
+pub proof fn step_follows_rules(tables: Tables, rules: Rules, symbols: [Symbol], next: Symbol) {
+  spec state = state_after(tables, symbols)
+  spec progress = progress_after(rules, symbols)
+  spec taken = step_for(tables, state, next.code)
+
+  require follow_rules(tables, rules)
+
+  claim has_output(last_step_for(tables, state), output_for(rules, progress, none))
+  claim has_output(taken, output_for(rules, progress, kind_of(rules, next.code)))
+  claim state_after(tables, symbols + [next]) == taken.next
+  claim progress_after(rules, symbols + [next]) == progress.after(rules, kind_of(rules, next.code))
+
+  unfold follow_rules(tables, rules)
+  prove are_right_after(tables.classes, tables.steps, rules, SymbolList { items: symbols }.items)
+  prove (symbols + [next])[..symbols.size] == symbols
+}
+
+proof fn open_fits_widest(rules: Rules, symbols: [Symbol]) {
+  require has_every_kind(rules)
+  decreases symbols.size
+  claim widest_of(progress_after(rules, symbols).open) <= widest_of(rules.kinds)
+
+  if symbols.last() is some(last) {
+    open_fits_widest(rules, symbols[..symbols.size - 1])
+    prove kind_of(rules, last.code).width <= widest_of(rules.kinds)
+  }
+}
+
+proof fn sound_by_rules(tables: Tables, rules: Rules, symbols: [Symbol], next: Symbol) {
+  spec state = state_after(tables, symbols)
+
+  require follow_rules(tables, rules), are_compiled(tables)
+
+  claim is_sound_step(tables, state, step_for(tables, state, next.code))
+
+  unfold follow_rules(tables, rules)
+  step_follows_rules(tables, rules, symbols, next)
+  step_follows_rules(tables, rules, symbols + [next], next)
+  open_fits_widest(rules, symbols + [next])
+  prove state_after(tables, SymbolList { items: symbols + [next] }.items)
+    == step_for(tables, state, next.code).next
+  prove is_reached(tables, step_for(tables, state, next.code).next)
+}
+
+pub proof fn step_is_sound(tables: Tables, state: State, next: Symbol) {
+  spec is_sound = is_sound_step(tables, state, step_for(tables, state, next.code))
+
+  require is_reached(tables, state)
+
+  claim is_sound
+
+  unfold is_reached(tables, state)
+  unfold are_compiled(tables)
+  prove every rules: Rules {
+    every symbols: SymbolList {
+      if follow_rules(tables, rules) and state_after(tables, symbols.items) == state { is_sound }
+    }
+  } by {
+    sound_by_rules(tables, rules, symbols.items, next)
+  }
+}
+
+pub proof fn start_is_sound(tables: Tables) {
+  spec is_empty =
+    has_output(last_step_for(tables, first_state), Output { mark: :continues, width: 0 })
+
+  require are_compiled(tables)
+
+  claim is_reached(tables, first_state) and is_empty
+
+  unfold are_compiled(tables)
+  prove state_after(tables, SymbolList { items: [] }.items) == first_state
+  prove every rules: Rules {
+    if follow_rules(tables, rules) { is_empty }
+  } by {
+    step_follows_rules(tables, rules, [], Symbol { code: 0, size: 1 })
+  }
+}
