@@ -1,10 +1,13 @@
 // Laws about several calls. Each is a function that makes those calls, and is only here to be
 // proved.
 
+import ./compiler/syntax
 import ./compiler/tables { Tables, are_compiled }
 import ./model/boundaries { characters_cover_text, is_chain }
+import ./model/characters { characters_by_rules, characters_follow_rules }
 import ./model/scan { characters_of, ended_in, span_of, text_ends, text_goes_on }
 import ./scanner { Character, Segmenter }
+import ./segmenter { compile }
 import ./tally { Fit, Tally }
 
 spec fn width_of(characters: [Character]) -> Int {
@@ -93,4 +96,15 @@ pub fn segment_chunks(tables: Tables, chunks: [List<u8>]) -> List<Character> {
   proof text_ends(tables, whole_text(chunks))
   segmenter.finish(character => found.push(character))
   found
+}
+
+pub fn compile_and_segment(source: Str, chunks: [List<u8>]) -> List<Character> {
+  // From end to end, the characters, their widths and the word starts are what the rules say.
+  claim if succeeds {
+    result.map(span_of) == characters_by_rules(syntax.parse(source), whole_text(chunks))
+  }
+
+  tables = compile(source)
+  proof characters_follow_rules(tables, syntax.parse(source), whole_text(chunks))
+  segment_chunks(tables, chunks)
 }

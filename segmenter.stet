@@ -6,6 +6,7 @@ pub module
 import ./column
 import ./compiler/syntax
 import ./compiler/tables
+import ./model/scan { characters_of, span_of, text_ends }
 import ./scanner
 import ./tally
 import ./writer
@@ -34,12 +35,26 @@ pub type Fit = tally.Fit
 pub type Outcome = tally.Outcome
 
 // Compiles classes and joining rules, in the format that README.md describes.
-pub fn compile(rules: Str) -> Tables fails BadLine | TooComplex { tables.compile(rules) }
+pub fn compile(rules: Str) -> Tables fails BadLine | TooComplex {
+  claim if succeeds {
+    tables.follow_rules(result, syntax.parse(rules)) and tables.are_compiled(result)
+  }
+
+  tables.compile(rules)
+}
 
 // The characters of a text that's all at hand.
 pub fn characters(compiled: Tables, text: [u8]) -> List<Character> {
+  claim result.map(span_of) == characters_of(compiled, text)
+
   var segmenter = Segmenter(compiled), found = List<Character>()
-  segmenter.feed(text, character => found.push(character))
+  segmenter.feed(text, character => {
+    invariant found.map(span_of) == segmenter.latest_reports()
+
+    found.push(character)
+  })
+
+  proof text_ends(compiled, text)
   segmenter.finish(character => found.push(character))
   found
 }
