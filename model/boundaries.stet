@@ -6,9 +6,10 @@ import ../compiler/tables {
 }
 import ../tercet { Symbol }
 import ./scan {
-  Place, Span, characters_of, end_of, ended_in, place_after, reports, text_ends, text_goes_on,
+  Place, Span, characters_of, end_of, ended_in, place_after, place_in, reports, text_ends,
+  text_goes_on,
 }
-import ./symbols { size_of, symbols_of }
+import ./symbols { leftover, size_of, symbols_of, whole_symbols }
 
 // No character is empty, each begins where the one before it ended, and the first begins at 0.
 pub spec fn is_chain(spans: [Span]) -> Bool {
@@ -44,6 +45,23 @@ pub proof fn stays_sound(tables: Tables, place: Place, ended: [Span], symbols: [
     prove is_chain(more)
     stays_sound(tables, place.after(tables, first), more, symbols[1..])
   }
+}
+
+pub proof fn is_sound_in(tables: Tables, text: [u8]) {
+  require are_compiled(tables)
+  claim is_sound(tables, place_in(tables, text), ended_in(tables, text))
+  claim place_in(tables, text).end + leftover(text).size == text.size
+
+  start_is_sound(tables)
+  stays_sound(tables, Place {}, [], whole_symbols(text))
+}
+
+pub proof fn chain_rises(spans: [Span], count: Int) {
+  require is_chain(spans), 0 <= count <= spans.size
+  claim 0 <= end_of(spans[..count]) <= end_of(spans)
+
+  prove every i in 0..spans.size + 1 { 0 <= end_of(spans[..i]) }
+  prove every i in count..spans.size + 1 { end_of(spans[..count]) <= end_of(spans[..i]) }
 }
 
 // Each byte is in exactly one character.
