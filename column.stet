@@ -1,6 +1,11 @@
 // Works out how much of a text fits in a column, without keeping any of the text.
 
-import ./compiler/tables { Tables, each_state, widest }
+import ./compiler/tables { Tables, are_compiled, each_state, last_step_for, start_is_sound, widest }
+import ./model/cut { Room, cut_in, settled_is_kept, settled_stays, width_of }
+import ./model/scan {
+  characters_of, ended_in, final_reports, scan_goes_on, text_ends, text_goes_on,
+}
+import ./model/symbols { cut_short, leftover, symbols_of, whole_symbols }
 import ./scanner { Segmenter }
 import ./tally { Fit, Tally }
 import ./tercet
@@ -16,6 +21,10 @@ pub type Column {
   ellipsis_width: Size,
 }
 
+internal spec fn Column.tables_used(self) -> Tables { @tables }
+
+internal spec fn Column.room(self) -> Room { Room { column: @width, ellipsis: @ellipsis_width } }
+
 // Some text would change how the ellipsis is read, so that the two could overflow the column.
 pub data UnstableEllipsis {}
 
@@ -27,11 +36,20 @@ UnstableEllipsis is Shown {
 
 pub fn Column.new(tables: Tables, width: Size, ellipsis: [u8]) -> Column fails UnstableEllipsis {
   from tables
+  claim if succeeds {
+    identical(result.tables_used(), tables)
+      and result.ellipsis == ellipsis
+      and result.room().column == width
+      and if are_compiled(tables) {
+        result.room().ellipsis == width_of(characters_of(tables, ellipsis))
+      }
+  }
 
   // A trail byte would complete a symbol that was cut short.
   if ellipsis.first() is some(byte) and tercet.is_trail(byte) { fail UnstableEllipsis {} }
 
   ellipsis_width = added_width(Segmenter(tables), ellipsis)
+  proof if are_compiled(tables) { start_is_sound(tables) }
   each_state(tables, state => {
     if added_width(scanner.resume(tables, state), ellipsis) > ellipsis_width {
       fail UnstableEllipsis {}
@@ -42,16 +60,55 @@ pub fn Column.new(tables: Tables, width: Size, ellipsis: [u8]) -> Column fails U
 }
 
 fn added_width(take segmenter: Segmenter, text: [u8]) -> Size {
+  spec tables = (old segmenter).tables_used()
+  spec start = (old segmenter).place()
+  proved require segmenter.pending() == []
+  claim result
+    == width_of(final_reports(tables, start, symbols_of(text)))
+      - last_step_for(tables, start.state).width
+
   var width = -Int(segmenter.open_width())
-  segmenter.feed(text, character => width += character.width)
+  spec open_width = width
+  proof scan_goes_on(tables, start, whole_symbols(text), cut_short(leftover(text)))
+  segmenter.feed(text, character => {
+    invariant width == open_width + width_of(segmenter.latest_reports())
+
+    width += character.width
+  })
+
   segmenter.finish(character => width += character.width)
   width
 }
 
 // Measures one text after another against a column.
-pub type Ruler { segmenter: Segmenter, tally: Tally, widest: u8 }
+pub type Ruler {
+  segmenter: Segmenter,
+  tally: Tally,
+  widest: u8,
+  // The bytes of this text that the segmenter has read, and those that came after an overflow.
+  taken: ProofOnly<List<u8>> = proof_only([]),
+  skipped: ProofOnly<List<u8>> = proof_only([]),
+}
+  claim @widest == widest(@segmenter.tables_used())
+  claim @segmenter.has_read(@taken)
+    and @tally.has_counted(ended_in(@segmenter.tables_used(), @taken))
+  claim @skipped.is_empty() or @tally.room().overflows(@segmenter.tables_used(), @taken)
+  claim every method {
+    identical(@tables_used(), (old self).tables_used()) and @room() == (old self).room()
+  }
+
+internal spec fn Ruler.tables_used(self) -> Tables { @segmenter.tables_used() }
+
+internal spec fn Ruler.room(self) -> Room { @tally.room() }
+
+// All that has been fed since the last `finish`.
+internal spec fn Ruler.text(self) -> [u8] { @taken + @skipped }
 
 pub fn Ruler.new(column: Column) -> Ruler {
+  claim identical(result.tables_used(), column.tables_used())
+    and result.room() == column.room()
+    and result.text() == []
+
   Ruler {
     segmenter: Segmenter(column.tables),
     tally: Tally { column_width: column.width, ellipsis_width: column.ellipsis_width },
@@ -61,15 +118,44 @@ pub fn Ruler.new(column: Column) -> Ruler {
 
 pub fn Ruler.feed(edit self, chunk: [u8]) {
   claim never allocates
+  claim @text() == (old self).text() + chunk
 
-  for piece in chunk.chunks(piece_size) {
-    if @has_overflowed() { break }
-    @segmenter.feed(piece, character => @tally.add(character))
+  var rest = chunk
+  while not rest.is_empty() and not @has_overflowed() {
+    invariant @text() + rest == (old self).text() + chunk
+
+    piece = rest.first_items(piece_size)
+    @take_piece(piece)
+    rest = rest[piece.size..]
   }
+
+  @skipped = proof_only(@skipped + rest)
+}
+
+fn Ruler.take_piece(edit self, piece: [u8]) {
+  proved require @skipped.is_empty()
+  claim @taken == old @taken + piece and @skipped.is_empty()
+
+  spec ended = ended_in(@tables_used(), @taken)
+  spec room = @room()
+  proof text_goes_on(@tables_used(), @taken, piece)
+  @segmenter.feed(piece, character => {
+    invariant @tally.room() == room and @tally.has_counted(ended + @segmenter.latest_reports())
+
+    @tally.add(character)
+  })
+
+  @taken = proof_only(@taken + piece)
 }
 
 // Once this is true the rest of the text makes no difference, so there's no need to feed it.
 pub fn Ruler.has_overflowed(self) -> Bool {
+  claim if are_compiled(@tables_used()) {
+    result == @room().overflows(@tables_used(), @text())
+  } by {
+    settled_stays(@room(), @tables_used(), @taken, @skipped)
+  }
+
   // A character never gets narrower, so there's no need to wait for the open one to end.
   @tally.seen.width + @segmenter.open_width() > @tally.column_width
 }
@@ -77,16 +163,35 @@ pub fn Ruler.has_overflowed(self) -> Bool {
 // How many of the text's first bytes will be kept, however it goes on. After an overflow, that's
 // all that will be.
 pub fn Ruler.settled(self) -> Size {
+  claim if are_compiled(@tables_used()) { result == @room().settled(@tables_used(), @text()) } by {
+    settled_stays(@room(), @tables_used(), @taken, @skipped)
+  }
+
   // The open character counts if it fits however wide it grows, as it may go on for ever.
   if @tally.has_room_for(@widest) { @segmenter.open_end() } else { @tally.short.size }
 }
 
 // Ends the text, and makes the ruler ready for another.
 pub fn Ruler.finish(edit self) -> Fit {
+  spec tables = (old self).tables_used()
+  spec room = (old self).room()
   claim never allocates
+  claim @text() == []
+  claim if are_compiled(tables) {
+    cut_in(result) == room.cut(characters_of(tables, (old self).text()))
+  }
+
+  proof text_ends(tables, @taken)
+  proof if are_compiled(tables) {
+    settled_stays(room, tables, @taken, @skipped)
+    settled_is_kept(room, tables, @taken)
+    settled_is_kept(room, tables, @text())
+  }
 
   @segmenter.finish(character => @tally.add(character))
+  prove @tally.has_counted(characters_of(tables, @taken))
   fit = @tally.fit()
   @tally = Tally { column_width: @tally.column_width, ellipsis_width: @tally.ellipsis_width }
+  (@taken, @skipped) = (proof_only([]), proof_only([]))
   fit
 }

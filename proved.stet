@@ -1,68 +1,16 @@
 // Laws about several calls. Each is a function that makes those calls, and is only here to be
 // proved.
 
+import ./column { Column, Ruler }
 import ./compiler/syntax
 import ./compiler/tables { Tables, are_compiled }
 import ./model/boundaries { characters_cover_text, is_chain }
 import ./model/characters { characters_by_rules, characters_follow_rules }
-import ./model/scan { characters_of, ended_in, span_of, text_ends, text_goes_on }
+import ./model/cut { cut_is_longest, keeps_longest_run, settled_stays, width_of }
+import ./model/scan { characters_of, end_of, ended_in, span_of, text_ends, text_goes_on }
 import ./scanner { Character, Segmenter }
 import ./segmenter { compile }
-import ./tally { Fit, Tally }
-
-spec fn width_of(characters: [Character]) -> Int {
-  characters.sum(character => Int(character.width))
-}
-
-spec fn end_of(characters: [Character]) -> Int { characters.last()?.end else 0 }
-
-pub fn fit_characters(characters: [Character], column_width: Size, ellipsis_width: Size) -> Fit {
-  spec fits = width_of(characters) <= column_width
-
-  // Text that fits is left alone.
-  claim if fits {
-    result.outcome == :whole
-      and result.kept == end_of(characters)
-      and result.width == width_of(characters)
-  }
-
-  // Otherwise the cut is at the end of a character. What's kept fits with the ellipsis, and no
-  // longer run would.
-  claim if not fits and ellipsis_width <= column_width {
-    result.outcome == :truncated and any count in 0..characters.size {
-      result.kept == end_of(characters[..count])
-        and result.width == width_of(characters[..count]) + ellipsis_width
-        and every longer in count + 1..=characters.size {
-          width_of(characters[..longer]) + ellipsis_width > column_width
-        }
-    }
-  }
-
-  claim if not fits and ellipsis_width > column_width {
-    result.outcome == :no_room and result.kept == 0
-  }
-
-  // The next column is never pushed out of line.
-  claim result.width <= column_width
-
-  var tally = Tally { column_width, ellipsis_width }
-  spec var count = 0
-  for at, character in characters {
-    invariant tally.seen.size == end_of(characters[..at])
-      and tally.seen.width == width_of(characters[..at])
-    invariant tally.short.size == end_of(characters[..count])
-      and tally.short.width == width_of(characters[..count])
-    invariant count == 0 or tally.short.width + ellipsis_width <= column_width
-    invariant every longer in count + 1..=at {
-      width_of(characters[..longer]) + ellipsis_width > column_width
-    }
-
-    tally.add(character)
-    spec count = if tally.seen.width + ellipsis_width <= column_width { at + 1 } else { count }
-  }
-
-  tally.fit()
-}
+import ./tally { Fit }
 
 spec fn whole_text(chunks: [List<u8>]) -> [u8] {
   last = chunks.last() else return []
@@ -75,7 +23,7 @@ pub fn segment_chunks(tables: Tables, chunks: [List<u8>]) -> List<Character> {
 
   // Each byte is in exactly one character.
   claim if are_compiled(tables) {
-    is_chain(result.map(span_of)) and end_of(result) == whole_text(chunks).size
+    is_chain(result.map(span_of)) and end_of(result.map(span_of)) == whole_text(chunks).size
   }
 
   var segmenter = Segmenter(tables), found = List<Character>()
@@ -107,4 +55,61 @@ pub fn compile_and_segment(source: Str, chunks: [List<u8>]) -> List<Character> {
   tables = compile(source)
   proof characters_follow_rules(tables, syntax.parse(source), whole_text(chunks))
   segment_chunks(tables, chunks)
+}
+
+pub fn measure_chunks(column: Column, chunks: [List<u8>]) -> Fit {
+  spec tables = column.tables_used()
+  spec characters = characters_of(tables, whole_text(chunks))
+  spec column_width = column.room().column
+  spec ellipsis_width = column.room().ellipsis
+  spec fits = width_of(characters) <= column_width
+  proved require are_compiled(tables)
+
+  // Text that fits is left alone.
+  claim if fits {
+    result.outcome == :whole
+      and result.kept == whole_text(chunks).size
+      and result.width == width_of(characters)
+  }
+
+  // Otherwise the cut is at the end of a character. What's kept fits with the ellipsis, and no
+  // longer run would.
+  claim if not fits and ellipsis_width <= column_width {
+    result.outcome == :truncated
+      and keeps_longest_run(column.room(), characters, result.kept, result.width)
+  }
+
+  claim if not fits and ellipsis_width > column_width {
+    result.outcome == :no_room and result.kept == 0
+  }
+
+  // The next column is never pushed out of line.
+  claim result.width <= column_width
+
+  var ruler = Ruler(column)
+  for at, chunk in chunks {
+    invariant ruler.text() == whole_text(chunks[..at])
+
+    ruler.feed(chunk)
+  }
+
+  proof characters_cover_text(tables, whole_text(chunks))
+  proof cut_is_longest(column.room(), characters)
+  ruler.finish()
+}
+
+pub fn feed_ruler(edit ruler: Ruler, chunk: [u8]) -> Bool {
+  proved require are_compiled(ruler.tables_used())
+
+  // What's settled never goes back, and an overflow is final.
+  claim result
+
+  (settled, had_overflowed) = (ruler.settled(), ruler.has_overflowed())
+  proof settled_stays(ruler.room(), ruler.tables_used(), ruler.text(), chunk)
+  ruler.feed(chunk)
+  if had_overflowed {
+    ruler.has_overflowed() and ruler.settled() == settled
+  } else {
+    ruler.settled() >= settled
+  }
 }

@@ -39,27 +39,27 @@ internal fn Segmenter.open_width(self) -> u8 { step_at_end(@tables, @open.state)
 // Where the last whole symbol ends.
 internal fn Segmenter.open_end(self) -> Size { @size - @partial_size }
 
-pub spec fn Segmenter.tables_used(self) -> Tables { @tables }
+internal spec fn Segmenter.tables_used(self) -> Tables { @tables }
 
-pub spec fn Segmenter.place(self) -> Place { @open.place(@size - @partial_size) }
+internal spec fn Segmenter.place(self) -> Place { @open.place(@size - @partial_size) }
 
-pub spec fn Segmenter.latest_reports(self) -> [Span] { @reported }
+internal spec fn Segmenter.latest_reports(self) -> [Span] { @reported }
 
-pub spec fn Segmenter.pending(self) -> [u8] { @partial[..@partial_size] }
+internal spec fn Segmenter.pending(self) -> [u8] { @partial[..@partial_size] }
 
 spec fn OpenCharacter.place(self, end: Int) -> Place { Place { state: @state, start: @start, end } }
 
-pub spec fn Segmenter.has_read(self, text: [u8]) -> Bool {
+internal spec fn Segmenter.has_read(self, text: [u8]) -> Bool {
   @size == text.size and @place() == place_in(@tables, text) and @pending() == leftover(text)
 }
 
 // What the plain loop would report of a chunk that came next.
-pub spec fn Segmenter.due(self, chunk: [u8]) -> [Span] {
+internal spec fn Segmenter.due(self, chunk: [u8]) -> [Span] {
   reports(@tables, @place(), whole_symbols(@pending() + chunk))
 }
 
 // The same, if the text ended here.
-pub spec fn Segmenter.due_at_end(self) -> [Span] {
+internal spec fn Segmenter.due_at_end(self) -> [Span] {
   final_reports(@tables, @place(), cut_short(@pending()))
 }
 

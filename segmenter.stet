@@ -10,16 +10,6 @@ import ./model/scan { characters_of, span_of, text_ends }
 import ./scanner
 import ./tally
 import ./writer
-import ./model/scan
-import ./compiler/joining
-
-pub type Mark = joining.Mark
-
-pub type Step = tables.Step
-
-pub type Place = scan.Place
-
-pub type Span = scan.Span
 
 pub type Tables = tables.Tables
 pub type BadLine = syntax.BadLine

@@ -1,5 +1,7 @@
 // Decides where to cut a text, from its characters' ends and widths, which it sees only once.
 
+import ./model/cut { Room, width_of }
+import ./model/scan { Span, end_of }
 import ./scanner { Character }
 
 pub type Outcome =
@@ -19,6 +21,16 @@ pub data Tally {
   seen: Run = Run {},
   // The longest run that leaves room for the ellipsis.
   short: Run = Run {},
+}
+
+pub spec fn Tally.room(self) -> Room { Room { column: @column_width, ellipsis: @ellipsis_width } }
+
+pub spec fn Tally.has_counted(self, spans: [Span]) -> Bool {
+  short = @room().longest_run(spans)
+  @seen.size == end_of(spans)
+    and @seen.width == width_of(spans)
+    and @short.size == end_of(short)
+    and @short.width == width_of(short)
 }
 
 pub fn Tally.add(edit self, character: Character) {

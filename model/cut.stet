@@ -47,6 +47,28 @@ pub spec fn Room.cut_after(self, run: [Span]) -> Cut {
   Cut { outcome: :truncated, kept: end_of(run), width: width_of(run) + @ellipsis }
 }
 
+// The cut is at the end of a character, and no longer run would fit with the ellipsis.
+pub spec fn keeps_longest_run(room: Room, spans: [Span], kept: Int, width: Int) -> Bool {
+  opaque
+
+  any count in 0..spans.size {
+    kept == end_of(spans[..count])
+      and width == width_of(spans[..count]) + room.ellipsis
+      and every longer in count + 1..=spans.size {
+        width_of(spans[..longer]) + room.ellipsis > room.column
+      }
+  }
+}
+
+pub proof fn cut_is_longest(room: Room, spans: [Span]) {
+  spec cut = room.cut(spans)
+  claim cut.width <= room.column
+  claim if cut.outcome == :truncated { keeps_longest_run(room, spans, cut.kept, cut.width) }
+
+  run = room.longest_run(spans)
+  prove run == spans[..run.size]
+}
+
 spec fn width_so_far(tables: Tables, place: Place, ended: [Span]) -> Int {
   width_of(ended) + last_step_for(tables, place.state).width
 }
