@@ -6,11 +6,12 @@ import ./compiler/syntax
 import ./compiler/tables { Tables, are_compiled }
 import ./model/boundaries { characters_cover_text, is_chain }
 import ./model/characters { characters_by_rules, characters_follow_rules }
-import ./model/cut { cut_is_longest, keeps_longest_run, settled_stays, width_of }
+import ./model/cut { cut_in, cut_is_longest, keeps_longest_run, settled_stays, width_of }
 import ./model/scan { characters_of, end_of, ended_in, span_of, text_ends, text_goes_on }
 import ./scanner { Character, Segmenter }
 import ./segmenter { compile }
 import ./tally { Fit }
+import ./writer { Writer }
 
 spec fn whole_text(chunks: [List<u8>]) -> [u8] {
   last = chunks.last() else return []
@@ -112,4 +113,66 @@ pub fn feed_ruler(edit ruler: Ruler, chunk: [u8]) -> Bool {
   } else {
     ruler.settled() >= settled
   }
+}
+
+pub type Action = write(List<u8>) | flush | flush_and_fail
+
+spec fn text_of(actions: [Action]) -> [u8] {
+  last = actions.last() else return []
+  text_of(actions[..actions.size - 1]) + if last is :write(chunk) { chunk } else { [] }
+}
+
+// What has been flushed, and the list in front of it.
+pub data Stream { sent: List<u8> = [], list: List<u8> = [] }
+
+data Unsent {}
+
+// No byte is lost or repeated, and only settled ones have been sent. So the list is as long as each
+// of the writer's calls requires.
+spec fn is_in_step(writer: Writer, stream: Stream) -> Bool {
+  stream.sent.size <= writer.settled() <= writer.size_written() <= writer.text().size
+    and stream.sent + stream.list == writer.text()[..writer.size_written()]
+}
+
+fn act(edit writer: Writer, action: Action, edit stream: Stream) {
+  proved require writer.is_compiled() and is_in_step(writer, stream)
+  claim is_in_step(writer, stream)
+  claim writer.text() == (old writer).text() + if action is :write(chunk) { chunk } else { [] }
+  claim identical(writer.tables_used(), (old writer).tables_used())
+    and writer.room() == (old writer).room()
+    and writer.ellipsis_used() == (old writer).ellipsis_used()
+
+  match action {
+    :write(chunk) => writer.write(chunk, edit stream.list)
+    :flush => writer.flush(edit stream.list, bytes => stream.sent.extend(bytes))
+    :flush_and_fail => writer.flush(edit stream.list, _ => fail Unsent {}) catch _ {}
+  }
+}
+
+pub fn write_stream(column: Column, actions: [Action]) -> (Fit, Stream) {
+  spec text = text_of(actions)
+  proved require are_compiled(column.tables_used())
+
+  // A writer finds the fit that a ruler does.
+  claim cut_in(result.0) == column.room().cut(characters_of(column.tables_used(), text))
+
+  // The bytes are the kept run and its ellipsis, so nothing that was flushed had to be taken back.
+  claim result.0.kept <= text.size
+    and result.1.sent + result.1.list
+      == text[..result.0.kept]
+        + if result.0.outcome == :truncated { column.ellipsis[..] } else { [] }
+
+  var writer = Writer(column), stream = Stream {}
+  proof settled_stays(column.room(), column.tables_used(), [], [])
+  for at, action in actions {
+    invariant writer.text() == text_of(actions[..at]) and is_in_step(writer, stream)
+    invariant identical(writer.tables_used(), column.tables_used())
+      and writer.room() == column.room()
+      and writer.ellipsis_used() == column.ellipsis
+
+    act(edit writer, action, edit stream)
+  }
+
+  fit = writer.finish(edit stream.list)
+  (fit, stream)
 }

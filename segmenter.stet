@@ -70,6 +70,12 @@ pub fn words(compiled: Tables, text: [u8]) -> List<Word> {
 
 // Truncates a text that's all at hand.
 pub fn truncate(to: Column, text: [u8]) -> List<u8> {
+  spec cut = to.room().cut(characters_of(to.tables_used(), text))
+  claim if tables.are_compiled(to.tables_used()) {
+    0 <= cut.kept <= text.size
+      and result == text[..cut.kept] + if cut.outcome == :truncated { to.ellipsis[..] } else { [] }
+  }
+
   var stream = Writer(to), out = List<u8>()
   stream.write(text, edit out)
   _ = stream.finish(edit out)

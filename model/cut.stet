@@ -92,6 +92,11 @@ pub spec fn Room.settled(self, tables: Tables, text: [u8]) -> Int {
   @settled_at(tables, place_in(tables, text), ended_in(tables, text))
 }
 
+// How many of its bytes a writer has put out, and not taken back.
+pub spec fn Room.written(self, tables: Tables, text: [u8]) -> Int {
+  if @overflows(tables, text) { @settled(tables, text) } else { text.size }
+}
+
 // More text never takes back what's settled, and changes nothing after an overflow.
 pub proof fn settled_stays(room: Room, tables: Tables, text: [u8], more: [u8]) {
   require are_compiled(tables)
