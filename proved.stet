@@ -3,10 +3,12 @@
 
 import ./column { Column, Ruler }
 import ./compiler/syntax
-import ./compiler/tables { Tables, are_compiled }
+import ./compiler/tables { Tables, are_compiled, widest }
 import ./model/boundaries { characters_cover_text, is_chain }
 import ./model/characters { characters_by_rules, characters_follow_rules }
-import ./model/cut { cut_in, cut_is_longest, keeps_longest_run, settled_stays, width_of }
+import ./model/cut {
+  cut_in, cut_is_longest, keeps_longest_run, most_is_settled, settled_stays, width_of,
+}
 import ./model/scan { characters_of, end_of, ended_in, span_of, text_ends, text_goes_on }
 import ./scanner { Character, Segmenter }
 import ./segmenter { compile }
@@ -138,15 +140,30 @@ fn act(edit writer: Writer, action: Action, edit stream: Stream) {
   proved require writer.is_compiled() and is_in_step(writer, stream)
   claim is_in_step(writer, stream)
   claim writer.text() == (old writer).text() + if action is :write(chunk) { chunk } else { [] }
-  claim identical(writer.tables_used(), (old writer).tables_used())
-    and writer.room() == (old writer).room()
-    and writer.ellipsis_used() == (old writer).ellipsis_used()
+  claim writer.is_set_up_as(old writer)
 
   match action {
     :write(chunk) => writer.write(chunk, edit stream.list)
     :flush => writer.flush(edit stream.list, bytes => stream.sent.extend(bytes))
     :flush_and_fail => writer.flush(edit stream.list, _ => fail Unsent {}) catch _ {}
   }
+}
+
+fn act_all(edit writer: Writer, actions: [Action]) -> Stream {
+  proved require writer.is_compiled() and writer.text() == [] and writer.size_written() == 0
+  claim writer.text() == text_of(actions) and is_in_step(writer, result)
+  claim writer.is_set_up_as(old writer)
+
+  var stream = Stream {}
+  proof settled_stays(writer.room(), writer.tables_used(), [], [])
+  for at, action in actions {
+    invariant writer.text() == text_of(actions[..at]) and is_in_step(writer, stream)
+    invariant writer.is_set_up_as(old writer)
+
+    act(edit writer, action, edit stream)
+  }
+
+  stream
 }
 
 pub fn write_stream(column: Column, actions: [Action]) -> (Fit, Stream) {
@@ -162,17 +179,35 @@ pub fn write_stream(column: Column, actions: [Action]) -> (Fit, Stream) {
       == text[..result.0.kept]
         + if result.0.outcome == :truncated { column.ellipsis[..] } else { [] }
 
-  var writer = Writer(column), stream = Stream {}
-  proof settled_stays(column.room(), column.tables_used(), [], [])
-  for at, action in actions {
-    invariant writer.text() == text_of(actions[..at]) and is_in_step(writer, stream)
-    invariant identical(writer.tables_used(), column.tables_used())
-      and writer.room() == column.room()
-      and writer.ellipsis_used() == column.ellipsis
-
-    act(edit writer, action, edit stream)
-  }
-
+  var writer = Writer(column), stream = act_all(edit writer, actions)
   fit = writer.finish(edit stream.list)
   (fit, stream)
+}
+
+// How much a list may hold once it has been flushed.
+pub fn flush_stream(column: Column, actions: [Action]) -> Stream {
+  spec tables = column.tables_used()
+  spec room = column.room()
+  spec text = text_of(actions)
+  spec ended = ended_in(tables, text)
+  proved require are_compiled(tables)
+
+  // If the open character would leave room for the ellipsis at any width, the list has at most the
+  // start of one symbol.
+  claim if width_of(ended) + widest(tables) + room.ellipsis <= room.column { result.list.size <= 2 }
+
+  // It never has any of a character that has ended with room for the ellipsis.
+  claim every count in 0..=ended.size {
+    if width_of(ended[..count]) + room.ellipsis <= room.column {
+      result.list.size <= text.size - end_of(ended[..count])
+    }
+  }
+
+  // After an overflow, it's empty.
+  claim if room.overflows(tables, text) { result.list.is_empty() }
+
+  var writer = Writer(column), stream = act_all(edit writer, actions)
+  writer.flush(edit stream.list, bytes => stream.sent.extend(bytes))
+  proof most_is_settled(room, tables, text)
+  stream
 }

@@ -18,11 +18,7 @@ pub type Writer {
   written: Size = 0,
 }
   claim if @is_compiled() { @written == @room().written(@tables_used(), @text()) }
-  claim every method {
-    identical(@tables_used(), (old self).tables_used())
-      and @room() == (old self).room()
-      and @ellipsis == old @ellipsis
-  }
+  claim every method { @is_set_up_as(old self) }
 
 internal spec fn Writer.tables_used(self) -> Tables { @ruler.tables_used() }
 
@@ -39,6 +35,12 @@ internal spec fn Writer.settled(self) -> Int { @room().settled(@tables_used(), @
 internal spec fn Writer.size_written(self) -> Int { @written }
 
 internal spec fn Writer.ellipsis_used(self) -> [u8] { @ellipsis }
+
+internal spec fn Writer.is_set_up_as(self, other: Writer) -> Bool {
+  identical(@tables_used(), other.tables_used())
+    and @room() == other.room()
+    and @ellipsis == other.ellipsis
+}
 
 pub fn Writer.new(column: Column) -> Writer {
   claim never allocates
@@ -86,7 +88,8 @@ pub fn Writer.has_overflowed(self) -> Bool {
 }
 
 // Moves all that can't be taken back out of the list, and passes it to `send`. With this, the list
-// can be a small buffer in front of a terminal or a socket.
+// can be a small buffer in front of a terminal or a socket. What stays is the column's last few
+// characters, however long they are, or else at most the two bytes of an unfinished symbol.
 pub fn Writer.flush<E>(self, edit out: List<u8>, send: fn([u8]) fails E) fails E {
   require out.size >= @unsettled()
 

@@ -3,7 +3,7 @@
 import ../compiler/tables { Tables, are_compiled, last_step_for, step_for, step_is_sound, widest }
 import ../tally { Fit, Outcome }
 import ../tercet { Symbol }
-import ./boundaries { chain_rises, is_sound, is_sound_in, stays_sound }
+import ./boundaries { chain_rises, is_chain, is_sound, is_sound_in, stays_sound }
 import ./scan {
   Place, Span, characters_of, end_of, ended_in, place_after, place_in, reports, text_ends,
   text_goes_on,
@@ -140,6 +140,29 @@ pub proof fn settled_is_kept(room: Room, tables: Tables, text: [u8]) {
   symbols_settle(room, tables, place, ended, last)
   stays_sound(tables, place, ended, last)
   end_settles(room, tables, place_after(tables, place, last), ended + reports(tables, place, last))
+}
+
+pub proof fn most_is_settled(room: Room, tables: Tables, text: [u8]) {
+  spec ended = ended_in(tables, text)
+  spec settled = room.settled(tables, text)
+
+  require are_compiled(tables)
+
+  claim if width_of(ended) + widest(tables) + room.ellipsis <= room.column {
+    settled >= text.size - 2
+  }
+
+  claim every count in 0..=ended.size {
+    if width_of(ended[..count]) + room.ellipsis <= room.column { end_of(ended[..count]) <= settled }
+  }
+
+  run = room.longest_run(ended)
+  is_sound_in(tables, text)
+  run_is_inside(room, tables, place_in(tables, text), ended)
+  prove is_chain(run)
+  prove every count in 0..=run.size { end_of(ended[..count]) <= end_of(run) } by {
+    chain_rises(run, count)
+  }
 }
 
 proof fn run_is_inside(room: Room, tables: Tables, place: Place, ended: [Span]) {

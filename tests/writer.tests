@@ -1,4 +1,5 @@
 import segmenter { Column, Writer }
+import tasks
 import segmenter/sample
 import segmenter/tercet
 
@@ -73,6 +74,41 @@ test "a long character in the last column is kept whole, or taken back whole" {
   for chunk in encoded(text + more).chunks(7) { writer.write(chunk, edit out) }
   _ = writer.finish(edit out)
   expect out == encoded("| " + expected)
+}
+
+test "a flushed list holds a long character only if it's near the end of the column" {
+  accents = encoded("\u{301}".repeat(1000))
+  (letters, held) = each((8, 0), (9, 2001), (10, 2001), (11, 0))
+  column = Column(tables, 10, encoded("…"))
+  var writer = Writer(column), buffer = List<u8>()
+  writer.write("a".repeat(letters).bytes + accents, edit buffer)
+  writer.flush(edit buffer, _ => {})
+  expect buffer.size == held and writer.unsettled() == held
+}
+
+test "no writer could pass that character on, since later text decides whether it's kept" {
+  text = "a".repeat(9) + "\u{301}".repeat(1000)
+  expect truncated(text, 10, "…") == text
+  expect truncated(text + "\u{fe0f}b", 10, "…") == "a".repeat(8) + "…"
+}
+
+test "a writer and its list need less memory than the text that passes through" {
+  // Each text is about 1 MB. The second overflows, and the third is a single character.
+  (piece, width, expected) =
+    each(("日a", 1 << 20, 1 << 20), ("日a", 3001, 4001), ("\u{301}\u{301}", 10, 1 << 20))
+  (chunk, column) = (encoded(piece.repeat(256)), Column(tables, width, "."))
+  size = tasks.isolated(limits: tasks.Limits { memory: 64 << 10 }, () => {
+    var writer = Writer(column), buffer = List<u8>(), sent = 0
+    for _ in 0..1024 {
+      writer.write(chunk, edit buffer)
+      writer.flush(edit buffer, bytes => sent += bytes.size)
+    }
+
+    _ = writer.finish(edit buffer)
+    sent + buffer.size
+  })
+
+  expect size == expected
 }
 
 test "a character isn't flushed while an accent could make it too wide" {
