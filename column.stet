@@ -1,9 +1,13 @@
 // Works out how much of a text fits in a column, without keeping any of the text.
 
-import ./compiler/tables { Tables, are_compiled, each_state, last_step_for, start_is_sound, widest }
+import ./compiler/tables {
+  State, Tables, are_compiled, is_in_rows, is_reached, last_step_for, reached_state_has_row,
+  start_is_sound, state_of_row, widest,
+}
 import ./model/cut { Room, cut_in, settled_is_kept, settled_stays, width_of }
+import ./model/ellipsis { adds_at_most, is_stable, widths_add_up }
 import ./model/scan {
-  characters_of, ended_in, final_reports, scan_goes_on, text_ends, text_goes_on,
+  Place, characters_of, ended_in, final_reports, scan_goes_on, text_ends, text_goes_on,
 }
 import ./model/symbols { cut_short, leftover, symbols_of, whole_symbols }
 import ./scanner { Segmenter }
@@ -45,16 +49,34 @@ pub fn Column.new(tables: Tables, width: Size, ellipsis: [u8]) -> Column fails U
       }
   }
 
+  claim if succeeds { is_stable(tables, ellipsis, result.room().ellipsis) }
+
   // A trail byte would complete a symbol that was cut short.
   if ellipsis.first() is some(byte) and tercet.is_trail(byte) { fail UnstableEllipsis {} }
 
   ellipsis_width = added_width(Segmenter(tables), ellipsis)
   proof if are_compiled(tables) { start_is_sound(tables) }
-  each_state(tables, state => {
+  for row in 0..tables.state_count() {
+    invariant every done: State {
+      if is_in_rows(tables, done, row) { adds_at_most(tables, done, ellipsis, ellipsis_width) }
+    }
+
+    state = state_of_row(tables, row)
+    prove every done: State {
+      if is_in_rows(tables, done, row + 1) { is_in_rows(tables, done, row) or done == state }
+    }
+
+    proof widths_add_up(tables, Place { state }, symbols_of(ellipsis))
     if added_width(scanner.resume(tables, state), ellipsis) > ellipsis_width {
       fail UnstableEllipsis {}
     }
-  })
+  }
+
+  prove every state: State {
+    if is_reached(tables, state) { adds_at_most(tables, state, ellipsis, ellipsis_width) }
+  } by {
+    reached_state_has_row(tables, state)
+  }
 
   Column { tables, width, ellipsis, ellipsis_width }
 }

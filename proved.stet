@@ -3,15 +3,16 @@
 
 import ./column { Column, Ruler }
 import ./compiler/syntax
-import ./compiler/tables { Tables, are_compiled, widest }
+import ./compiler/tables { Tables, are_compiled, start_is_sound, widest }
 import ./model/boundaries { characters_cover_text, is_chain }
 import ./model/characters { characters_by_rules, characters_follow_rules }
 import ./model/cut {
   cut_in, cut_is_longest, keeps_longest_run, most_is_settled, settled_stays, width_of,
 }
+import ./model/ellipsis { truncated_text_fits }
 import ./model/scan { characters_of, end_of, ended_in, span_of, text_ends, text_goes_on }
 import ./scanner { Character, Segmenter }
-import ./segmenter { compile }
+import ./segmenter { compile, truncate }
 import ./tally { Fit }
 import ./writer { Writer }
 
@@ -210,4 +211,21 @@ pub fn flush_stream(column: Column, actions: [Action]) -> Stream {
   writer.flush(edit stream.list, bytes => stream.sent.extend(bytes))
   proof most_is_settled(room, tables, text)
   stream
+}
+
+pub fn truncate_to_width(tables: Tables, width: Size, ellipsis: [u8], text: [u8]) -> List<u8> {
+  proved require are_compiled(tables)
+
+  // What's written never overflows the column, even if the rules join the ellipsis to the text.
+  claim if succeeds { width_of(characters_of(tables, result)) <= width }
+
+  column = Column(tables, width, ellipsis)
+  proof {
+    characters_cover_text(tables, text)
+    cut_is_longest(column.room(), characters_of(tables, text))
+    truncated_text_fits(column.room(), tables, text, ellipsis)
+    start_is_sound(tables)
+  }
+
+  truncate(column, text)
 }

@@ -85,8 +85,11 @@ pub fn step_at_end(tables: Tables, state: State) -> Step {
 // No character is wider than this.
 pub fn widest(tables: Tables) -> u8 { tables.widest }
 
-pub fn each_state<E>(tables: Tables, visit: fn(State) fails E) fails E {
-  for row in 0..tables.state_count() { visit(u16(row * tables.columns)) }
+pub fn state_of_row(tables: Tables, row: Size) -> State { u16(row * tables.columns) }
+
+// The state is that of one of the first `count` rows.
+pub spec fn is_in_rows(tables: Tables, state: State, count: Int) -> Bool {
+  tables.columns > 0 and state % tables.columns == 0 and state / tables.columns < count
 }
 
 pub spec fn follow_rules(tables: Tables, rules: Rules) -> Bool {

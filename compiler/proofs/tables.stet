@@ -151,3 +151,23 @@ pub proof fn start_is_sound(tables: Tables) {
     step_follows_rules(tables, rules, [], Symbol { code: 0, size: 1 })
   }
 }
+
+pub proof fn reached_state_has_row(tables: Tables, state: State) {
+  require is_reached(tables, state)
+  claim is_in_rows(tables, state, tables.state_count())
+
+  unfold is_reached(tables, state)
+  unfold are_compiled(tables)
+  prove every rules: Rules {
+    every symbols: SymbolList {
+      if follow_rules(tables, rules) and state_after(tables, symbols.items) == state {
+        tables.columns > 0
+          and state % tables.columns == 0
+          and state + tables.columns <= tables.steps.size
+      }
+    }
+  } by {
+    unfold follow_rules(tables, rules)
+    prove are_right_after(tables.classes, tables.steps, rules, symbols.items)
+  }
+}

@@ -1,0 +1,145 @@
+// Why a truncated text is no wider than its column when it's read again, ellipsis and all.
+
+import ../compiler/tables {
+  State, Tables, are_compiled, is_reached, last_step_for, start_is_sound, step_for, step_is_sound,
+}
+import ../tercet { Symbol, damaged }
+import ./cut { Room, width_of }
+import ./scan { Place, characters_of, final_reports }
+import ./symbols { first_symbol, symbols_of }
+
+// The width of the open character and the symbols that follow it, if the text ends there.
+pub spec fn width_from(tables: Tables, state: State, symbols: [Symbol]) -> Int {
+  decreases symbols.size
+
+  step = if symbols.first() is some(first) {
+    step_for(tables, state, first.code)
+  } else {
+    last_step_for(tables, state)
+  }
+
+  width = if step.mark == :continues { 0 } else { Int(step.width) }
+  if symbols.is_empty() { width } else { width + width_from(tables, step.next, symbols[1..]) }
+}
+
+pub spec fn adds_at_most(tables: Tables, state: State, ellipsis: [u8], width: Int) -> Bool {
+  width_from(tables, state, symbols_of(ellipsis)) <= last_step_for(tables, state).width + width
+}
+
+// The ellipsis takes no more than this width after any text.
+pub spec fn is_stable(tables: Tables, ellipsis: [u8], width: Int) -> Bool {
+  opaque
+
+  not starts_with_trail(ellipsis) and every state: State {
+    if is_reached(tables, state) { adds_at_most(tables, state, ellipsis, width) }
+  }
+}
+
+spec fn starts_with_trail(bytes: [u8]) -> Bool { bytes is [0x80..=0xbf, ..] }
+
+pub proof fn truncated_text_fits(room: Room, tables: Tables, text: [u8], ellipsis: [u8]) {
+  spec cut = room.cut(characters_of(tables, text))
+
+  require are_compiled(tables), is_stable(tables, ellipsis, room.ellipsis)
+
+  claim if cut.outcome == :truncated {
+    0 <= cut.kept <= text.size
+      and width_of(characters_of(tables, text[..cut.kept] + ellipsis)) <= cut.width
+  }
+
+  start_is_sound(tables)
+  characters = characters_of(tables, text)
+  run = room.longest_run(characters)
+  prove run == characters[..run.size]
+  if run.is_empty() {
+    unfold is_stable(tables, ellipsis, room.ellipsis)
+    prove text[..0] + ellipsis == ellipsis
+  } else {
+    run_fits(tables, Place {}, text, run.size, ellipsis, room.ellipsis)
+  }
+
+  if cut.outcome == :truncated {
+    widths_add_up(tables, Place {}, symbols_of(text[..cut.kept] + ellipsis))
+  }
+}
+
+pub proof fn widths_add_up(tables: Tables, place: Place, symbols: [Symbol]) {
+  decreases symbols.size
+  claim width_of(final_reports(tables, place, symbols)) == width_from(tables, place.state, symbols)
+
+  if symbols.first() is some(first) {
+    first_report(tables, place, first, symbols[1..])
+    widths_add_up(tables, place.after(tables, first), symbols[1..])
+  }
+}
+
+proof fn first_report(tables: Tables, place: Place, first: Symbol, rest: [Symbol]) {
+  claim final_reports(tables, place, [first] + rest)
+    == place.ended_by(step_for(tables, place.state, first.code))
+      + final_reports(tables, place.after(tables, first), rest)
+}
+
+// The first symbol of a text that has ended.
+spec fn head_of(text: [u8]) -> Symbol {
+  first_symbol(text) else Symbol { code: damaged, size: if text.size == 2 { 2 } else { 1 } }
+}
+
+proof fn head_comes_first(text: [u8]) {
+  spec head = head_of(text)
+
+  require not text.is_empty()
+
+  claim head.size <= text.size and symbols_of(text) == [head] + symbols_of(text[head.size..])
+}
+
+// Even a damaged symbol reads the same before the ellipsis as it did in the text.
+proof fn head_stays(text: [u8], kept: Int, ellipsis: [u8]) {
+  require head_of(text).size <= kept <= text.size, not starts_with_trail(ellipsis)
+  claim head_of(text[..kept] + ellipsis) == head_of(text)
+
+  unfold first_symbol(text)
+  unfold first_symbol(text[..kept] + ellipsis)
+}
+
+proof fn run_fits(
+  tables: Tables,
+  place: Place,
+  text: [u8],
+  count: Int,
+  ellipsis: [u8],
+  width: Int,
+) {
+  spec spans = final_reports(tables, place, symbols_of(text))
+  spec kept = spans[count - 1].end - place.end
+
+  require is_reached(tables, place.state),
+    is_stable(tables, ellipsis, width),
+    1 <= count <= spans.size
+  decreases text.size
+
+  claim 0 <= kept <= text.size
+    and width_from(tables, place.state, symbols_of(text[..kept] + ellipsis))
+      <= width_of(spans[..count]) + width
+
+  unfold is_stable(tables, ellipsis, width)
+  prove adds_at_most(tables, place.state, ellipsis, width)
+  prove text[..0] + ellipsis == ellipsis
+  if not text.is_empty() {
+    head = head_of(text)
+    rest = text[head.size..]
+    ended = place.ended_by(step_for(tables, place.state, head.code))
+    head_comes_first(text)
+    first_report(tables, place, head, symbols_of(rest))
+    step_is_sound(tables, place.state, head)
+    if count > ended.size {
+      next = place.after(tables, head)
+      later = final_reports(tables, next, symbols_of(rest))
+      run_fits(tables, next, rest, count - ended.size, ellipsis, width)
+      prove spans[..count] == ended + later[..count - ended.size]
+      prove kept == head.size + later[count - ended.size - 1].end - next.end
+      head_stays(text, kept, ellipsis)
+      head_comes_first(text[..kept] + ellipsis)
+      prove (text[..kept] + ellipsis)[head.size..] == rest[..kept - head.size] + ellipsis
+    }
+  }
+}
