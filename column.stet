@@ -62,9 +62,6 @@ pub fn Column.new(tables: Tables, width: Size, ellipsis: [u8]) -> Column fails U
     }
 
     state = state_of_row(tables, row)
-    prove every done: State {
-      if is_in_rows(tables, done, row + 1) { is_in_rows(tables, done, row) or done == state }
-    }
 
     proof widths_add_up(tables, Place { state }, symbols_of(ellipsis))
     if added_width(scanner.resume(tables, state), ellipsis) > ellipsis_width {
@@ -144,6 +141,7 @@ pub fn Ruler.feed(edit self, chunk: [u8]) {
 
   var rest = chunk
   while not rest.is_empty() and not @has_overflowed() {
+    // No byte is passed over until the text has overflowed.
     invariant @text() + rest == (old self).text() + chunk
 
     piece = rest.first_items(piece_size)

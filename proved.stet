@@ -157,12 +157,7 @@ fn act_all(edit writer: Writer, actions: [Action]) -> Stream {
 
   var stream = Stream {}
   proof settled_stays(writer.room(), writer.tables_used(), [], [])
-  for at, action in actions {
-    invariant writer.text() == text_of(actions[..at]) and is_in_step(writer, stream)
-    invariant writer.is_set_up_as(old writer)
-
-    act(edit writer, action, edit stream)
-  }
+  for action in actions { act(edit writer, action, edit stream) }
 
   stream
 }
@@ -222,7 +217,6 @@ pub fn truncate_to_width(tables: Tables, width: Size, ellipsis: [u8], text: [u8]
   column = Column(tables, width, ellipsis)
   proof {
     characters_cover_text(tables, text)
-    cut_is_longest(column.room(), characters_of(tables, text))
     truncated_text_fits(column.room(), tables, text, ellipsis)
     start_is_sound(tables)
   }

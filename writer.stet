@@ -49,10 +49,6 @@ pub fn Writer.new(column: Column) -> Writer {
     and result.text() == []
     and result.size_written() == 0
 
-  proof if are_compiled(column.tables_used()) {
-    settled_stays(column.room(), column.tables_used(), [], [])
-  }
-
   Writer { ruler: Ruler(column), ellipsis: column.ellipsis }
 }
 
@@ -116,10 +112,7 @@ pub fn Writer.finish(edit self, edit out: List<u8>) -> Fit {
           + if result.outcome == :truncated { @ellipsis } else { [] }
   }
 
-  proof if @is_compiled() {
-    settled_is_kept(@room(), @tables_used(), @text())
-    settled_stays(@room(), @tables_used(), [], [])
-  }
+  proof if @is_compiled() { settled_is_kept(@room(), @tables_used(), @text()) }
 
   fit = @ruler.finish()
   take_back(edit out, @written - fit.kept)

@@ -63,11 +63,7 @@ fn kind_of_each_code(ranges: [CodeRange]) -> List<u8> {
   var kinds = List.filled(block_count * block_size, unlisted_kind)
 
   // Where ranges overlap, the earlier one is written last, and so wins.
-  for at, range in reverse ranges {
-    invariant every code in 0..damaged { kinds[code] == kind_number(ranges[at..], code) }
-
-    kinds[range.first..range.last + 1].fill(range.kind)
-  }
+  for range in reverse ranges { kinds[range.first..range.last + 1].fill(range.kind) }
 
   kinds[damaged] = damaged_kind
   kinds

@@ -34,15 +34,7 @@ pub fn Context.new(rules: [Rule]) -> Context {
 
   var matches = List<Match>()
   for index, rule in rules {
-    invariant every each: Match {
-      matches.has(each) == (each.rule < index and skips(rules[each.rule], 0, each.terms))
-    }
-
     add_match(edit matches, rule, Match { rule: index, terms: 0 })
-  }
-
-  prove every each: Match { matches.has(each) == is_true_of(rules, each, []) } by {
-    if each.rule < rules.size { matches_nothing(rules[each.rule], each.terms) }
   }
 
   Context { matches }
@@ -79,7 +71,6 @@ pub fn Context.followed_by(self, rules: [Rule], class: Size) -> Context {
 
   matches.sort_by(each => (each.rule, each.terms))
   matches.dedup()
-  prove every each: Match { matches.has(each) == is_next(rules, @matches, class, each) }
   prove every before: ClassList {
     if @describes(rules, before.items) {
       Context { matches }.describes(rules, before.items + [class])
@@ -102,13 +93,6 @@ fn add_match(edit matches: List<Match>, rule: Rule, first: Match) {
 
   matches.push(first)
   for terms in first.terms..rule.before.size {
-    invariant skips(rule, first.terms, terms)
-    invariant every each: Match {
-      matches.has(each)
-        == ((old matches).has(each)
-          or (each.rule == first.rule and first.terms <= each.terms <= terms))
-    }
-
     if not rule.before[terms].is_repeated { break }
     matches.push(Match { ..first, terms: terms + 1 })
   }

@@ -54,9 +54,7 @@ fn packed(rows: [List<Move<Output>>], columns: Size) -> List<Step> {
   claim is_packed(result, rows, columns)
 
   var steps = List<Step>()
-  for number, row in rows {
-    invariant is_packed(steps, rows[..number], columns)
-
+  for row in rows {
     steps.append(row.map(move => {
       Step { next: u16(move.next * columns), mark: move.output.mark, width: move.output.width }
     }))

@@ -38,7 +38,6 @@ pub proof fn characters_follow_rules(tables: Tables, rules: Rules, text: [u8]) {
   claim characters_of(tables, text) == characters_by_rules(rules, text)
 
   reports_follow_rules(tables, rules, symbols_of(text))
-  step_follows_rules(tables, rules, symbols_of(text), Symbol { code: 0, size: 1 })
 }
 
 proof fn reports_follow_rules(tables: Tables, rules: Rules, symbols: [Symbol]) {

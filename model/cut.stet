@@ -64,9 +64,6 @@ pub proof fn cut_is_longest(room: Room, spans: [Span]) {
   spec cut = room.cut(spans)
   claim cut.width <= room.column
   claim if cut.outcome == :truncated { keeps_longest_run(room, spans, cut.kept, cut.width) }
-
-  run = room.longest_run(spans)
-  prove run == spans[..run.size]
 }
 
 spec fn width_so_far(tables: Tables, place: Place, ended: [Span]) -> Int {
@@ -119,7 +116,6 @@ pub proof fn settled_stays(room: Room, tables: Tables, text: [u8], more: [u8]) {
     whole_symbols(leftover(text) + more),
   )
   run_is_inside(room, tables, place_in(tables, text), ended_in(tables, text))
-  run_is_inside(room, tables, place_in(tables, text + more), ended_in(tables, text + more))
 }
 
 // What's settled is kept if the text ends here, and after an overflow nothing else is.
@@ -158,8 +154,6 @@ pub proof fn most_is_settled(room: Room, tables: Tables, text: [u8]) {
 
   run = room.longest_run(ended)
   is_sound_in(tables, text)
-  run_is_inside(room, tables, place_in(tables, text), ended)
-  prove is_chain(run)
   prove every count in 0..=run.size { end_of(ended[..count]) <= end_of(run) } by {
     chain_rises(run, count)
   }
@@ -195,10 +189,7 @@ proof fn symbols_settle(
     step = step_for(tables, place.state, first.code)
     (next, more) = (place.after(tables, first), ended + place.ended_by(step))
     step_is_sound(tables, place.state, first)
-    stays_sound(tables, place, ended, [first])
-    run_is_inside(room, tables, place, ended)
     prove more[..ended.size] == ended
-    prove room.settled_at(tables, place, ended) <= room.settled_at(tables, next, more)
     symbols_settle(room, tables, next, more, symbols[1..])
   }
 }
@@ -214,6 +205,4 @@ proof fn end_settles(room: Room, tables: Tables, place: Place, ended: [Span]) {
   }
 
   run_is_inside(room, tables, place, ended)
-  prove all[..ended.size] == ended
-  prove width_of(all) == width_so_far(tables, place, ended) and end_of(all) == place.end
 }

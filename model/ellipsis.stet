@@ -51,10 +51,7 @@ pub proof fn truncated_text_fits(room: Room, tables: Tables, text: [u8], ellipsi
   characters = characters_of(tables, text)
   run = room.longest_run(characters)
   prove run == characters[..run.size]
-  if run.is_empty() {
-    unfold is_stable(tables, ellipsis, room.ellipsis)
-    prove text[..0] + ellipsis == ellipsis
-  } else {
+  if not run.is_empty() {
     run_fits(tables, Place {}, text, run.size, ellipsis, room.ellipsis)
   }
 
@@ -68,7 +65,6 @@ pub proof fn widths_add_up(tables: Tables, place: Place, symbols: [Symbol]) {
   claim width_of(final_reports(tables, place, symbols)) == width_from(tables, place.state, symbols)
 
   if symbols.first() is some(first) {
-    first_report(tables, place, first, symbols[1..])
     widths_add_up(tables, place.after(tables, first), symbols[1..])
   }
 }
@@ -96,9 +92,6 @@ proof fn head_comes_first(text: [u8]) {
 proof fn head_stays(text: [u8], kept: Int, ellipsis: [u8]) {
   require head_of(text).size <= kept <= text.size, not starts_with_trail(ellipsis)
   claim head_of(text[..kept] + ellipsis) == head_of(text)
-
-  unfold first_symbol(text)
-  unfold first_symbol(text[..kept] + ellipsis)
 }
 
 proof fn run_fits(

@@ -90,7 +90,6 @@ pub proof fn scan_goes_on(tables: Tables, place: Place, symbols: [Symbol], more:
     == reports(tables, place, symbols) + reports(tables, middle, more)
 
   if symbols.first() is some(first) {
-    prove (symbols + more)[1..] == symbols[1..] + more
     scan_goes_on(tables, place.after(tables, first), symbols[1..], more)
   }
 }

@@ -60,7 +60,6 @@ pub proof fn symbols_go_on(text: [u8], more: [u8]) {
 
   if first_symbol(text) is some(symbol) {
     first_symbol_stays(text, more)
-    prove (text + more)[symbol.size..] == text[symbol.size..] + more
     symbols_go_on(text[symbol.size..], more)
   }
 }

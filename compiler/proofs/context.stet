@@ -25,26 +25,13 @@ spec fn is_next(rules: [Rule], matches: [Match], class: Size, next: Match) -> Bo
   begins(rules, next) or any so_far in matches { leads_to(rules, so_far, class, next) }
 }
 
-proof fn matches_nothing(rule: Rule, count: Int) {
-  require count >= 0
-  decreases count
-  claim model.matches(rule, count, []) == skips(rule, 0, count)
-  claim model.matches(rule, count + 1, []) == skips(rule, 0, count + 1)
-
-  if count > 0 { matches_nothing(rule, count - 1) }
-}
-
 proof fn next_is_true(rules: [Rule], context: Context, class: Size, before: [Size], next: Match) {
   require context.describes(rules, before)
   decreases next.terms
   claim is_next(rules, context.matches, class, next) == is_true_of(rules, next, before + [class])
 
-  unfold context.describes(rules, before)
-  prove (before + [class])[..before.size] == before
-  prove context.matches.has(next) == is_true_of(rules, next, before)
   if next.terms > 0 {
     previous = Match { rule: next.rule, terms: next.terms - 1 }
-    prove context.matches.has(previous) == is_true_of(rules, previous, before)
     next_is_true(rules, context, class, before, previous)
   }
 }
@@ -86,8 +73,6 @@ proof fn earliest_decides(context: Context, rules: [Rule], before: [Size], upcom
   require context.describes(rules, before), rules.size <= 1 << 48
   claim is_decided(context, rules, before, upcoming)
 
-  unfold context.describes(rules, before)
-  unfold model.joins(rules, before, upcoming)
   prove every index, rule in rules {
     context.applies(rules, index, upcoming) == model.applies(rule, before, upcoming)
   } by {

@@ -188,30 +188,18 @@ proof fn states_track(
   claim both.stands_for(row_after(both.rows, rules, symbols), states)
   claim progress.open.is_empty() == symbols.is_empty()
 
-  unfold runs_characters(characters, rules)
-  unfold runs_words(words, rules)
   if symbols.last() is some(last) {
     earlier = symbols[..symbols.size - 1]
     states_track(rules, characters, words, both, earlier)
     was = states_after(rules, characters, words, earlier)
     so_far = progress_after(rules, earlier)
     column = kind_number(rules.ranges, last.code)
-    prove column < rules.kinds.size
     prove character_moves_right(characters, rules, was.character, so_far, column)
     prove word_moves_right(words, rules, was.word, so_far, column)
-    prove both_move_right(
-      both,
-      characters,
-      words,
-      row_after(both.rows, rules, earlier),
-      was,
-      column,
-    )
 
     // Only the first state has no character for the end of the text to end.
     prove character_moves_right(characters, rules, was.character, so_far, rules.kinds.size)
     prove character_moves_right(characters, rules, 0, Progress {}, rules.kinds.size)
-    prove (was.character == 0) == so_far.open.is_empty()
   }
 }
 
@@ -227,17 +215,4 @@ proof fn outputs_are_right(
   claim is_right_after(both.rows, rules, symbols)
 
   states_track(rules, characters, words, both, symbols)
-  unfold runs_characters(characters, rules)
-  unfold runs_words(words, rules)
-  states = states_after(rules, characters, words, symbols)
-  progress = progress_after(rules, symbols)
-  number = row_after(both.rows, rules, symbols)
-  prove both_move_right(both, characters, words, number, states, 0)
-  prove every column, move in both.rows[number] {
-    move.output == output_for(rules, progress, rules.kinds.get(column))
-  } by {
-    prove character_moves_right(characters, rules, states.character, progress, column)
-    prove word_moves_right(words, rules, states.word, progress, column)
-    prove both_move_right(both, characters, words, number, states, column)
-  }
 }

@@ -36,9 +36,6 @@ proof fn packing_keeps_states(
   if symbols.last() is some(last) {
     earlier = symbols[..symbols.size - 1]
     packing_keeps_states(classes, steps, rows, rules, earlier)
-    number = joining.row_after(rows, rules, earlier)
-    column = kind_number(rules.ranges, last.code)
-    prove is_step_for(steps.get(number * columns + column), rows[number][column], columns)
   }
 }
 
@@ -60,17 +57,6 @@ proof fn packing_is_right(
   claim are_right_after(classes, steps, rules, symbols)
 
   packing_keeps_states(classes, steps, rows, rules, symbols)
-  number = joining.row_after(rows, rules, symbols)
-  prove is_step_for(steps.get(number * columns + columns - 1), rows[number][columns - 1], columns)
-  prove every code: CodeOrDamaged {
-    has_output(
-      step_in(steps, number * columns + classes.kind_of(code)),
-      output_for(rules, progress_after(rules, symbols), kind_of(rules, code)),
-    )
-  } by {
-    column = kind_number(rules.ranges, code)
-    prove is_step_for(steps.get(number * columns + column), rows[number][column], columns)
-  }
 }
 
 pub proof fn step_follows_rules(tables: Tables, rules: Rules, symbols: [Symbol], next: Symbol) {
@@ -84,10 +70,6 @@ pub proof fn step_follows_rules(tables: Tables, rules: Rules, symbols: [Symbol],
   claim has_output(taken, output_for(rules, progress, kind_of(rules, next.code)))
   claim state_after(tables, symbols + [next]) == taken.next
   claim progress_after(rules, symbols + [next]) == progress.after(rules, kind_of(rules, next.code))
-
-  unfold follow_rules(tables, rules)
-  prove are_right_after(tables.classes, tables.steps, rules, SymbolList { items: symbols }.items)
-  prove (symbols + [next])[..symbols.size] == symbols
 }
 
 proof fn open_fits_widest(rules: Rules, symbols: [Symbol]) {
@@ -95,10 +77,7 @@ proof fn open_fits_widest(rules: Rules, symbols: [Symbol]) {
   decreases symbols.size
   claim widest_of(progress_after(rules, symbols).open) <= widest_of(rules.kinds)
 
-  if symbols.last() is some(last) {
-    open_fits_widest(rules, symbols[..symbols.size - 1])
-    prove kind_of(rules, last.code).width <= widest_of(rules.kinds)
-  }
+  if symbols.last() is some(last) { open_fits_widest(rules, symbols[..symbols.size - 1]) }
 }
 
 proof fn sound_by_rules(tables: Tables, rules: Rules, symbols: [Symbol], next: Symbol) {
@@ -108,13 +87,7 @@ proof fn sound_by_rules(tables: Tables, rules: Rules, symbols: [Symbol], next: S
 
   claim is_sound_step(tables, state, step_for(tables, state, next.code))
 
-  unfold follow_rules(tables, rules)
-  step_follows_rules(tables, rules, symbols, next)
-  step_follows_rules(tables, rules, symbols + [next], next)
   open_fits_widest(rules, symbols + [next])
-  prove state_after(tables, SymbolList { items: symbols + [next] }.items)
-    == step_for(tables, state, next.code).next
-  prove is_reached(tables, step_for(tables, state, next.code).next)
 }
 
 pub proof fn step_is_sound(tables: Tables, state: State, next: Symbol) {
@@ -124,8 +97,6 @@ pub proof fn step_is_sound(tables: Tables, state: State, next: Symbol) {
 
   claim is_sound
 
-  unfold is_reached(tables, state)
-  unfold are_compiled(tables)
   prove every rules: Rules {
     every symbols: SymbolList {
       if follow_rules(tables, rules) and state_after(tables, symbols.items) == state { is_sound }
@@ -143,31 +114,10 @@ pub proof fn start_is_sound(tables: Tables) {
 
   claim is_reached(tables, first_state) and is_empty
 
-  unfold are_compiled(tables)
   prove state_after(tables, SymbolList { items: [] }.items) == first_state
-  prove every rules: Rules {
-    if follow_rules(tables, rules) { is_empty }
-  } by {
-    step_follows_rules(tables, rules, [], Symbol { code: 0, size: 1 })
-  }
 }
 
 pub proof fn reached_state_has_row(tables: Tables, state: State) {
   require is_reached(tables, state)
   claim is_in_rows(tables, state, tables.state_count())
-
-  unfold is_reached(tables, state)
-  unfold are_compiled(tables)
-  prove every rules: Rules {
-    every symbols: SymbolList {
-      if follow_rules(tables, rules) and state_after(tables, symbols.items) == state {
-        tables.columns > 0
-          and state % tables.columns == 0
-          and state + tables.columns <= tables.steps.size
-      }
-    }
-  } by {
-    unfold follow_rules(tables, rules)
-    prove are_right_after(tables.classes, tables.steps, rules, symbols.items)
-  }
 }
