@@ -94,7 +94,7 @@ pub spec fn follow_rules(tables: Tables, rules: Rules) -> Bool {
   opaque
 
   has_every_kind(rules)
-    and tables.widest == widest_of(rules.kinds)
+    and widest(tables) == widest_of(rules.kinds)
     and tables.columns == rules.kinds.size + 1
     and every symbols: SymbolList {
       are_right_after(tables.classes, tables.steps, rules, symbols.items)
