@@ -49,8 +49,8 @@ pub spec fn is_right_after(rows: [List<Move<Output>>], rules: Rules, symbols: [S
 // Each machine has a column for each kind, and a last one for the end of the text. Returns none if
 // the rules need too many states.
 pub fn compile(rules: Rules) -> Machine<Both, Output>? {
-  proved require has_every_kind(rules)
-  claim if result is some(both) {
+  // This isn't a `proved require`, which would make each importing program prove it again.
+  claim if has_every_kind(rules) and result is some(both) {
     is_closed(both.rows, rules.kinds.size + 1, both.rows.size)
       and every symbols: SymbolList { is_right_after(both.rows, rules, symbols.items) }
   }
@@ -58,7 +58,9 @@ pub fn compile(rules: Rules) -> Machine<Both, Output>? {
   characters = try character_machine(rules)
   words = try word_machine(rules)
   both = try combined_machine(characters, words, rules.kinds.size + 1)
-  prove every symbols: SymbolList { is_right_after(both.rows, rules, symbols.items) } by {
+  prove every symbols: SymbolList {
+    if has_every_kind(rules) { is_right_after(both.rows, rules, symbols.items) }
+  } by {
     outputs_are_right(rules, characters, words, both, symbols.items)
   }
 
