@@ -4,7 +4,7 @@
 import ./column { Column, Ruler }
 import ./compiler/syntax
 import ./compiler/tables { Tables, are_compiled, start_is_sound, widest }
-import ./model/boundaries { characters_cover_text, is_chain }
+import ./model/boundaries { characters_cover_text, is_chain, nothing_is_withdrawn }
 import ./model/characters { characters_by_rules, characters_follow_rules }
 import ./model/cut {
   cut_in, cut_is_longest, keeps_longest_run, most_is_settled, settled_stays, width_of,
@@ -21,16 +21,13 @@ spec fn whole_text(chunks: [List<u8>]) -> [u8] {
   whole_text(chunks[..chunks.size - 1]) + last
 }
 
-pub fn segment_chunks(tables: Tables, chunks: [List<u8>]) -> List<Character> {
-  // The reports are the plain loop's, so the chunks make no difference.
-  claim result.map(span_of) == characters_of(tables, whole_text(chunks))
+fn feed_all(edit segmenter: Segmenter, chunks: [List<u8>]) -> List<Character> {
+  spec tables = (old segmenter).tables_used()
+  proved require segmenter.has_read([])
+  claim identical(segmenter.tables_used(), tables) and segmenter.has_read(whole_text(chunks))
+  claim result.map(span_of) == ended_in(tables, whole_text(chunks))
 
-  // Each byte is in exactly one character.
-  claim if are_compiled(tables) {
-    is_chain(result.map(span_of)) and end_of(result.map(span_of)) == whole_text(chunks).size
-  }
-
-  var segmenter = Segmenter(tables), found = List<Character>()
+  var found = List<Character>()
   for at, chunk in chunks {
     spec text = whole_text(chunks[..at])
 
@@ -44,10 +41,45 @@ pub fn segment_chunks(tables: Tables, chunks: [List<u8>]) -> List<Character> {
     })
   }
 
+  found
+}
+
+pub fn reports_so_far(tables: Tables, chunks: [List<u8>], _more: [u8]) -> List<Character> {
+  // Each character that has ended is reported, and stands whatever text comes next.
+  claim result.map(span_of) == ended_in(tables, whole_text(chunks))
+  claim result.map(span_of).is_prefix_of(characters_of(tables, whole_text(chunks) + _more))
+
+  proof nothing_is_withdrawn(tables, whole_text(chunks), _more)
+  var segmenter = Segmenter(tables)
+  feed_all(edit segmenter, chunks)
+}
+
+pub fn segment_chunks(tables: Tables, chunks: [List<u8>]) -> List<Character> {
+  // The reports are the plain loop's, so the chunks make no difference.
+  claim result.map(span_of) == characters_of(tables, whole_text(chunks))
+
+  // Each byte is in exactly one character.
+  claim if are_compiled(tables) {
+    is_chain(result.map(span_of)) and end_of(result.map(span_of)) == whole_text(chunks).size
+  }
+
+  var segmenter = Segmenter(tables), found = feed_all(edit segmenter, chunks)
   proof if are_compiled(tables) { characters_cover_text(tables, whole_text(chunks)) }
   proof text_ends(tables, whole_text(chunks))
   segmenter.finish(character => found.push(character))
   found
+}
+
+pub data Refused {}
+
+pub fn feed_until(edit segmenter: Segmenter, chunk: [u8], refused_start: Size) {
+  // A chunk whose report failed counts as not fed.
+  claim if fails {
+    segmenter.place() == (old segmenter).place()
+      and segmenter.pending() == (old segmenter).pending()
+  }
+
+  segmenter.feed(chunk, character => if character.start == refused_start { fail Refused {} })
 }
 
 pub fn compile_and_segment(source: Str, chunks: [List<u8>]) -> List<Character> {
@@ -128,8 +160,6 @@ spec fn text_of(actions: [Action]) -> [u8] {
 // What has been flushed, and the list in front of it.
 pub data Stream { sent: List<u8> = [], list: List<u8> = [] }
 
-data Unsent {}
-
 // No byte is lost or repeated, and only settled ones have been sent. So the list is as long as each
 // of the writer's calls requires.
 spec fn is_in_step(writer: Writer, stream: Stream) -> Bool {
@@ -146,7 +176,7 @@ fn act(edit writer: Writer, action: Action, edit stream: Stream) {
   match action {
     :write(chunk) => writer.write(chunk, edit stream.list)
     :flush => writer.flush(edit stream.list, bytes => stream.sent.extend(bytes))
-    :flush_and_fail => writer.flush(edit stream.list, _ => fail Unsent {}) catch _ {}
+    :flush_and_fail => writer.flush(edit stream.list, _ => fail Refused {}) catch _ {}
   }
 }
 
@@ -213,6 +243,7 @@ pub fn truncate_to_width(tables: Tables, width: Size, ellipsis: [u8], text: [u8]
 
   // What's written never overflows the column, even if the rules join the ellipsis to the text.
   claim if succeeds { width_of(characters_of(tables, result)) <= width }
+  claim if succeeds and width_of(characters_of(tables, text)) <= width { result == text }
 
   column = Column(tables, width, ellipsis)
   proof {
