@@ -5,7 +5,8 @@
   on until it's known whether the text overflows, and it may carry any number of accents. No writer
   can do that with a fixed buffer and an output that only grows. Here the writer keeps no text: it
   appends to the caller's list, and takes back the end of it if the text overflows. So no length of
-  character is refused, but the caller's list has to hold those last few characters.
+  character is refused, but the caller's list has to hold those last few characters, which can be
+  megabytes. Only refusing or cutting a long character would limit that.
 - **What if even the ellipsis doesn't fit?** Text that fits the column is written whole. Other text
   is written as nothing at all, and reported as truncated.
 - **What is an accent?** Whatever the rules join to a letter. The package doesn't overrule them,
@@ -22,6 +23,8 @@
    that fits with the ellipsis, and what's written is never wider than the column.
 5. Truncation never separates a letter from its accents.
 6. The segmenter and the writer use no more memory for a long text than for a short one.
+7. Once I've flushed, my list holds only the characters at the end of the column that may yet give
+   way to the ellipsis, and the start of an unfinished symbol. A `send` that fails loses nothing.
 
 ## Other rules that a user would notice
 - The ellipsis is counted at the width that it has alone, even where the rules would join it to the
@@ -32,4 +35,6 @@
   and no words.
 - After `finish`, a segmenter, a ruler or a writer is ready for another text, and offsets start at 0.
 - If a segmenter's `report` fails, the whole chunk counts as not fed. Feeding it again repeats that
-  chunk's earlier reports.
+  chunk's earlier reports. A `finish` whose report fails can be called again in the same way.
+- A writer takes it that the open character could grow as wide as the widest class. So one very wide
+  class makes it hold back more of the column.

@@ -53,6 +53,12 @@ if the text overflows, so leave the end of the list alone until `finish`. To str
 `writer.flush(edit out, bytes => …)` after each write, which moves out all that is final, and send
 what's left in the list after `finish`. You can stop writing once `writer.has_overflowed()`.
 
+After a flush, the list has at most two bytes, until the text comes near the end of the column. From
+there it holds the last few characters, **however many bytes they have,** until the text overflows or
+ends. With the sample's rules, a column of 10 and the ellipsis "…", nine letters and a million accents
+leave 2,000,001 bytes, since later text decides whether the ninth letter is kept. If you can't trust
+the text, set your own limit on `writer.unsettled()`.
+
 ## The encoding
 Text is in Tercet, an invented encoding. It agrees with ASCII, but it isn't UTF-8.
 
@@ -98,24 +104,53 @@ bench/main.stet measured these on one core of a Xeon server. The process stayed 
 | MB segmented in a second | 510 | 400 | 690 | 260 | 110 |
 
 ## What's proved
-- Whatever the chunks and the tables, the first character that's reported begins at 0, and each later
-  one begins where the last ended. So no report goes back over an earlier one.
-- Of the rules that were found to match before a gap, the earliest that also matches after it
-  decides. Finding them, matching a term to a class and building the tables are only tested.
-- Given the characters' ends and widths, text that fits is kept whole. Other text is cut at the end of
-  a character, and keeps the longest run that fits with the ellipsis, or nothing if the ellipsis is
-  too wide. The width that results is never more than the column's. Finding the characters, stopping
-  early and copying the bytes are only tested.
+model/ has the definitions above in a plain form, and proved.stet has the claims that compare the
+real calls with them. They hold for any rules that compile, any text, and any way of cutting it into
+chunks.
+
+Characters and words:
+- The characters that are reported, their widths and their word starts are what the classes and rules
+  say. Where two rules apply, or two lines list a code, the earlier wins. This covers the decoder,
+  the class table, the minimized and packed machine, and the tuned loop. It starts from the rules as
+  they were parsed.
+- So chunks make no difference, and what has been reported stands however the text goes on.
+- Each byte is in exactly one character, and no character is empty.
+- If `report` fails, the segmenter is left as it was before the call.
+
+Truncation, by a ruler, a writer or `truncate`:
+- Text that fits is kept whole. Other text is cut at the end of a character, and keeps the longest
+  run that fits with the ellipsis, or nothing if the ellipsis is too wide.
+- The result is never wider than the column, even when it's segmented again with its ellipsis.
+- What a ruler has settled never goes back, and is always kept. An overflow is final.
+- What a writer has flushed, followed by what's in its list after `finish`, is exactly the kept run
+  and its ellipsis. That holds whenever you flush, and if a `send` fails.
+
+Memory:
+- A ruler, and the segmenter in it, never allocate as they're fed or finished. Nor does making a
+  writer.
+- A flushed list has none of a character that has ended with room for the ellipsis after it. It has
+  at most two bytes while the open character would leave that room even at the rules' greatest
+  width, and it's empty after an overflow. Nothing limits the bytes of the characters in between.
+
+The encoding:
 - Each code that `tercet.put` writes reads back. Damage never swallows the start of the next symbol,
   and a symbol that has been read reads the same once more bytes have arrived.
-- A ruler, and the segmenter in it, never allocate as they're fed or finished.
+
+The proofs are about calls that return. Indexes and sums outside tercet.stet are checked at run time,
+and so is that a writer's list still has as many bytes as it may take back. What's passed to `report`
+and `send` is proved for the closures in this package, which collect or count it, or fail.
 
 ## What's only tested
-The package is compared with a slow, plain segmenter on rules, texts and chunks that are drawn at
-random, with damaged text among them. That tests that the boundaries and widths are what the rules
-say, that chunks make no difference, that nothing reported or flushed is contradicted by later text,
-and that a writer's output is right and fits. Other tests check that letters keep their accents, and
-that a flushed list stays small over 4 GiB of text.
+- Reading the rules from text.
+- That `compile` and `Column` accept what they should, since the proofs would let them refuse
+  anything. The limits on kinds, steps and explored states are tried at their edges.
+- That `words` puts characters together into words, and adds up their widths.
+- `from_text` and `to_text_lossy`.
+- That no call panics, and that each one ends.
+- That a writer needs no memory but the caller's list. A test streams text under a memory limit, and
+  a script streams 4 GiB.
+- That the sample's rules join accents to their letters.
 
-Indexes and sums outside tercet.stet are checked at run time, and so is that a writer's list still
-has as many bytes as it may take back.
+The whole package is also compared with a slow, plain segmenter that shares nothing with it or with
+model/. The rules, texts and chunks are drawn at random, with widths up to 255, damaged text, and
+sends that fail.
