@@ -186,7 +186,6 @@ fn act_all(edit writer: Writer, actions: [Action]) -> Stream {
   claim writer.is_set_up_as(old writer)
 
   var stream = Stream {}
-  proof settled_stays(writer.room(), writer.tables_used(), [], [])
   for action in actions { act(edit writer, action, edit stream) }
 
   stream

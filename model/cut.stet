@@ -189,7 +189,6 @@ proof fn symbols_settle(
     step = step_for(tables, place.state, first.code)
     (next, more) = (place.after(tables, first), ended + place.ended_by(step))
     step_is_sound(tables, place.state, first)
-    prove more[..ended.size] == ended
     symbols_settle(room, tables, next, more, symbols[1..])
   }
 }
