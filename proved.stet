@@ -82,6 +82,16 @@ pub fn feed_until(edit segmenter: Segmenter, chunk: [u8], refused_start: Size) {
   segmenter.feed(chunk, character => if character.start == refused_start { fail Refused {} })
 }
 
+pub fn finish_until(edit segmenter: Segmenter, refused_start: Size) {
+  // Nor does a text whose last report failed count as finished.
+  claim if fails {
+    segmenter.place() == (old segmenter).place()
+      and segmenter.pending() == (old segmenter).pending()
+  }
+
+  segmenter.finish(character => if character.start == refused_start { fail Refused {} })
+}
+
 pub fn compile_and_segment(source: Str, chunks: [List<u8>]) -> List<Character> {
   // From end to end, the characters, their widths and the word starts are what the rules say.
   claim if succeeds {
