@@ -62,6 +62,18 @@ test "a segmenter starts afresh after it finishes" {
 
 data Refused {}
 
+test "a character that was reported stands, even if the next report fails" {
+  var stream = Segmenter(tables), found = List<Character>()
+  stream.feed("e", character => found.push(character))
+  expect stream.feed(encoded("\u{301}xy"), character => {
+    if character.start > 0 { fail Refused {} }
+    found.push(character)
+  }) fails Refused {}
+
+  stream.finish(character => found.push(character))
+  expect found.map(each => (each.start, each.end)) == [(0, 3), (3, 4)]
+}
+
 test "a chunk whose report failed can be fed again" {
   text = encoded("日本語")
   var stream = Segmenter(tables), found = List<Character>()
