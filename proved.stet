@@ -10,7 +10,10 @@ import ./model/cut {
   cut_in, cut_is_longest, keeps_longest_run, most_is_settled, settled_stays, width_of,
 }
 import ./model/ellipsis { truncated_text_fits }
-import ./model/scan { characters_of, end_of, ended_in, span_of, text_ends, text_goes_on }
+import ./model/scan {
+  characters_of, end_of, ended_in, place_after, span_of, text_ends, text_goes_on,
+}
+import ./model/symbols { leftover, whole_symbols }
 import ./scanner { Character, Segmenter }
 import ./segmenter { compile, truncate }
 import ./tally { Fit }
@@ -72,24 +75,68 @@ pub fn segment_chunks(tables: Tables, chunks: [List<u8>]) -> List<Character> {
 
 pub data Refused {}
 
-pub fn feed_until(edit segmenter: Segmenter, chunk: [u8], refused_start: Size) {
-  // A chunk whose report failed counts as not fed.
-  claim if fails {
-    segmenter.place() == (old segmenter).place()
-      and segmenter.pending() == (old segmenter).pending()
-  }
-
-  segmenter.feed(chunk, character => if character.start == refused_start { fail Refused {} })
+// Takes any report but that of the character at `refused_start`.
+fn accept(edit found: List<Character>, character: Character, refused_start: Size) {
+  if character.start == refused_start { fail Refused {} }
+  found.push(character)
 }
 
-pub fn finish_until(edit segmenter: Segmenter, refused_start: Size) {
-  // Nor does a text whose last report failed count as finished.
-  claim if fails {
-    segmenter.place() == (old segmenter).place()
-      and segmenter.pending() == (old segmenter).pending()
+pub fn feed_until(edit segmenter: Segmenter, chunk: [u8], refused_start: Size) -> List<Character> {
+  // Even if a report fails, the next character begins where the last accepted one ended.
+  claim segmenter.place().start == (result.last()?.end else (old segmenter).place().start)
+
+  var found = List<Character>()
+  segmenter.feed(chunk, character => {
+    invariant found.map(span_of) == segmenter.latest_reports()
+
+    accept(edit found, character, refused_start)
+  }) catch _ {}
+
+  found
+}
+
+pub fn feed_and_retry(
+  edit segmenter: Segmenter,
+  chunk: [u8],
+  refused_start: Size,
+) -> List<Character> {
+  spec bytes = (old segmenter).pending() + chunk
+
+  // A failed report changes nothing, once the bytes that weren't taken have been fed. No character
+  // is lost or repeated.
+  claim result.map(span_of) == (old segmenter).due(chunk)
+  claim segmenter.pending() == leftover(bytes)
+    and segmenter.place()
+      == place_after((old segmenter).tables_used(), (old segmenter).place(), whole_symbols(bytes))
+
+  start = segmenter.size
+  var found = List<Character>()
+  segmenter.feed(chunk, character => {
+    invariant found.map(span_of) == segmenter.latest_reports()
+
+    accept(edit found, character, refused_start)
+  }) catch _ {
+    spec accepted = found.map(span_of)
+    segmenter.feed(chunk[segmenter.size - start..], character => {
+      invariant found.map(span_of) == accepted + segmenter.latest_reports()
+
+      found.push(character)
+    })
   }
 
-  segmenter.finish(character => if character.start == refused_start { fail Refused {} })
+  found
+}
+
+pub fn finish_and_retry(edit segmenter: Segmenter, refused_start: Size) -> List<Character> {
+  // The same goes for the end of the text.
+  claim result.map(span_of) == (old segmenter).due_at_end() and segmenter.has_read([])
+
+  var found = List<Character>()
+  segmenter.finish(character => accept(edit found, character, refused_start)) catch _ {
+    segmenter.finish(character => found.push(character))
+  }
+
+  found
 }
 
 pub fn compile_and_segment(source: Str, chunks: [List<u8>]) -> List<Character> {

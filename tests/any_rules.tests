@@ -1,6 +1,6 @@
 // What has to hold under any rules, tried on rules and texts that are drawn at random.
 
-import random
+import random { Rng }
 import segmenter { Character, Column, Ruler, Segmenter, Writer }
 import ./plain
 
@@ -44,6 +44,49 @@ test "what has been reported stands, however the text goes on" (seed: u64) {
       expect in_the_end.first_items(reported.size) == reported
     }
   }
+}
+
+data Refused {}
+
+// Refuses one report in three.
+fn accept_some(edit found: List<Character>, character: Character, edit rng: Rng) {
+  if rng.below(3) == 0 { fail Refused {} }
+  found.push(character)
+}
+
+test "whichever reports fail, trying again gives each character once" (seed: u64) {
+  var rng = random.new(seed)
+  rules = plain.draw_rules(edit rng)
+  tables = segmenter.compile(rules.source())
+  var stream = Segmenter(tables)
+  for _ in 0..20 {
+    text = plain.draw_text(edit rng, 24)
+    var found = List<Character>()
+    while stream.size < text.size {
+      chunk = text[stream.size..].first_items(rng.below(9))
+      stream.feed(chunk, character => accept_some(edit found, character, edit rng)) catch _ {}
+    }
+
+    while stream.size > 0 {
+      stream.finish(character => accept_some(edit found, character, edit rng)) catch _ {}
+    }
+
+    expect found == rules.characters(text)
+  }
+}
+
+test "an accepted report stands, whatever is fed after a failure" (seed: u64) {
+  var rng = random.new(seed)
+  tables = segmenter.compile(plain.draw_rules(edit rng).source())
+  var stream = Segmenter(tables), found = List<Character>()
+  for _ in 0..20 {
+    chunk = plain.draw_text(edit rng, 6)
+    stream.feed(chunk, character => accept_some(edit found, character, edit rng)) catch _ {}
+  }
+
+  size = stream.size
+  stream.finish(character => found.push(character))
+  expect [0] + found.map(each => each.end) == found.map(each => each.start) + [size]
 }
 
 test "each byte is in exactly one character" (seed: u64, text: List<u8>) {
