@@ -15,7 +15,8 @@
 - **Which encoding?** The spec leaves it to be invented. It's fixed, and README.md describes it.
 
 ## Rules that must always hold
-1. A boundary that I've been told of is never withdrawn, whatever text comes next.
+1. A boundary that I've been told of is never withdrawn, whatever text comes next, and even if a
+   later `report` fails.
 2. I get the same characters, words and widths however my text is cut into chunks, and each byte
    is in exactly one character, even if the text is damaged.
 3. The tables do what my classes and rules say, and where two rules conflict, the earlier one wins.
@@ -34,7 +35,5 @@
 - What lies between words, such as a space, is reported as a word too. Empty text has no characters
   and no words.
 - After `finish`, a segmenter, a ruler or a writer is ready for another text, and offsets start at 0.
-- If a segmenter's `report` fails, the whole chunk counts as not fed. Feeding it again repeats that
-  chunk's earlier reports. A `finish` whose report fails can be called again in the same way.
 - A writer takes it that the open character could grow as wide as the widest class. So one very wide
   class makes it hold back more of the column.

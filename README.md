@@ -48,6 +48,10 @@ Build it with `stet build demo/main.stet -o tmp/demo`.
 | `Ruler(column)` | `feed(chunk)` and `finish()` work out the same `Fit`, and write nothing. |
 | `characters(tables, text)`, `words(tables, text)`, `truncate(column, text)` | The same jobs, for a text that's all at hand. |
 
+If `report` fails, the call stops and passes the failure on, and the reports before it stand. The
+segmenter's `size` says how many bytes of the text it has taken, so to go on, feed the text from
+there, and not the whole chunk again. A `finish` that failed can just be called again.
+
 A writer holds no text. It writes the column's last few characters to your list, and takes them back
 if the text overflows, so leave the end of the list alone until `finish`. To stream, call
 `writer.flush(edit out, bytes => …)` after each write, which moves out all that is final, and send
@@ -115,7 +119,8 @@ Characters and words:
   they were parsed.
 - So chunks make no difference, and what has been reported stands however the text goes on.
 - Each byte is in exactly one character, and no character is empty.
-- If `report` fails, the segmenter is left as it was before the call.
+- If `report` fails in `feed`, the next character begins where the last accepted one ended. Feeding
+  the bytes that weren't taken, or finishing again, gives each remaining character exactly once.
 
 Truncation, by a ruler, a writer or `truncate`:
 - Text that fits is kept whole. Other text is cut at the end of a character, and keeps the longest

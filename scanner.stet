@@ -15,7 +15,7 @@ type OpenCharacter { state: State = first_state, start: Size = 0 }
 pub type Segmenter {
   tables: read Tables,
   open: OpenCharacter = OpenCharacter {},
-  // How many bytes of this text have been fed.
+  // How many bytes of this text have been taken.
   pub readonly size: Size = 0,
   // The first bytes of a symbol that the last chunk ended inside.
   partial: [u8; 3] = [0; 3],
@@ -64,20 +64,29 @@ internal spec fn Segmenter.due_at_end(self) -> [Span] {
 }
 
 // Reports each character that the chunk brings to an end. A character ends when the first symbol of
-// the next has arrived. If `report` fails, the chunk counts as not having been fed.
+// the next has arrived. If `report` fails, the reports before it stand, and the chunk is only taken
+// up to the symbol that brought the failed one. To go on, feed the text from `size`.
 pub fn Segmenter.feed<E>(edit self, chunk: [u8], report: fn(Character) fails E) fails E {
-  claim if succeeds {
-    @size == old @size + chunk.size
-  } else {
-    identical(self, Segmenter { ..old self, reported: @reported })
-  }
+  claim old @size <= @size <= old @size + chunk.size
+
+  // The next character begins where the last reported one ended, even after a failure.
+  claim @place().start == (@reported.last()?.end else (old self).place().start)
 
   // It gets where the plain loop does, and reports the same characters in the same order.
   spec bytes = (old self).pending() + chunk
   spec goal = place_after(old @tables, (old self).place(), whole_symbols(bytes))
   spec due = (old self).due(chunk)
   claim if succeeds {
-    @place() == goal and @pending() == leftover(bytes) and @reported == due
+    @size == old @size + chunk.size
+      and @place() == goal
+      and @pending() == leftover(bytes)
+      and @reported == due
+  } else {
+    // After a failure, the rest of the chunk would get it there.
+    untaken = @pending() + chunk[@size - old @size..]
+    place_after(@tables, @place(), whole_symbols(untaken)) == goal
+      and leftover(untaken) == leftover(bytes)
+      and @reported + reports(@tables, @place(), whole_symbols(untaken)) == due
   }
 
   @reported = proof_only([])
@@ -106,18 +115,24 @@ pub fn Segmenter.feed<E>(edit self, chunk: [u8], report: fn(Character) fails E) 
     spec here = open.place(@size + at)
 
     invariant at <= chunk.size and open.start <= @size + at
+    invariant open.start == (@reported.last()?.end else old @open.start)
     invariant leftover(chunk[at..]) == leftover(bytes)
     invariant place_after(@tables, here, rest) == goal
     invariant @reported + reports(@tables, here, rest) == due
 
-    // A symbol of one byte is its own code. This copy of the step skips the table's first stage.
-    if chunk[at] < 0x80 {
-      open.advance(step(@tables, open.state, chunk[at]), @size + at, edit @reported, report)
-      at += 1
-    } else {
-      symbol = tercet.symbol_at(chunk, at) else break
-      open.advance(step(@tables, open.state, symbol.code), @size + at, edit @reported, report)
-      at += symbol.size
+    {
+      // A symbol of one byte is its own code. This copy of the step skips the table's first stage.
+      if chunk[at] < 0x80 {
+        open.advance(step(@tables, open.state, chunk[at]), @size + at, edit @reported, report)
+        at += 1
+      } else {
+        symbol = tercet.symbol_at(chunk, at) else break
+        open.advance(step(@tables, open.state, symbol.code), @size + at, edit @reported, report)
+        at += symbol.size
+      }
+    } catch failure {
+      (@open, @size, @partial_size) = (open, @size + at, 0)
+      fail failure
     }
   }
 
@@ -127,25 +142,26 @@ pub fn Segmenter.feed<E>(edit self, chunk: [u8], report: fn(Character) fails E) 
   @partial[..@partial_size].copy_from(chunk[at..])
 }
 
-// Reports what's left of the text, and makes the segmenter ready for another.
+// Reports what's left of the text, and makes the segmenter ready for another. If `report` fails,
+// calling this again reports what's still left.
 pub fn Segmenter.finish<E>(edit self, report: fn(Character) fails E) fails E {
   claim if succeeds {
     @reported == (old self).due_at_end() and @place() == Place {} and @pending() == []
   } else {
-    identical(self, Segmenter { ..old self, reported: @reported })
+    @reported + @due_at_end() == (old self).due_at_end()
   }
 
   @reported = proof_only([])
-  var open = copy @open
   if @partial_size > 0 {
-    open.advance(step(@tables, open.state, tercet.damaged), @open_end(), edit @reported, report)
+    @open.advance(step(@tables, @open.state, tercet.damaged), @open_end(), edit @reported, report)
+    @partial_size = 0
   }
 
-  open.advance(step_at_end(@tables, open.state), @size, edit @reported, report)
-  (@open, @size, @partial_size) = (OpenCharacter {}, 0, 0)
+  @open.advance(step_at_end(@tables, @open.state), @size, edit @reported, report)
+  (@open, @size) = (OpenCharacter {}, 0)
 }
 
-// `offset` is where the step's symbol begins.
+// `offset` is where the step's symbol begins. Nothing changes if `report` fails.
 inline fn OpenCharacter.advance<E>(
   edit self,
   next: Step,

@@ -74,15 +74,18 @@ test "a character that was reported stands, even if the next report fails" {
   expect found.map(each => (each.start, each.end)) == [(0, 3), (3, 4)]
 }
 
-test "a chunk whose report failed can be fed again" {
-  text = encoded("日本語")
+test "after a failed report, the text can be fed again from the segmenter's size" {
+  // The first report is brought by a symbol that began in the chunk before.
+  (text, (refused_start, taken)) = (encoded("日本語"), each((0, 4), (3, 6)))
   var stream = Segmenter(tables), found = List<Character>()
   stream.feed(text[..4], character => found.push(character))
-  expect stream.feed(text[4..], character => if character.start > 0 {
-    fail Refused {}
+  expect stream.feed(text[4..], character => {
+    if character.start == refused_start { fail Refused {} }
+    found.push(character)
   }) fails Refused {}
 
-  stream.feed(text[4..], character => found.push(character))
+  expect stream.size == taken
+  stream.feed(text[taken..], character => found.push(character))
   stream.finish(character => found.push(character))
   expect found == segmenter.characters(tables, text)
 }
@@ -92,8 +95,9 @@ test "a text whose last report failed can be finished again" {
   (text, refused_start) = ("a".bytes + [0xe0], each(0, 1))
   var stream = Segmenter(tables), found = List<Character>()
   stream.feed(text, character => found.push(character))
-  expect stream.finish(character => if character.start == refused_start {
-    fail Refused {}
+  expect stream.finish(character => {
+    if character.start == refused_start { fail Refused {} }
+    found.push(character)
   }) fails Refused {}
 
   stream.finish(character => found.push(character))
