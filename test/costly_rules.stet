@@ -1,25 +1,83 @@
-// Compiles rules that are costly for their size, to show that `compile` answers before it fills the
-// memory.
+// Compiles rules that are large in each way that rules can be, to show that `compile` answers
+// before it fills the memory, and that it still accepts large rules that the tables can hold.
 
 import segmenter
 import tasks
 
 const memory_limit = 1 << 30
 
-// The machine has to remember which of the last 21 symbols were an `a`.
-const too_many_states = "class a 1 61\ncharacter split a {"any ".repeat(20)}| a\n"
+// `states` is none for rules that are too complex.
+data Case { name: Text, source: Text, states: Size? }
 
-fn outcome(source: Str) -> Text {
+fn classes(count: Size) -> Text {
+  List.filled_by(count, i => "class c{i} 1 {i.hex(1)}\n").join("")
+}
+
+// `unit` is "character" or "word".
+fn cases(unit: Str) -> List<Case> {
+  joins_all = "{unit} join any | any\n"
+
+  // The machine has to remember which of the last 21 were a c0.
+  explodes = "{unit} split c0 {"any ".repeat(20)}| c0\n"
+
+  // A word takes one more state, for whether the open character is its first.
+  fewest = if unit == "word" { 3 } else { 2 }
+  [
+    Case {
+      name: "many rules",
+      source: classes(1) + explodes + joins_all.repeat(5000),
+      states: none,
+    },
+    Case {
+      name: "many rules that are partly matched",
+      source: classes(1) + explodes + "{unit} join ^ any* any | any\n".repeat(5000),
+      states: none,
+    },
+    Case {
+      name: "a long rule",
+      source: "{unit} split {"any ".repeat(70_000)}| any\n" + joins_all,
+      states: none,
+    },
+    Case {
+      name: "many repeated terms",
+      source: "{unit} join {"any* ".repeat(20_000)}| any",
+      states: fewest,
+    },
+    Case { name: "many rules and few states", source: joins_all.repeat(50_000), states: fewest },
+  ]
+}
+
+// A rule for each pair of classes, as in a table of line breaks.
+fn pair_table(count: Size) -> Case {
+  rules = List.filled_by(count * count, pair => {
+    (before, after) = (pair / count, pair % count)
+    "word {if before == after { "join" } else { "split" }} c{before} | c{after}\n"
+  })
+
+  Case { name: "a table of pairs", source: classes(count) + rules.join(""), states: 2 * count + 2 }
+}
+
+fn state_count(source: Str) -> Size? {
   tasks.isolated(limits: tasks.Limits { memory: memory_limit }, () => {
-    tables = segmenter.compile(source) catch segmenter.TooComplex(_) { return "too complex" }
-    "{tables.state_count()} states"
-  }) catch e {
-    "{e}"
-  }
+    tables = segmenter.compile(source) catch segmenter.TooComplex(_) { return none }
+    some(tables.state_count())
+  })
 }
 
 fn main() -> u8 {
-  found = outcome(too_many_states + "character join any | any\n".repeat(1000))
-  Console.print(found)
-  if found == "too complex" { 0 } else { 1 }
+  var code: u8 = 0
+  for case in cases("character") + cases("word") + [pair_table(40)] {
+    states = state_count(case.source) catch e {
+      Console.print("{case.name}: {e}")
+      code = 1
+      continue
+    }
+
+    if states != case.states {
+      Console.print("{case.name}: {states.map(count => "{count} states") else "too complex"}")
+      code = 1
+    }
+  }
+
+  code
 }
