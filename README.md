@@ -97,8 +97,14 @@ Each line is a class or a rule, with spaces between its parts. `#` begins a comm
   symbol, so accents don't get in their way. A character is as wide as its widest symbol.
 
 The tables hold 256 pairs of a class and a width, and 65,536 steps, which is a step for each pair and
-one more in each state. The compiler also gives up after exploring 65,536 states. The sample's tables
-have 27 states and take under 8 KB.
+one more in each state. The sample's tables have 27 states and take under 8 KB.
+
+The compiler also gives up after exploring 65,536 states, or once those hold 2^24 partly matched
+rules in all, even if the finished machine would be small. By then it may have used about 700 MB. Its
+time has no limit: 120 classes with a word rule each take 4 seconds, and one rule of 20,000 terms
+takes most of a minute. So compile rules that you can't trust in `tasks.isolated`, with a CPU limit.
+Large rules, such as 50 classes with a word rule each, are too slow for a constant, and have to be
+compiled when the program runs.
 
 ## Speed
 bench/main.stet measured these on one core of a Xeon server. The process stayed under 4 MB.
@@ -149,6 +155,7 @@ and `send` is proved for the closures in this package, which collect or count it
 - Reading the rules from text.
 - That `compile` and `Column` accept what they should, since the proofs would let them refuse
   anything. The limits on kinds, steps and explored states are tried at their edges.
+- That `compile` answers before it fills the memory. A script gives it large rules and 1 GiB.
 - That `words` puts characters together into words, and adds up their widths.
 - `from_text` and `to_text_lossy`.
 - That no call panics, and that each one ends.

@@ -40,6 +40,8 @@ pub fn Context.new(rules: [Rule]) -> Context {
   Context { matches }
 }
 
+pub fn Context.size(self) -> Size { @matches.size }
+
 pub fn Context.followed_by(self, rules: [Rule], class: Size) -> Context {
   claim every before: ClassList {
     if @describes(rules, before.items) { result.describes(rules, before.items + [class]) }
@@ -54,7 +56,10 @@ pub fn Context.followed_by(self, rules: [Rule], class: Size) -> Context {
     rule = rules[so_far.rule]
     if rule.before.get(so_far.terms) is some(term) and term.classes.has(class) {
       terms = if term.is_repeated { so_far.terms } else { so_far.terms + 1 }
-      add_match(edit matches, rule, Match { ..so_far, terms })
+      next = Match { ..so_far, terms }
+
+      // Otherwise each term in a run of repeated ones would add all those after it again.
+      if not is_in_last_run(matches, next) { add_match(edit matches, rule, next) }
     }
   }
 
@@ -96,6 +101,12 @@ fn add_match(edit matches: List<Match>, rule: Rule, first: Match) {
     if not rule.before[terms].is_repeated { break }
     matches.push(Match { ..first, terms: terms + 1 })
   }
+}
+
+// Whether `wanted` is among the last matches, which `add_match` pushed one term apart.
+fn is_in_last_run(matches: [Match], wanted: Match) -> Bool {
+  last = matches.last() else return false
+  matches.get(matches.size - 1 - (last.terms - wanted.terms)) == wanted
 }
 
 // `upcoming` has the classes after the gap, and is only shorter than a rule where the text ends.

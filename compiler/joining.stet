@@ -74,18 +74,24 @@ fn character_machine(rules: Rules) -> CharacterMachine? {
   claim if result is some(characters) { runs_characters(characters, rules) }
 
   no_character: OpenCharacter? = none
-  machine.build(no_character, rules.kinds.size + 1, (open, column) => {
-    character_step(rules.character_rules, open, rules.kinds.get(column))
-  })
+  machine.build(
+    no_character,
+    rules.kinds.size + 1,
+    open => open?.context.size() else 0,
+    (open, column) => character_step(rules.character_rules, open, rules.kinds.get(column)),
+  )
 }
 
 fn word_machine(rules: Rules) -> WordMachine? {
   claim if result is some(words) { runs_words(words, rules) }
 
   no_word: OpenWord? = none
-  machine.build(no_word, rules.kinds.size + 1, (open, column) => {
-    word_step(rules.word_rules, open, rules.kinds.get(column)?.class)
-  })
+  machine.build(
+    no_word,
+    rules.kinds.size + 1,
+    open => open?.before?.size() else 0,
+    (open, column) => word_step(rules.word_rules, open, rules.kinds.get(column)?.class),
+  )
 }
 
 fn combined_machine(
@@ -96,9 +102,12 @@ fn combined_machine(
   require columns > 0
   claim if result is some(both) { runs_both(both, characters, words, columns) }
 
-  machine.build(Both { character: 0, word: 0 }, columns, (states, column) => {
-    combined_step(characters, words, states, column)
-  })
+  machine.build(
+    Both { character: 0, word: 0 },
+    columns,
+    _ => 0,
+    (states, column) => combined_step(characters, words, states, column),
+  )
 }
 
 data OpenCharacter { context: Context, width: u8 }

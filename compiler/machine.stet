@@ -1,8 +1,9 @@
 // Builds the smallest state machine that behaves as a given step function does.
 
-// A few rules can ask for exponentially many states, so the search gives up at this many,
-// before it fills the memory.
+// A few rules can ask for exponentially many states, and many rules make each state large. So the
+// search gives up at this many states, or at this size in all, before it fills the memory.
 const max_explored_states = 1 << 16
+const max_explored_size = 1 << 24
 
 pub data Move<Output: Plain> { next: Size, output: Output }
 
@@ -33,10 +34,12 @@ pub fn Machine.state_count(self) -> Size { @rows.size }
 
 pub fn Machine.move(self, state: Size, column: Size) -> Move<Output> { @rows[state][column] }
 
-// Returns none if `step` reaches too many states from `start`.
+// Returns none if the states that `step` reaches from `start` are too many or too large. `size_of`
+// counts the items that a state holds.
 pub fn build<State: Key + Owned + Copy, Output: Plain + Key>(
   start: State,
   columns: Size,
+  size_of: fn(State) -> Size,
   step: fn(State, Size) -> (State, Output),
 ) -> Machine<State, Output>? {
   require columns > 0
@@ -62,7 +65,7 @@ pub fn build<State: Key + Owned + Copy, Output: Plain + Key>(
   }
 
   var states: List<State> = [start], numbers = Map.of_pairs([(start, Size(0))])
-  var rows = List<List<Move<Output>>>()
+  var rows = List<List<Move<Output>>>(), explored_size = size_of(start)
   while rows.size < states.size {
     invariant rows.size <= states.size and states.size > 0 and states[0] == start
     invariant is_numbered(numbers) and numbers.keys() == states
@@ -83,7 +86,12 @@ pub fn build<State: Key + Owned + Copy, Output: Plain + Key>(
 
       (state, output) = step(states[rows.size], column)
       next = number_of(edit numbers, state)
-      if next == states.size { states.push(state) }
+      if next == states.size {
+        explored_size += size_of(state)
+        if explored_size > max_explored_size { return none }
+        states.push(state)
+      }
+
       row.push(Move { next, output })
     }
 
