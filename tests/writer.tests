@@ -14,20 +14,21 @@ fn truncated(text: Str, width: Size, ellipsis: Str) -> Text {
 }
 
 test truncated {
-  "", 0, "…"               => ""
-  "hello", 5, "…"          => "hello"
-  "hello", 4, "…"          => "hel…"
-  "hello", 4, "..."        => "h..."
-  "hello", 4, ""           => "hell"
-  "hello", 1, "…"          => "…"
-  "hello", 2, "..."        => ""
-  "he", 2, "..."           => "he"
-  "日本語", 4, "…"         => "日…"
-  "cafe\u{301}", 4, "…"    => "cafe\u{301}"
-  "cafe\u{301}s!", 5, "…"  => "cafe\u{301}…"
-  "cafe\u{301}s", 4, "…"   => "caf…"
-  "🇫🇷🇯🇵🇺🇸", 5, "…"         => "🇫🇷🇯🇵…"
-  "a👩\u{200d}👧b", 3, "…" => "a…"
+  "", 0, "…"                 => ""
+  "hello", 5, "…"            => "hello"
+  "hello", 4, "…"            => "hel…"
+  "hello", 4, "..."          => "h..."
+  "hello", 4, ""             => "hell"
+  "hello", 1, "…"            => "…"
+  "hello", 2, "..."          => ""
+  "he", 2, "..."             => "he"
+  "日本語", 4, "…"           => "日…"
+  "cafe\u{301}", 4, "…"      => "cafe\u{301}"
+  "cafe\u{301}s!", 5, "…"    => "cafe\u{301}…"
+  "cafe\u{301}s", 4, "…"     => "caf…"
+  "🇫🇷🇯🇵🇺🇸", 5, "…"           => "🇫🇷🇯🇵…"
+  "a👩\u{200d}👧b", 3, "…"   => "a…"
+  "まんか\u{3099}を", 7, "…" => "まんか\u{3099}…"
 }
 
 type Letter = narrow | wide
