@@ -1,4 +1,5 @@
 import segmenter { Character, Segmenter, TooComplex }
+import unicode
 import segmenter/sample
 import segmenter/tercet
 
@@ -28,6 +29,21 @@ test shown {
   "👩🏽\u{200d}👩\u{200d}👧👧" => "👩🏽\u{200d}👩\u{200d}👧2 👧2"
   "a\u{200d}👧"              => "a\u{200d}1 👧2"
   "❤❤\u{fe0f}"               => "❤1 ❤\u{fe0f}2"
+}
+
+test "in the sample's scripts, each accent joins its letter and takes no room" {
+  // These are Unicode's blocks from Latin to Cyrillic, and those of the kana.
+  (letter, first, last) = each(("e", 0, 0x4ff), ("か", 0x3040, 0x30ff))
+  width = unicode.display_width(letter)
+  for code in first..=last {
+    char = try Char.of(u32(code))
+    if unicode.category(char) is :nonspacing_mark | :enclosing_mark {
+      expect shown("{letter}{char}") == "{letter}{char}{width}"
+    }
+
+    // A letter that has its accents built in is one character when they're written apart, too.
+    expect segmenter.characters(tables, encoded(unicode.nfd("{char}"))).size == 1
+  }
 }
 
 test "a joined character is as wide as its widest symbol, at any width" {
