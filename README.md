@@ -161,7 +161,8 @@ and `send` is proved for the closures in this package, which collect or count it
 - That no call panics, and that each one ends.
 - That a writer needs no memory but the caller's list. A test streams text under a memory limit, and
   a script streams 4 GiB.
-- That the sample's rules join accents to their letters.
+- That the sample's rules join accents to their letters. That's tried for each accent in Unicode's
+  blocks from 0 to 4FF and from 3040 to 30FF. The sample lacks those of other scripts.
 
 The whole package is also compared with a slow, plain segmenter that shares nothing with it or with
 model/. The rules, texts and chunks are drawn at random, with widths up to 255, damaged text, and

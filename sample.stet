@@ -13,7 +13,7 @@ pub const rules = """
   class letter    2 FF21-FF3A FF41-FF5A
   class quote     1 27 2019
   class point     1 2C 2E
-  class accent    0 300-36F 20D0-20FF
+  class accent    0 300-36F 483-489 20D0-20FF 3099-309A
   class accent    2 FE0F 1F3FB-1F3FF  # These make a picture wide, or color it.
   class joiner    0 200D
   class flag      2 1F1E6-1F1FF
