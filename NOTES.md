@@ -5,8 +5,20 @@
   on until it's known whether the text overflows, and it may carry any number of accents. No writer
   can do that with a fixed buffer and an output that only grows. Here the writer keeps no text: it
   appends to the caller's list, and takes back the end of it if the text overflows. So no length of
-  character is refused, but the caller's list has to hold those last few characters, which can be
-  megabytes. Only refusing or cutting a long character would limit that.
+  character is refused, but the caller's list has to hold those last characters, which can be
+  megabytes. So can a run of short characters that have no width, such as the sample's newlines. The
+  alternative is a limit in bytes, past which the writer refuses the text or cuts it as if it had
+  overflowed. A `Ruler` needs no such limit, for text that can be read twice.
+- **Should the writer hold only what later text could really drop?** It takes it that the open
+  character could grow as wide as the widest class, even if no rule joins that class to anything. So
+  with a class of width 80, it holds even the first character of a column of 80 until that ends. The
+  alternative is to compile how wide each state can grow. That would hold less, and with an empty
+  ellipsis and accents of no width nothing, but it wouldn't settle the question above.
+- **Does an ellipsis that joins the last character still take its own room?** Here it does. With the
+  sample's rules, "✂" joins a picture that ends in a joiner, so the result is narrower than its `Fit`
+  says, padding by the `Fit` falls short, and a longer run might have fitted. "…" and "..." never
+  join under those rules. The alternatives are to measure the ellipsis after each character, or to
+  have `Column` refuse one that can join.
 - **What if even the ellipsis doesn't fit?** Text that fits the column is written whole. Other text
   is written as nothing at all, and reported as truncated.
 - **What is an accent?** Whatever the rules join to a letter. The package doesn't overrule them,
@@ -24,16 +36,15 @@
    that fits with the ellipsis, and what's written is never wider than the column.
 5. Truncation never separates a letter from its accents.
 6. The segmenter and the writer use no more memory for a long text than for a short one.
-7. Once I've flushed, my list holds only the characters at the end of the column that may yet give
-   way to the ellipsis, and the start of an unfinished symbol. A `send` that fails loses nothing.
+7. Once I've flushed, my list holds only the characters that would give way to the ellipsis, taking
+   the open one at the rules' greatest width, and the start of an unfinished symbol. A `send` that
+   fails loses nothing.
 
 ## Other rules that a user would notice
-- The ellipsis is counted at the width that it has alone, even where the rules would join it to the
-  last character that's kept.
 - A line break is a character like any other, so a writer doesn't start a new line after one.
 - A writer doesn't pad, and copies damaged bytes as they are.
 - What lies between words, such as a space, is reported as a word too. Empty text has no characters
   and no words.
 - After `finish`, a segmenter, a ruler or a writer is ready for another text, and offsets start at 0.
-- A writer takes it that the open character could grow as wide as the widest class. So one very wide
-  class makes it hold back more of the column.
+- A class counts even if earlier lines have taken all of its codes. So a rule about it can make
+  `Column` refuse an ellipsis that no real text could widen.

@@ -43,8 +43,8 @@ Build it with `stet build demo/main.stet -o tmp/demo`.
 |-|-|
 | `compile(rules)` | Returns `Tables`. Fails with `BadLine`, which names the line, or with `TooComplex`. |
 | `Segmenter(tables)` | `feed(chunk, report)` and `finish(report)` report each `Character`, with its `start`, `end`, `width` and `starts_word`. A character is reported when the next one's first symbol has arrived. |
-| `Column(tables, width, ellipsis)` | A place to fit text. Fails if some text could make the ellipsis wider than it is alone. |
-| `Writer(column)` | `write(chunk, edit out)` and `finish(edit out)` append the fitted text to a list. `finish` returns a `Fit`, with the width that was used. |
+| `Column(tables, width, ellipsis)` | A place to fit text. Fails if the rules could make the ellipsis wider after some text than it is alone, or if it begins with a stray `10xxxxxx` byte. |
+| `Writer(column)` | `write(chunk, edit out)` and `finish(edit out)` append the fitted text to a list. `finish` returns a `Fit`, with the width of the kept text plus that of any ellipsis. |
 | `Ruler(column)` | `feed(chunk)` and `finish()` work out the same `Fit`, and write nothing. |
 | `characters(tables, text)`, `words(tables, text)`, `truncate(column, text)` | The same jobs, for a text that's all at hand. |
 
@@ -52,16 +52,18 @@ If `report` fails, the call stops and passes the failure on, and the reports bef
 segmenter's `size` says how many bytes of the text it has taken, so to go on, feed the text from
 there, and not the whole chunk again. A `finish` that failed can just be called again.
 
-A writer holds no text. It writes the column's last few characters to your list, and takes them back
-if the text overflows, so leave the end of the list alone until `finish`. To stream, call
+A writer holds no text. It writes the column's last characters to your list, and takes them back if
+the text overflows, so leave the end of the list alone until `finish`. To stream, call
 `writer.flush(edit out, bytes => …)` after each write, which moves out all that is final, and send
 what's left in the list after `finish`. You can stop writing once `writer.has_overflowed()`.
 
-After a flush, the list has at most two bytes, until the text comes near the end of the column. From
-there it holds the last few characters, **however many bytes they have,** until the text overflows or
-ends. With the sample's rules, a column of 10 and the ellipsis "…", nine letters and a million accents
-leave 2,000,001 bytes, since later text decides whether the ninth letter is kept. If you can't trust
-the text, set your own limit on `writer.unsettled()`.
+After a flush, the list has at most two bytes, for as long as the column has room for the ellipsis
+and a character of the rules' widest class. From there it holds the last characters, **however many
+bytes they have,** until the text overflows or ends. With the sample's rules, a column of 10 and the
+ellipsis "…", nine letters and a million accents leave 2,000,001 bytes, since later text decides
+whether the ninth letter is kept. Characters of no width add up in the same way, so ten letters and
+a million newlines leave 1,000,001. If you can't trust the text, set your own limit on
+`writer.unsettled()`, and not on the size of a character.
 
 ## The encoding
 Text is in Tercet, an invented encoding. It agrees with ASCII, but it isn't UTF-8.
@@ -100,11 +102,11 @@ The tables hold 256 pairs of a class and a width, and 65,536 steps, which is a s
 one more in each state. The sample's tables have 27 states and take under 8 KB.
 
 The compiler also gives up after exploring 65,536 states, or once those hold 2^24 partly matched
-rules in all, even if the finished machine would be small. By then it may have used about 700 MB. Its
-time has no limit: 120 classes with a word rule each take 4 seconds, and one rule of 20,000 terms
-takes most of a minute. So compile rules that you can't trust in `tasks.isolated`, with a CPU limit.
-Large rules, such as 50 classes with a word rule each, are too slow for a constant, and have to be
-compiled when the program runs.
+rules in all, even if the finished machine would be small. By then it may have used about 700 MB.
+Its time has no limit: 120 classes with a word rule each take 4 seconds, and one rule of 20,000
+terms takes most of a minute. So compile rules that you can't trust in `tasks.isolated`, with a CPU
+limit. Large rules, such as 50 classes with a word rule each, are too slow for a constant, and have
+to be compiled when the program runs.
 
 ## Speed
 bench/main.stet measured these on one core of a Xeon server. The process stayed under 4 MB.
@@ -130,8 +132,9 @@ Characters and words:
 
 Truncation, by a ruler, a writer or `truncate`:
 - Text that fits is kept whole. Other text is cut at the end of a character, and keeps the longest
-  run that fits with the ellipsis, or nothing if the ellipsis is too wide.
-- The result is never wider than the column, even when it's segmented again with its ellipsis.
+  run that leaves room for the ellipsis's own width, or nothing if the ellipsis is too wide.
+- The result is never wider than the column, even when it's segmented again with its ellipsis. If
+  the rules join the ellipsis to the last character, the result can be narrower than its `Fit` says.
 - What a ruler has settled never goes back, and is always kept. An overflow is final.
 - What a writer has flushed, followed by what's in its list after `finish`, is exactly the kept run
   and its ellipsis. That holds whenever you flush, and if a `send` fails.

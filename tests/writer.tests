@@ -93,6 +93,33 @@ test "no writer could pass that character on, since later text decides whether i
   expect truncated(text + "\u{fe0f}b", 10, "…") == "a".repeat(8) + "…"
 }
 
+test "nor could it pass on short characters that have no width, however many there are" {
+  text = "a".repeat(10) + "\n".repeat(1000)
+  expect truncated(text, 10, "…") == text
+  expect truncated(text + "b", 10, "…") == "a".repeat(9) + "…"
+
+  column = Column(tables, 10, encoded("…"))
+  var writer = Writer(column), buffer = List<u8>()
+  writer.write(text, edit buffer)
+  writer.flush(edit buffer, _ => {})
+  expect buffer.size == 1001
+}
+
+test "an ellipsis that joins the last character is still counted at its own width" {
+  text = encoded("a👩\u{200d}bc")
+  column = Column(tables, 4, encoded("✂"))
+  var writer = Writer(column), out = List<u8>()
+  writer.write(text, edit out)
+  expect writer.finish(edit out).width == 4
+  expect out == encoded("a👩\u{200d}✂")
+  expect segmenter.characters(tables, out).sum(each => Int(each.width)) == 3
+
+  // So that result isn't chosen for a column of 3.
+  expect truncated("a👩\u{200d}bc", 3, "✂") == "a✂"
+}
+
+test "the widest column takes any text" { expect truncated("日本語", 1 << 56, "…") == "日本語" }
+
 test "a writer and its list need less memory than the text that passes through" {
   // Each text is about 1 MB. The second overflows, and the third is a single character.
   (piece, width, expected) =
