@@ -21,6 +21,18 @@ test words_of {
   "日本🇫🇷🇯🇵"               => "日|本|🇫🇷|🇯🇵"
 }
 
+fn word_widths(text: Str) -> List<Int>? {
+  segmenter.words(tables, try tercet.from_text(text)).map(word => word.width)
+}
+
+test word_widths {
+  "λόγος Άλφα"      => [5, 1, 4]
+  "аґрус Қазақстан" => [5, 1, 9]
+  "a×b"             => [1, 1, 1]
+  "α\u{37e}β"       => [1, 1, 1]
+  "а\u{482}б"       => [1, 1, 1]
+}
+
 test "a word is as wide as its characters together" {
   expect segmenter.words(tables, try tercet.from_text("Ａe\u{301} "))
     == [Word { start: 0, end: 6, width: 3 }, Word { start: 6, end: 7, width: 1 }]
