@@ -1,4 +1,5 @@
 import segmenter { Segmenter, Word }
+import unicode
 import segmenter/sample
 import segmenter/tercet
 
@@ -31,6 +32,21 @@ test word_widths {
   "a×b"             => [1, 1, 1]
   "α\u{37e}β"       => [1, 1, 1]
   "а\u{482}б"       => [1, 1, 1]
+}
+
+test "from 0 to 4FF, the sample's letters are Unicode's, and have a width of 1" {
+  var wrong = List<Text>()
+  for code in 0..=0x4ff {
+    char = try Char.of(u32(code))
+
+    // Unicode leaves 3A2 unassigned, among the Greek capitals.
+    is_letter = unicode.category(char).label.starts_with("L") or code == 0x3a2
+
+    // Only letters are joined across a quote.
+    if (word_widths("{char}'{char}") is some([3])) != is_letter { wrong.push(code.hex(1)) }
+  }
+
+  expect wrong == []
 }
 
 test "a word is as wide as its characters together" {
