@@ -30,3 +30,4 @@
 - After `finish`, a segmenter, a ruler or a writer is ready for another text, and offsets start at 0.
 - A class counts even if earlier lines have taken all of its codes. So a rule about it can make
   `Column` refuse an ellipsis that no real text could widen.
+- The sample counts 3A2 as a letter. Unicode leaves that code unassigned, among the Greek capitals.

@@ -166,6 +166,8 @@ and `send` is proved for the closures in this package, which collect or count it
   a script streams 4 GiB.
 - That the sample's rules join accents to their letters. That's tried for each accent in Unicode's
   blocks from 0 to 4FF and from 3040 to 30FF. The sample lacks those of other scripts.
+- That each of Unicode's letters from 0 to 4FF is a letter of width 1 in the sample, and that no sign,
+  punctuation or accent there is. Each of those codes is tried.
 
 The whole package is also compared with a slow, plain segmenter that shares nothing with it or with
 model/. The rules, texts and chunks are drawn at random, with widths up to 255, damaged text, and

@@ -9,7 +9,9 @@ pub const rules = """
   class control   0 0-1F 7F-9F
   class space     1 20
   class digit     1 30-39
-  class letter    1 41-5A 61-7A C0-D6 D8-F6 F8-24F 391-3C9 400-481
+  class letter    1 41-5A 61-7A AA B5 BA C0-D6 D8-F6 F8-2C1 2C6-2D1 2E0-2E4 2EC 2EE  # Latin
+  class letter    1 370-374 376-377 37A-37D 37F 386 388-38A 38C 38E-3F5 3F7-3FF  # Greek
+  class letter    1 400-481 48A-4FF  # Cyrillic
   class letter    2 FF21-FF3A FF41-FF5A
   class quote     1 27 2019
   class point     1 2C 2E
