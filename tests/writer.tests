@@ -1,4 +1,4 @@
-import segmenter { Column, Writer }
+import segmenter { Column, Outcome, Ruler, Tables, Writer }
 import tasks
 import segmenter/sample
 import segmenter/tercet
@@ -105,17 +105,51 @@ test "nor could it pass on short characters that have no width, however many the
   expect buffer.size == 1001
 }
 
-test "an ellipsis that joins the last character is still counted at its own width" {
-  text = encoded("a👩\u{200d}bc")
-  column = Column(tables, 4, encoded("✂"))
-  var writer = Writer(column), out = List<u8>()
-  writer.write(text, edit out)
-  expect writer.finish(edit out).width == 4
-  expect out == encoded("a👩\u{200d}✂")
-  expect segmenter.characters(tables, out).sum(each => Int(each.width)) == 3
+// What's written a byte at a time, with a flush after each, and the parts of its Fit.
+fn streamed(
+  compiled: Tables,
+  text: Str,
+  width: Size,
+  ellipsis: Str,
+) -> (Text, Outcome, Size, Size) {
+  (column, bytes) = (Column(compiled, width, encoded(ellipsis)), encoded(text))
+  var writer = Writer(column), buffer = List<u8>(), sent = List<u8>()
+  for byte in bytes {
+    writer.write([byte], edit buffer)
+    writer.flush(edit buffer, ready => sent.extend(ready))
+  }
 
-  // So that result isn't chosen for a column of 3.
-  expect truncated("a👩\u{200d}bc", 3, "✂") == "a✂"
+  fit = writer.finish(edit buffer)
+  var ruler = Ruler(column)
+  ruler.feed(bytes)
+  expect ruler.finish() == fit
+  expect segmenter.truncate(column, bytes) == sent + buffer
+  (tercet.to_text_lossy(sent + buffer), fit.outcome, fit.kept, fit.width)
+}
+
+test "an ellipsis that joins a picture is measured as part of it" {
+  text = "a👩\u{200d}bc"
+  expect streamed(tables, text, 4, "✂") == ("a👩\u{200d}✂", :truncated, 7, 3)
+  expect streamed(tables, text, 3, "✂") == ("a👩\u{200d}✂", :truncated, 7, 3)
+  expect streamed(tables, text, 2, "✂") == ("a✂", :truncated, 1, 2)
+  expect streamed(tables, text, 3, "…") == ("a…", :truncated, 1, 2)
+  expect streamed(tables, text, 4, "…") == ("a👩\u{200d}…", :truncated, 7, 4)
+}
+
+const dotted = segmenter.compile("""
+  class a 1 61
+  class dot 1 2E
+  character join a dot* | dot
+  """)
+
+test "the longest run that fits is kept, even if a shorter one doesn't fit" {
+  expect streamed(dotted, "babb", 3, "...") == ("ba...", :truncated, 2, 2)
+}
+
+test "there's no room only if no run fits, however wide the ellipsis is alone" {
+  expect streamed(dotted, "aaa", 2, "...") == ("aa...", :truncated, 2, 2)
+  expect streamed(dotted, "bbb", 2, "...") == ("", :no_room, 0, 0)
+  expect streamed(dotted, "bb", 2, "...") == ("bb", :whole, 2, 2)
 }
 
 test "the widest column takes any text" { expect truncated("日本語", 1 << 56, "…") == "日本語" }
