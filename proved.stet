@@ -7,9 +7,10 @@ import ./compiler/tables { Tables, are_compiled, start_is_sound, widest }
 import ./model/boundaries { characters_cover_text, is_chain, nothing_is_withdrawn }
 import ./model/characters { characters_by_rules, characters_follow_rules }
 import ./model/cut {
-  cut_in, cut_is_longest, keeps_longest_run, most_is_settled, settled_stays, width_of,
+  Cut, cut_in, cut_is_longest, keeps_longest_run, most_is_settled, settled_stays, width_of,
 }
 import ./model/ellipsis { truncated_text_fits }
+import ./model/fitted { is_right_cut, shown, text_width }
 import ./model/scan {
   characters_of, end_of, ended_in, place_after, span_of, text_ends, text_goes_on,
 }
@@ -294,12 +295,56 @@ pub fn flush_stream(column: Column, actions: [Action]) -> Stream {
   stream
 }
 
+pub fn measure_to_width(tables: Tables, width: Size, ellipsis: [u8], chunks: [List<u8>]) -> Fit {
+  proved require are_compiled(tables)
+
+  // Text that fits is left alone. Other text keeps the longest run of whole characters that fits
+  // when it's segmented with its ellipsis.
+  claim if succeeds {
+    is_right_cut(cut_in(result), tables, whole_text(chunks), width, ellipsis)
+  }
+
+  column = Column(tables, width, ellipsis)
+  measure_chunks(column, chunks)
+}
+
+pub fn write_to_width(
+  tables: Tables,
+  width: Size,
+  ellipsis: [u8],
+  actions: [Action],
+) -> (Fit, Stream) {
+  spec text = text_of(actions)
+  proved require are_compiled(tables)
+
+  // A writer writes that run, whatever the chunks and the flushes.
+  claim if succeeds {
+    is_right_cut(cut_in(result.0), tables, text, width, ellipsis)
+      and result.1.sent + result.1.list == shown(cut_in(result.0), text, ellipsis)
+  }
+
+  // A row that's padded by the Fit comes out straight.
+  claim if succeeds {
+    text_width(tables, result.1.sent + result.1.list) == result.0.width <= width
+  }
+
+  column = Column(tables, width, ellipsis)
+  write_stream(column, actions)
+}
+
 pub fn truncate_to_width(tables: Tables, width: Size, ellipsis: [u8], text: [u8]) -> List<u8> {
   proved require are_compiled(tables)
 
   // What's written never overflows the column, even if the rules join the ellipsis to the text.
   claim if succeeds { width_of(characters_of(tables, result)) <= width }
   claim if succeeds and width_of(characters_of(tables, text)) <= width { result == text }
+
+  // It's the same run as a ruler's and a writer's.
+  claim if succeeds {
+    any cut: Cut {
+      is_right_cut(cut, tables, text, width, ellipsis) and result == shown(cut, text, ellipsis)
+    }
+  }
 
   column = Column(tables, width, ellipsis)
   proof {

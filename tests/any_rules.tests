@@ -119,7 +119,7 @@ test "a ruler finds the plain fit, and the result is never wider than the column
       fit = ruler.finish()
       expect fit == rules.fit(text, column.width, ellipsis)
       if fit.outcome == :truncated {
-        expect rules.width(text[..fit.kept] + ellipsis) <= column.width
+        expect rules.width(text[..fit.kept] + ellipsis) == fit.width <= column.width
       }
     }
   }
@@ -132,7 +132,11 @@ test "a writer writes the plain fit, and never takes back what it has flushed" (
   rules = plain.draw_rules(edit rng)
   tables = segmenter.compile(rules.source())
   for widths in [4, 8, 16, 60, 1000] {
-    column = Column(tables, rng.below(widths), [0x7f])
+    width = rng.below(widths)
+    column = Column(tables, width, plain.draw_text(edit rng, 4)) catch _ {
+      Column(tables, width, [0x7f])
+    }
+
     var writer = Writer(column), buffer = List<u8>(), sent = List<u8>(), expected = List<u8>()
     for _ in 0..3 {
       text = plain.draw_text(edit rng, min(column.width, 60) + 3)
@@ -147,9 +151,12 @@ test "a writer writes the plain fit, and never takes back what it has flushed" (
 
       fit = rules.fit(text, column.width, column.ellipsis)
       expect writer.finish(edit buffer) == fit
-      expected.extend(text[..fit.kept])
-      if fit.outcome == :truncated { expected.extend(column.ellipsis) }
+      var shown = copy text[..fit.kept]
+      if fit.outcome == :truncated { shown.extend(column.ellipsis) }
+      expected.extend(shown)
       expect sent + buffer == expected
+      expect segmenter.truncate(column, text) == shown
+      expect rules.width(shown) == fit.width
     }
   }
 }
