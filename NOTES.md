@@ -1,11 +1,7 @@
 # Notes
 
 ## Open questions about the spec
-- **Does an ellipsis that joins the last character still take its own room?** Here it does. With the
-  sample's rules, "✂" joins a picture that ends in a joiner, so the result is narrower than its `Fit`
-  says, padding by the `Fit` falls short, and a longer run might have fitted. "…" and "..." never
-  join under those rules. The alternatives are to measure the ellipsis after each character, or to
-  have `Column` refuse one that can join.
+None.
 
 ## Rules that must always hold
 1. A boundary that I've been told of is never withdrawn, whatever text comes next, and even if a
@@ -14,7 +10,9 @@
    is in exactly one character, even if the text is damaged.
 3. The tables do what my classes and rules say, and where two rules conflict, the earlier one wins.
 4. Text that fits my column is left alone. Other text keeps the longest run of whole characters
-   that fits with the ellipsis, and what's written is never wider than the column.
+   that fits when it's segmented with the ellipsis as one text, however I cut it into chunks and
+   whenever I flush. Nothing is written if no run fits. What's written is exactly as wide as its
+   `Fit` says, and never wider than the column.
 5. Truncation never separates a letter from its accents. An accent is whatever the rules join to it.
 6. A segmenter, a ruler and a writer use no more memory for a long text than for a short one. There's
    no limit in bytes: my list holds the undecided characters, however long or many.

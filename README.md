@@ -44,13 +44,18 @@ Build it with `stet build demo/main.stet -o tmp/demo`.
 | `compile(rules)` | Returns `Tables`. Fails with `BadLine`, which names the line, or with `TooComplex`. |
 | `Segmenter(tables)` | `feed(chunk, report)` and `finish(report)` report each `Character`, with its `start`, `end`, `width` and `starts_word`. A character is reported when the next one's first symbol has arrived. |
 | `Column(tables, width, ellipsis)` | A place to fit text. Fails if the rules could make the ellipsis wider after some text than it is alone, or if it begins with a stray `10xxxxxx` byte. |
-| `Writer(column)` | `write(chunk, edit out)` and `finish(edit out)` append the fitted text to a list. `finish` returns a `Fit`, with the width of the kept text plus that of any ellipsis. |
+| `Writer(column)` | `write(chunk, edit out)` and `finish(edit out)` append the fitted text to a list. `finish` returns a `Fit`, with its `outcome`, how many bytes were `kept`, and the `width` of what was written. |
 | `Ruler(column)` | `feed(chunk)` and `finish()` work out the same `Fit`, and write nothing. |
 | `characters(tables, text)`, `words(tables, text)`, `truncate(column, text)` | The same jobs, for a text that's all at hand. |
 
 If `report` fails, the call stops and passes the failure on, and the reports before it stand. The
 segmenter's `size` says how many bytes of the text it has taken, so to go on, feed the text from
 there, and not the whole chunk again. A `finish` that failed can just be called again.
+
+Text that fits the column is left `whole`. Other text is `truncated` to the longest run of whole
+characters that fits with the ellipsis, when the two are segmented as one text. An ellipsis that joins
+the last character can take less room than it does alone, so a run may fit where a shorter one
+doesn't. If no run fits, not even the empty one, the outcome is `no_room` and nothing is written.
 
 A writer holds no text. It writes the column's last characters to your list, and takes them back if
 the text overflows, so leave the end of the list alone until `finish`. To stream, call
@@ -132,9 +137,9 @@ Characters and words:
 
 Truncation, by a ruler, a writer or `truncate`:
 - Text that fits is kept whole. Other text is cut at the end of a character, and keeps the longest
-  run that leaves room for the ellipsis's own width, or nothing if the ellipsis is too wide.
-- The result is never wider than the column, even when it's segmented again with its ellipsis. If
-  the rules join the ellipsis to the last character, the result can be narrower than its `Fit` says.
+  run that fits when it's segmented with its ellipsis. The outcome is `no_room` only if no run does.
+- The result, when it's segmented again, is exactly as wide as its `Fit` says, and never wider than
+  the column.
 - What a ruler has settled never goes back, and is always kept. An overflow is final.
 - What a writer has flushed, followed by what's in its list after `finish`, is exactly the kept run
   and its ellipsis. That holds whenever you flush, and if a `send` fails.
@@ -143,8 +148,9 @@ Memory:
 - A ruler, and the segmenter in it, never allocate as they're fed or finished. Nor does making a
   writer.
 - A flushed list has none of a character that has ended with room for the ellipsis after it. It has
-  at most two bytes while the open character would leave that room even at the rules' greatest
-  width, and it's empty after an overflow. Nothing limits the bytes of the characters in between.
+  at most two bytes while the open character, even at the rules' greatest width, would leave room for
+  the ellipsis's own width. It's empty after an overflow. Nothing limits the bytes of the characters
+  in between.
 
 The encoding:
 - Each code that `tercet.put` writes reads back. Damage never swallows the start of the next symbol,
@@ -170,5 +176,5 @@ and `send` is proved for the closures in this package, which collect or count it
   punctuation or accent there is. Each of those codes is tried.
 
 The whole package is also compared with a slow, plain segmenter that shares nothing with it or with
-model/. The rules, texts and chunks are drawn at random, with widths up to 255, damaged text, and
-sends that fail.
+model/. The rules, texts, ellipses and chunks are drawn at random, with widths up to 255, damaged
+text, and sends that fail.

@@ -4,8 +4,9 @@ import ./compiler/tables {
   State, Tables, are_compiled, is_in_rows, is_reached, last_step_for, reached_state_has_row,
   start_is_sound, state_of_row, widest,
 }
+import ./ellipsis_widths { EllipsisWidths }
 import ./model/cut { Room, cut_in, settled_is_kept, settled_stays, width_of }
-import ./model/ellipsis { adds_at_most, is_stable, widths_add_up }
+import ./model/ellipsis { is_measured, width_added, widths_add_up }
 import ./model/scan {
   Place, characters_of, ended_in, final_reports, scan_goes_on, text_ends, text_goes_on,
 }
@@ -22,12 +23,12 @@ pub type Column {
   tables: read Tables,
   pub readonly width: Size,
   pub readonly ellipsis: List<u8>,
-  ellipsis_width: Size,
+  ellipsis_widths: EllipsisWidths,
 }
 
 internal spec fn Column.tables_used(self) -> Tables { @tables }
 
-internal spec fn Column.room(self) -> Room { Room { column: @width, ellipsis: @ellipsis_width } }
+internal spec fn Column.room(self) -> Room { Room { column: @width, ellipsis: @ellipsis_widths } }
 
 // Some text would change how the ellipsis is read, so that the two could overflow the column.
 pub data UnstableEllipsis {}
@@ -45,37 +46,40 @@ pub fn Column.new(tables: Tables, width: Size, ellipsis: [u8]) -> Column fails U
       and result.ellipsis == ellipsis
       and result.room().column == width
       and if are_compiled(tables) {
-        result.room().ellipsis == width_of(characters_of(tables, ellipsis))
+        result.room().ellipsis.alone == width_of(characters_of(tables, ellipsis))
       }
   }
 
-  claim if succeeds { is_stable(tables, ellipsis, result.room().ellipsis) }
+  claim if succeeds { is_measured(tables, ellipsis, result.room().ellipsis) }
 
   // A trail byte would complete a symbol that was cut short.
   if ellipsis.first() is some(byte) and tercet.is_trail(byte) { fail UnstableEllipsis {} }
 
-  ellipsis_width = added_width(Segmenter(tables), ellipsis)
+  alone = added_width(Segmenter(tables), ellipsis)
+  var widths = EllipsisWidths(alone)
   proof if are_compiled(tables) { start_is_sound(tables) }
   for row in 0..tables.state_count() {
-    invariant every done: State {
-      if is_in_rows(tables, done, row) { adds_at_most(tables, done, ellipsis, ellipsis_width) }
+    invariant widths.alone == alone
+    invariant every state: State {
+      widths.after(state)
+        == if is_in_rows(tables, state, row) { width_added(tables, state, ellipsis) } else { alone }
     }
 
     state = state_of_row(tables, row)
 
     proof widths_add_up(tables, Place { state }, symbols_of(ellipsis))
-    if added_width(scanner.resume(tables, state), ellipsis) > ellipsis_width {
-      fail UnstableEllipsis {}
-    }
+    added = added_width(scanner.resume(tables, state), ellipsis)
+    if added > alone { fail UnstableEllipsis {} }
+    if added < alone { widths.narrow(state, added) }
   }
 
   prove every state: State {
-    if is_reached(tables, state) { adds_at_most(tables, state, ellipsis, ellipsis_width) }
+    if is_reached(tables, state) { widths.after(state) == width_added(tables, state, ellipsis) }
   } by {
     reached_state_has_row(tables, state)
   }
 
-  Column { tables, width, ellipsis, ellipsis_width }
+  Column { tables, width, ellipsis, ellipsis_widths: widths }
 }
 
 fn added_width(take segmenter: Segmenter, text: [u8]) -> Size {
@@ -130,7 +134,7 @@ pub fn Ruler.new(column: Column) -> Ruler {
 
   Ruler {
     segmenter: Segmenter(column.tables),
-    tally: Tally { column_width: column.width, ellipsis_width: column.ellipsis_width },
+    tally: Tally(column.width, column.ellipsis_widths),
     widest: widest(column.tables),
   }
 }
@@ -159,11 +163,21 @@ fn Ruler.take_piece(edit self, piece: [u8]) {
   spec ended = ended_in(@tables_used(), @taken)
   spec room = @room()
   proof text_goes_on(@tables_used(), @taken, piece)
-  @segmenter.feed(piece, character => {
-    invariant @tally.room() == room and @tally.has_counted(ended + @segmenter.latest_reports())
 
-    @tally.add(character)
-  })
+  // Most ellipses never join, and run up to a tenth faster without the lookup.
+  if @tally.ellipsis.is_fixed() {
+    @segmenter.feed(piece, character => {
+      invariant @tally.room() == room and @tally.has_counted(ended + @segmenter.latest_reports())
+
+      @tally.add(character, @tally.ellipsis.alone)
+    })
+  } else {
+    @segmenter.feed_with_states(piece, (character, state) => {
+      invariant @tally.room() == room and @tally.has_counted(ended + @segmenter.latest_reports())
+
+      @tally.add(character, @tally.ellipsis.after(state))
+    })
+  }
 
   @taken = proof_only(@taken + piece)
 }
@@ -208,10 +222,12 @@ pub fn Ruler.finish(edit self) -> Fit {
     settled_is_kept(room, tables, @text())
   }
 
-  @segmenter.finish(character => @tally.add(character))
+  @segmenter.finish_with_states(
+    (character, state) => @tally.add(character, @tally.ellipsis.after(state))
+  )
   prove @tally.has_counted(characters_of(tables, @taken))
   fit = @tally.fit()
-  @tally = Tally { column_width: @tally.column_width, ellipsis_width: @tally.ellipsis_width }
+  @tally = Tally(@tally.column_width, @tally.ellipsis)
   (@taken, @skipped) = (proof_only([]), proof_only([]))
   fit
 }

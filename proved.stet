@@ -3,16 +3,13 @@
 
 import ./column { Column, Ruler }
 import ./compiler/syntax
-import ./compiler/tables { Tables, are_compiled, start_is_sound, widest }
+import ./compiler/tables { Tables, are_compiled, widest }
 import ./model/boundaries { characters_cover_text, is_chain, nothing_is_withdrawn }
 import ./model/characters { characters_by_rules, characters_follow_rules }
-import ./model/cut {
-  Cut, cut_in, cut_is_longest, keeps_longest_run, most_is_settled, settled_stays, width_of,
-}
-import ./model/ellipsis { truncated_text_fits }
-import ./model/fitted { is_right_cut, shown, text_width }
+import ./model/cut { Cut, cut_in, most_is_settled, settled_stays, width_of }
+import ./model/fitted { cut_is_right, is_right_cut, shown, text_width }
 import ./model/scan {
-  characters_of, end_of, ended_in, place_after, span_of, text_ends, text_goes_on,
+  characters_of, end_of, ended_in, place_after, span_of, text_ends, text_goes_on, without_states,
 }
 import ./model/symbols { leftover, whole_symbols }
 import ./scanner { Character, Segmenter }
@@ -29,17 +26,19 @@ fn feed_all(edit segmenter: Segmenter, chunks: [List<u8>]) -> List<Character> {
   spec tables = (old segmenter).tables_used()
   proved require segmenter.has_read([])
   claim identical(segmenter.tables_used(), tables) and segmenter.has_read(whole_text(chunks))
-  claim result.map(span_of) == ended_in(tables, whole_text(chunks))
+  claim result.map(span_of) == without_states(ended_in(tables, whole_text(chunks)))
 
   var found = List<Character>()
   for at, chunk in chunks {
     spec text = whole_text(chunks[..at])
 
-    invariant segmenter.has_read(text) and found.map(span_of) == ended_in(tables, text)
+    invariant segmenter.has_read(text)
+      and found.map(span_of) == without_states(ended_in(tables, text))
 
     proof text_goes_on(tables, text, chunk)
     segmenter.feed(chunk, character => {
-      invariant found.map(span_of) == ended_in(tables, text) + segmenter.latest_reports()
+      invariant found.map(span_of)
+        == without_states(ended_in(tables, text) + segmenter.latest_reports())
 
       found.push(character)
     })
@@ -50,8 +49,9 @@ fn feed_all(edit segmenter: Segmenter, chunks: [List<u8>]) -> List<Character> {
 
 pub fn reports_so_far(tables: Tables, chunks: [List<u8>], _more: [u8]) -> List<Character> {
   // Each character that has ended is reported, and stands whatever text comes next.
-  claim result.map(span_of) == ended_in(tables, whole_text(chunks))
-  claim result.map(span_of).is_prefix_of(characters_of(tables, whole_text(chunks) + _more))
+  claim result.map(span_of) == without_states(ended_in(tables, whole_text(chunks)))
+  claim result.map(span_of)
+    .is_prefix_of(without_states(characters_of(tables, whole_text(chunks) + _more)))
 
   proof nothing_is_withdrawn(tables, whole_text(chunks), _more)
   var segmenter = Segmenter(tables)
@@ -60,7 +60,7 @@ pub fn reports_so_far(tables: Tables, chunks: [List<u8>], _more: [u8]) -> List<C
 
 pub fn segment_chunks(tables: Tables, chunks: [List<u8>]) -> List<Character> {
   // The reports are the plain loop's, so the chunks make no difference.
-  claim result.map(span_of) == characters_of(tables, whole_text(chunks))
+  claim result.map(span_of) == without_states(characters_of(tables, whole_text(chunks)))
 
   // Each byte is in exactly one character.
   claim if are_compiled(tables) {
@@ -88,7 +88,7 @@ pub fn feed_until(edit segmenter: Segmenter, chunk: [u8], refused_start: Size) -
 
   var found = List<Character>()
   segmenter.feed(chunk, character => {
-    invariant found.map(span_of) == segmenter.latest_reports()
+    invariant found.map(span_of) == without_states(segmenter.latest_reports())
 
     accept(edit found, character, refused_start)
   }) catch _ {}
@@ -105,7 +105,7 @@ pub fn feed_and_retry(
 
   // A failed report changes nothing, once the bytes that weren't taken have been fed. No character
   // is lost or repeated.
-  claim result.map(span_of) == (old segmenter).due(chunk)
+  claim result.map(span_of) == without_states((old segmenter).due(chunk))
   claim segmenter.pending() == leftover(bytes)
     and segmenter.place()
       == place_after((old segmenter).tables_used(), (old segmenter).place(), whole_symbols(bytes))
@@ -113,13 +113,13 @@ pub fn feed_and_retry(
   start = segmenter.size
   var found = List<Character>()
   segmenter.feed(chunk, character => {
-    invariant found.map(span_of) == segmenter.latest_reports()
+    invariant found.map(span_of) == without_states(segmenter.latest_reports())
 
     accept(edit found, character, refused_start)
   }) catch _ {
     spec accepted = found.map(span_of)
     segmenter.feed(chunk[segmenter.size - start..], character => {
-      invariant found.map(span_of) == accepted + segmenter.latest_reports()
+      invariant found.map(span_of) == accepted + without_states(segmenter.latest_reports())
 
       found.push(character)
     })
@@ -130,7 +130,8 @@ pub fn feed_and_retry(
 
 pub fn finish_and_retry(edit segmenter: Segmenter, refused_start: Size) -> List<Character> {
   // The same goes for the end of the text.
-  claim result.map(span_of) == (old segmenter).due_at_end() and segmenter.has_read([])
+  claim result.map(span_of) == without_states((old segmenter).due_at_end())
+    and segmenter.has_read([])
 
   var found = List<Character>()
   segmenter.finish(character => accept(edit found, character, refused_start)) catch _ {
@@ -151,34 +152,10 @@ pub fn compile_and_segment(source: Str, chunks: [List<u8>]) -> List<Character> {
   segment_chunks(tables, chunks)
 }
 
-pub fn measure_chunks(column: Column, chunks: [List<u8>]) -> Fit {
+fn measure_chunks(column: Column, chunks: [List<u8>]) -> Fit {
   spec tables = column.tables_used()
-  spec characters = characters_of(tables, whole_text(chunks))
-  spec column_width = column.room().column
-  spec ellipsis_width = column.room().ellipsis
-  spec fits = width_of(characters) <= column_width
   proved require are_compiled(tables)
-
-  // Text that fits is left alone.
-  claim if fits {
-    result.outcome == :whole
-      and result.kept == whole_text(chunks).size
-      and result.width == width_of(characters)
-  }
-
-  // Otherwise the cut is at the end of a character. What's kept fits with the ellipsis, and no
-  // longer run would.
-  claim if not fits and ellipsis_width <= column_width {
-    result.outcome == :truncated
-      and keeps_longest_run(column.room(), characters, result.kept, result.width)
-  }
-
-  claim if not fits and ellipsis_width > column_width {
-    result.outcome == :no_room and result.kept == 0
-  }
-
-  // The next column is never pushed out of line.
-  claim result.width <= column_width
+  claim cut_in(result) == column.room().cut(characters_of(tables, whole_text(chunks)))
 
   var ruler = Ruler(column)
   for at, chunk in chunks {
@@ -187,8 +164,6 @@ pub fn measure_chunks(column: Column, chunks: [List<u8>]) -> Fit {
     ruler.feed(chunk)
   }
 
-  proof characters_cover_text(tables, whole_text(chunks))
-  proof cut_is_longest(column.room(), characters)
   ruler.finish()
 }
 
@@ -277,11 +252,13 @@ pub fn flush_stream(column: Column, actions: [Action]) -> Stream {
 
   // If the open character would leave room for the ellipsis at any width, the list has at most the
   // start of one symbol.
-  claim if width_of(ended) + widest(tables) + room.ellipsis <= room.column { result.list.size <= 2 }
+  claim if width_of(ended) + widest(tables) + room.ellipsis.alone <= room.column {
+    result.list.size <= 2
+  }
 
   // It never has any of a character that has ended with room for the ellipsis.
   claim every count in 0..=ended.size {
-    if width_of(ended[..count]) + room.ellipsis <= room.column {
+    if room.width_with_ellipsis(ended[..count]) <= room.column {
       result.list.size <= text.size - end_of(ended[..count])
     }
   }
@@ -304,7 +281,11 @@ pub fn measure_to_width(tables: Tables, width: Size, ellipsis: [u8], chunks: [Li
     is_right_cut(cut_in(result), tables, whole_text(chunks), width, ellipsis)
   }
 
+  // The next column is never pushed out of line.
+  claim if succeeds { result.width <= width }
+
   column = Column(tables, width, ellipsis)
+  proof cut_is_right(column.room(), tables, whole_text(chunks), ellipsis)
   measure_chunks(column, chunks)
 }
 
@@ -329,6 +310,7 @@ pub fn write_to_width(
   }
 
   column = Column(tables, width, ellipsis)
+  proof cut_is_right(column.room(), tables, text, ellipsis)
   write_stream(column, actions)
 }
 
@@ -347,11 +329,6 @@ pub fn truncate_to_width(tables: Tables, width: Size, ellipsis: [u8], text: [u8]
   }
 
   column = Column(tables, width, ellipsis)
-  proof {
-    characters_cover_text(tables, text)
-    truncated_text_fits(column.room(), tables, text, ellipsis)
-    start_is_sound(tables)
-  }
-
+  proof cut_is_right(column.room(), tables, text, ellipsis)
   truncate(column, text)
 }

@@ -67,6 +67,15 @@ internal spec fn Segmenter.due_at_end(self) -> [Span] {
 // the next has arrived. If `report` fails, the reports before it stand, and the chunk is only taken
 // up to the symbol that brought the failed one. To go on, feed the text from `size`.
 pub fn Segmenter.feed<E>(edit self, chunk: [u8], report: fn(Character) fails E) fails E {
+  @feed_with_states(chunk, (character, _) => report(character))
+}
+
+// The same, but this also reports the state that each character ends in.
+internal fn Segmenter.feed_with_states<E>(
+  edit self,
+  chunk: [u8],
+  report: fn(Character, State) fails E,
+) fails E {
   claim old @size <= @size <= old @size + chunk.size
 
   // The next character begins where the last reported one ended, even after a failure.
@@ -145,6 +154,11 @@ pub fn Segmenter.feed<E>(edit self, chunk: [u8], report: fn(Character) fails E) 
 // Reports what's left of the text, and makes the segmenter ready for another. If `report` fails,
 // calling this again reports what's still left.
 pub fn Segmenter.finish<E>(edit self, report: fn(Character) fails E) fails E {
+  @finish_with_states((character, _) => report(character))
+}
+
+internal fn Segmenter.finish_with_states<E>(edit self, report: fn(Character, State) fails E)
+    fails E {
   claim if succeeds {
     @reported == (old self).due_at_end() and @place() == Place {} and @pending() == []
   } else {
@@ -167,13 +181,13 @@ inline fn OpenCharacter.advance<E>(
   next: Step,
   offset: Size,
   edit reported: ProofOnly<List<Span>>,
-  report: fn(Character) fails E,
+  report: fn(Character, State) fails E,
 ) fails E {
   if next.mark != :continues {
     starts_word = next.mark == :ends_first_in_word
     character = Character { start: @start, end: offset, width: next.width, starts_word }
-    report(character)
-    reported = proof_only(reported + [span_of(character)])
+    report(character, @state)
+    reported = proof_only(reported + [Span { ..span_of(character), state: @state }])
     @start = offset
   }
 

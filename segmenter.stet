@@ -6,7 +6,7 @@ pub module
 import ./column
 import ./compiler/syntax
 import ./compiler/tables
-import ./model/scan { characters_of, span_of, text_ends }
+import ./model/scan { characters_of, span_of, text_ends, without_states }
 import ./scanner
 import ./tally
 import ./writer
@@ -35,11 +35,11 @@ pub fn compile(rules: Str) -> Tables fails BadLine | TooComplex {
 
 // The characters of a text that's all at hand.
 pub fn characters(compiled: Tables, text: [u8]) -> List<Character> {
-  claim result.map(span_of) == characters_of(compiled, text)
+  claim result.map(span_of) == without_states(characters_of(compiled, text))
 
   var segmenter = Segmenter(compiled), found = List<Character>()
   segmenter.feed(text, character => {
-    invariant found.map(span_of) == segmenter.latest_reports()
+    invariant found.map(span_of) == without_states(segmenter.latest_reports())
 
     found.push(character)
   })

@@ -5,7 +5,9 @@ import ../compiler/tables { Tables, follow_rules, state_after, step_follows_rule
 import ../tercet { Symbol }
 import ./progress { progress_after, widest_of }
 import ./rules { kind_of }
-import ./scan { Place, Span, characters_of, end_of, place_after, reports, scan_goes_on }
+import ./scan {
+  Place, Span, characters_of, end_of, place_after, reports, scan_goes_on, without_states,
+}
 import ./symbols { size_of, symbols_of }
 
 pub spec fn characters_by_rules(rules: Rules, text: [u8]) -> [Span] {
@@ -35,7 +37,7 @@ spec fn with_ending(rules: Rules, ended: [Span], symbols: [Symbol], next: Kind?)
 
 pub proof fn characters_follow_rules(tables: Tables, rules: Rules, text: [u8]) {
   require follow_rules(tables, rules)
-  claim characters_of(tables, text) == characters_by_rules(rules, text)
+  claim without_states(characters_of(tables, text)) == characters_by_rules(rules, text)
 
   reports_follow_rules(tables, rules, symbols_of(text))
 }
@@ -46,7 +48,7 @@ proof fn reports_follow_rules(tables: Tables, rules: Rules, symbols: [Symbol]) {
   require follow_rules(tables, rules)
   decreases symbols.size
 
-  claim reports(tables, Place {}, symbols) == ended
+  claim without_states(reports(tables, Place {}, symbols)) == ended
   claim place_after(tables, Place {}, symbols)
     == Place { state: state_after(tables, symbols), start: end_of(ended), end: size_of(symbols) }
 

@@ -1,6 +1,7 @@
 // Where a text is cut, and how much of that is known before the text has ended.
 
 import ../compiler/tables { Tables, are_compiled, last_step_for, step_for, step_is_sound, widest }
+import ../ellipsis_widths { EllipsisWidths }
 import ../tally { Fit, Outcome }
 import ../tercet { Symbol }
 import ./boundaries { chain_rises, is_chain, is_sound, is_sound_in, stays_sound }
@@ -11,7 +12,7 @@ import ./scan {
 import ./symbols { cut_short, leftover, whole_symbols }
 
 // A column's width, and its ellipsis's.
-pub spec data Room { column: Size, ellipsis: Size }
+pub spec data Room { column: Size, ellipsis: EllipsisWidths }
 
 // A Fit whose numbers have no limit.
 pub spec data Cut { outcome: Outcome, kept: Int, width: Int }
@@ -22,15 +23,20 @@ pub spec fn cut_in(fit: Fit) -> Cut {
 
 pub spec fn width_of(spans: [Span]) -> Int { spans.sum(span => Int(span.width)) }
 
-// The longest run of the first characters that leaves room for the ellipsis, or else none of them.
+pub spec fn Room.width_with_ellipsis(self, run: [Span]) -> Int {
+  last = run.last() else return @ellipsis.alone
+  width_of(run) + @ellipsis.after(last.state)
+}
+
+// The longest run of the first characters that fits with the ellipsis, or else none of them.
 pub spec fn Room.longest_run(self, spans: [Span]) -> [Span] {
   claim result.is_prefix_of(spans)
-  claim result.is_empty() or width_of(result) + @ellipsis <= @column
+  claim result.is_empty() or @width_with_ellipsis(result) <= @column
   claim every longer in result.size + 1..=spans.size {
-    width_of(spans[..longer]) + @ellipsis > @column
+    @width_with_ellipsis(spans[..longer]) > @column
   }
 
-  if spans.is_empty() or width_of(spans) + @ellipsis <= @column { return spans }
+  if spans.is_empty() or @width_with_ellipsis(spans) <= @column { return spans }
   @longest_run(spans[..spans.size - 1])
 }
 
@@ -43,27 +49,9 @@ pub spec fn Room.cut(self, spans: [Span]) -> Cut {
 }
 
 pub spec fn Room.cut_after(self, run: [Span]) -> Cut {
-  if @ellipsis > @column { return Cut { outcome: :no_room, kept: 0, width: 0 } }
-  Cut { outcome: :truncated, kept: end_of(run), width: width_of(run) + @ellipsis }
-}
-
-// The cut is at the end of a character, and no longer run would fit with the ellipsis.
-pub spec fn keeps_longest_run(room: Room, spans: [Span], kept: Int, width: Int) -> Bool {
-  opaque
-
-  any count in 0..spans.size {
-    kept == end_of(spans[..count])
-      and width == width_of(spans[..count]) + room.ellipsis
-      and every longer in count + 1..=spans.size {
-        width_of(spans[..longer]) + room.ellipsis > room.column
-      }
-  }
-}
-
-pub proof fn cut_is_longest(room: Room, spans: [Span]) {
-  spec cut = room.cut(spans)
-  claim cut.width <= room.column
-  claim if cut.outcome == :truncated { keeps_longest_run(room, spans, cut.kept, cut.width) }
+  width = @width_with_ellipsis(run)
+  if width > @column { return Cut { outcome: :no_room, kept: 0, width: 0 } }
+  Cut { outcome: :truncated, kept: end_of(run), width }
 }
 
 spec fn width_so_far(tables: Tables, place: Place, ended: [Span]) -> Int {
@@ -71,7 +59,7 @@ spec fn width_so_far(tables: Tables, place: Place, ended: [Span]) -> Int {
 }
 
 spec fn Room.settled_at(self, tables: Tables, place: Place, ended: [Span]) -> Int {
-  if width_of(ended) + widest(tables) + @ellipsis <= @column {
+  if width_of(ended) + widest(tables) + @ellipsis.alone <= @column {
     place.end
   } else {
     end_of(@longest_run(ended))
@@ -144,12 +132,12 @@ pub proof fn most_is_settled(room: Room, tables: Tables, text: [u8]) {
 
   require are_compiled(tables)
 
-  claim if width_of(ended) + widest(tables) + room.ellipsis <= room.column {
+  claim if width_of(ended) + widest(tables) + room.ellipsis.alone <= room.column {
     settled >= text.size - 2
   }
 
   claim every count in 0..=ended.size {
-    if width_of(ended[..count]) + room.ellipsis <= room.column { end_of(ended[..count]) <= settled }
+    if room.width_with_ellipsis(ended[..count]) <= room.column { end_of(ended[..count]) <= settled }
   }
 
   run = room.longest_run(ended)
@@ -189,6 +177,9 @@ proof fn symbols_settle(
     step = step_for(tables, place.state, first.code)
     (next, more) = (place.after(tables, first), ended + place.ended_by(step))
     step_is_sound(tables, place.state, first)
+    run_is_inside(room, tables, place, ended)
+    prove room.width_with_ellipsis(more) <= width_of(more) + room.ellipsis.alone
+    prove room.settled_at(tables, place, ended) <= room.settled_at(tables, next, more)
     symbols_settle(room, tables, next, more, symbols[1..])
   }
 }

@@ -1,11 +1,12 @@
-// Why a truncated text is no wider than its column when it's read again, ellipsis and all.
+// Why a run's last state tells how wide it is when it's read again, ellipsis and all.
 
 import ../compiler/tables {
   State, Tables, are_compiled, is_reached, last_step_for, start_is_sound, step_for, step_is_sound,
 }
+import ../ellipsis_widths { EllipsisWidths }
 import ../tercet { Symbol, damaged }
 import ./cut { Room, width_of }
-import ./scan { Place, characters_of, final_reports }
+import ./scan { Place, characters_of, end_of, final_reports }
 import ./symbols { first_symbol, symbols_of }
 
 // The width of the open character and the symbols that follow it, if the text ends there.
@@ -22,41 +23,38 @@ pub spec fn width_from(tables: Tables, state: State, symbols: [Symbol]) -> Int {
   if symbols.is_empty() { width } else { width + width_from(tables, step.next, symbols[1..]) }
 }
 
-pub spec fn adds_at_most(tables: Tables, state: State, ellipsis: [u8], width: Int) -> Bool {
-  width_from(tables, state, symbols_of(ellipsis)) <= last_step_for(tables, state).width + width
+pub spec fn width_added(tables: Tables, state: State, ellipsis: [u8]) -> Int {
+  width_from(tables, state, symbols_of(ellipsis)) - last_step_for(tables, state).width
 }
 
-// The ellipsis takes no more than this width after any text.
-pub spec fn is_stable(tables: Tables, ellipsis: [u8], width: Int) -> Bool {
+// These are the widths that the ellipsis adds, after any text.
+pub spec fn is_measured(tables: Tables, ellipsis: [u8], widths: EllipsisWidths) -> Bool {
   opaque
 
   not starts_with_trail(ellipsis) and every state: State {
-    if is_reached(tables, state) { adds_at_most(tables, state, ellipsis, width) }
+    if is_reached(tables, state) { widths.after(state) == width_added(tables, state, ellipsis) }
   }
 }
 
 spec fn starts_with_trail(bytes: [u8]) -> Bool { bytes is [0x80..=0xbf, ..] }
 
-pub proof fn truncated_text_fits(room: Room, tables: Tables, text: [u8], ellipsis: [u8]) {
-  spec cut = room.cut(characters_of(tables, text))
+pub proof fn run_reads_back(room: Room, tables: Tables, text: [u8], count: Int, ellipsis: [u8]) {
+  spec run = characters_of(tables, text)[..count]
 
-  require are_compiled(tables), is_stable(tables, ellipsis, room.ellipsis)
+  require are_compiled(tables), is_measured(tables, ellipsis, room.ellipsis)
+  require room.ellipsis.alone == width_of(characters_of(tables, ellipsis))
+  require 0 <= count <= characters_of(tables, text).size
 
-  claim if cut.outcome == :truncated {
-    0 <= cut.kept <= text.size
-      and width_of(characters_of(tables, text[..cut.kept] + ellipsis)) <= cut.width
-  }
+  claim 0 <= end_of(run) <= text.size
+    and width_of(characters_of(tables, text[..end_of(run)] + ellipsis))
+      == room.width_with_ellipsis(run)
 
-  start_is_sound(tables)
-  characters = characters_of(tables, text)
-  run = room.longest_run(characters)
-  prove run == characters[..run.size]
-  if not run.is_empty() {
-    run_fits(tables, Place {}, text, run.size, ellipsis, room.ellipsis)
-  }
-
-  if cut.outcome == :truncated {
-    widths_add_up(tables, Place {}, symbols_of(text[..cut.kept] + ellipsis))
+  if count == 0 {
+    prove text[..0] + ellipsis == ellipsis
+  } else {
+    start_is_sound(tables)
+    run_adds_up(tables, Place {}, text, count, ellipsis, room.ellipsis)
+    widths_add_up(tables, Place {}, symbols_of(text[..end_of(run)] + ellipsis))
   }
 }
 
@@ -94,28 +92,28 @@ proof fn head_stays(text: [u8], kept: Int, ellipsis: [u8]) {
   claim head_of(text[..kept] + ellipsis) == head_of(text)
 }
 
-proof fn run_fits(
+proof fn run_adds_up(
   tables: Tables,
   place: Place,
   text: [u8],
   count: Int,
   ellipsis: [u8],
-  width: Int,
+  widths: EllipsisWidths,
 ) {
   spec spans = final_reports(tables, place, symbols_of(text))
   spec kept = spans[count - 1].end - place.end
 
   require is_reached(tables, place.state),
-    is_stable(tables, ellipsis, width),
+    is_measured(tables, ellipsis, widths),
     1 <= count <= spans.size
   decreases text.size
 
   claim 0 <= kept <= text.size
     and width_from(tables, place.state, symbols_of(text[..kept] + ellipsis))
-      <= width_of(spans[..count]) + width
+      == width_of(spans[..count]) + widths.after(spans[count - 1].state)
 
-  unfold is_stable(tables, ellipsis, width)
-  prove adds_at_most(tables, place.state, ellipsis, width)
+  unfold is_measured(tables, ellipsis, widths)
+  prove widths.after(place.state) == width_added(tables, place.state, ellipsis)
   prove text[..0] + ellipsis == ellipsis
   if not text.is_empty() {
     head = head_of(text)
@@ -127,7 +125,7 @@ proof fn run_fits(
     if count > ended.size {
       next = place.after(tables, head)
       later = final_reports(tables, next, symbols_of(rest))
-      run_fits(tables, next, rest, count - ended.size, ellipsis, width)
+      run_adds_up(tables, next, rest, count - ended.size, ellipsis, widths)
       prove spans[..count] == ended + later[..count - ended.size]
       prove kept == head.size + later[count - ended.size - 1].end - next.end
       head_stays(text, kept, ellipsis)

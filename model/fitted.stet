@@ -1,9 +1,11 @@
-// What it is to fit a text to a column, as README.md defines it. This only segments whole texts,
-// and knows nothing of how a ruler finds the cut.
+// What it is to fit a text to a column, as README.md defines it, and why a ruler's cut is that one.
+// The definition only segments whole texts, and knows nothing of how a ruler works.
 
-import ../compiler/tables { Tables }
-import ./cut { Cut, width_of }
-import ./scan { Span, characters_of }
+import ../compiler/tables { Tables, are_compiled, start_is_sound }
+import ./boundaries { chain_rises, characters_cover_text }
+import ./cut { Cut, Room, width_of }
+import ./ellipsis { is_measured, run_reads_back }
+import ./scan { Span, characters_of, end_of }
 
 pub spec fn text_width(tables: Tables, text: [u8]) -> Int { width_of(characters_of(tables, text)) }
 
@@ -51,4 +53,32 @@ pub spec fn is_right_cut(
       }
     }
   }
+}
+
+pub proof fn cut_is_right(room: Room, tables: Tables, text: [u8], ellipsis: [u8]) {
+  spec characters = characters_of(tables, text)
+  spec cut = room.cut(characters)
+
+  require are_compiled(tables), is_measured(tables, ellipsis, room.ellipsis)
+  require room.ellipsis.alone == text_width(tables, ellipsis)
+
+  claim is_right_cut(cut, tables, text, room.column, ellipsis)
+  claim 0 <= cut.kept <= text.size
+    and text_width(tables, shown(cut, text, ellipsis)) == cut.width <= room.column
+
+  start_is_sound(tables)
+  run = room.longest_run(characters)
+  characters_cover_text(tables, text)
+  prove run == characters[..run.size]
+  run_reads_back(room, tables, text, run.size, ellipsis)
+  prove every i, character in characters {
+    if end_of(run) < character.end <= text.size {
+      text_width(tables, text[..character.end] + ellipsis) > room.column
+    }
+  } by {
+    if i < run.size { chain_rises(run, i + 1) }
+    run_reads_back(room, tables, text, i + 1, ellipsis)
+  }
+
+  unfold is_right_cut(cut, tables, text, room.column, ellipsis)
 }

@@ -5,8 +5,14 @@ import ../scanner { Character }
 import ../tercet { Symbol }
 import ./symbols { cut_short, leftover, symbols_go_on, symbols_of, whole_symbols }
 
-// A Character whose offsets have no limit.
-pub spec data Span { start: Int, end: Int, width: u8, starts_word: Bool }
+// A Character whose offsets have no limit, with the state that the loop is in at its end.
+pub spec data Span {
+  start: Int,
+  end: Int,
+  width: u8,
+  starts_word: Bool,
+  state: State = first_state,
+}
 
 pub spec fn span_of(character: Character) -> Span {
   Span {
@@ -15,6 +21,11 @@ pub spec fn span_of(character: Character) -> Span {
     width: character.width,
     starts_word: character.starts_word,
   }
+}
+
+// What a caller is told of these characters.
+pub spec fn without_states(spans: [Span]) -> [Span] {
+  spans.map(span => Span { ..span, state: first_state })
 }
 
 pub spec fn end_of(spans: [Span]) -> Int { spans.last()?.end else 0 }
@@ -40,6 +51,7 @@ pub spec fn Place.ended_by(self, step: Step) -> [Span] {
       end: @end,
       width: step.width,
       starts_word: step.mark == :ends_first_in_word,
+      state: @state,
     },
   ]
 }

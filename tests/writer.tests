@@ -152,6 +152,15 @@ test "there's no room only if no run fits, however wide the ellipsis is alone" {
   expect streamed(dotted, "bb", 2, "...") == ("bb", :whole, 2, 2)
 }
 
+test "a character is flushed once it has ended, if the ellipsis fits by joining it" {
+  (text, held) = each(("bab", "b"), ("bbb", "bbb"))
+  column = Column(dotted, 3, "...")
+  var writer = Writer(column), buffer = List<u8>()
+  writer.write(text, edit buffer)
+  writer.flush(edit buffer, _ => {})
+  expect buffer == held.bytes
+}
+
 test "the widest column takes any text" { expect truncated("日本語", 1 << 56, "…") == "日本語" }
 
 test "a writer and its list need less memory than the text that passes through" {
