@@ -59,7 +59,6 @@ pub fn Column.new(tables: Tables, width: Size, ellipsis: [u8]) -> Column fails U
   var widths = EllipsisWidths(alone)
   proof if are_compiled(tables) { start_is_sound(tables) }
   for row in 0..tables.state_count() {
-    invariant widths.alone == alone
     invariant every state: State {
       widths.after(state)
         == if is_in_rows(tables, state, row) { width_added(tables, state, ellipsis) } else { alone }

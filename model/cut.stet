@@ -179,7 +179,6 @@ proof fn symbols_settle(
     step_is_sound(tables, place.state, first)
     run_is_inside(room, tables, place, ended)
     prove room.width_with_ellipsis(more) <= width_of(more) + room.ellipsis.alone
-    prove room.settled_at(tables, place, ended) <= room.settled_at(tables, next, more)
     symbols_settle(room, tables, next, more, symbols[1..])
   }
 }

@@ -49,9 +49,7 @@ pub proof fn run_reads_back(room: Room, tables: Tables, text: [u8], count: Int, 
     and width_of(characters_of(tables, text[..end_of(run)] + ellipsis))
       == room.width_with_ellipsis(run)
 
-  if count == 0 {
-    prove text[..0] + ellipsis == ellipsis
-  } else {
+  if count > 0 {
     start_is_sound(tables)
     run_adds_up(tables, Place {}, text, count, ellipsis, room.ellipsis)
     widths_add_up(tables, Place {}, symbols_of(text[..end_of(run)] + ellipsis))
