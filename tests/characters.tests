@@ -1,4 +1,4 @@
-import segmenter { Character, Segmenter, TooComplex }
+import segmenter { Character, Column, Segmenter, TooComplex }
 import unicode
 import segmenter/sample
 import segmenter/tercet
@@ -142,6 +142,16 @@ test "tables of exactly 65,536 steps work, up to their last step" {
   // FC is of the last kind, and takes two bytes. The text ends in the last state.
   found = segmenter.characters(full, encoded("\u{fc}".repeat(2 * 255)))
   expect found.map(each => (each.start, each.end)) == [(0, 510), (510, 1020)]
+}
+
+test "an ellipsis is measured up to the last state of the largest tables" {
+  // It joins a character of 254 symbols, but not one of 255.
+  full =
+    segmenter.compile("character split any | damaged\n" + counting_rules(states: 256, columns: 256))
+  expect full.state_count() == 256
+  (symbols, kept) = each((254, 254), (255, 0))
+  expect segmenter.truncate(Column(full, 1, "."), "a".repeat(symbols).bytes + [0x80])
+    == "{"a".repeat(kept)}.".bytes
 }
 
 test "the next size of tables is refused" {

@@ -165,9 +165,13 @@ test "the widest column takes any text" { expect truncated("日本語", 1 << 56,
 
 test "a writer and its list need less memory than the text that passes through" {
   // Each text is about 1 MB. The second overflows, and the third is a single character.
-  (piece, width, expected) =
-    each(("日a", 1 << 20, 1 << 20), ("日a", 3001, 4001), ("\u{301}\u{301}", 10, 1 << 20))
-  (chunk, column) = (encoded(piece.repeat(256)), Column(tables, width, "."))
+  ellipsis = encoded(each(".", "✂"))
+  (piece, width, expected) = each(
+    ("日a", 1 << 20, 1 << 20),
+    ("日a", 3001, 4000 + ellipsis.size),
+    ("\u{301}\u{301}", 10, 1 << 20),
+  )
+  (chunk, column) = (encoded(piece.repeat(256)), Column(tables, width, ellipsis))
   size = tasks.isolated(limits: tasks.Limits { memory: 64 << 10 }, () => {
     var writer = Writer(column), buffer = List<u8>(), sent = 0
     for _ in 0..1024 {
