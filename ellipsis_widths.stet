@@ -1,7 +1,6 @@
 // How much wider an ellipsis makes a text. It may join the text's last character, so that depends
 // on the state that the text ends in.
 
-import hint
 import ./compiler/tables { State }
 
 pub type EllipsisWidths {
@@ -28,8 +27,6 @@ pub fn EllipsisWidths.narrow(edit self, state: State, width: Size) {
   claim @after(state) == width
   claim every other: State { other == state or @after(other) == (old self).after(other) }
 
-  // Inlined, this slows the making of each column, even if it's never called.
-  hint.no_inline()
   @by_state.grow_to(Int(state) + 1, @alone)
   @by_state[state] = width
 }
