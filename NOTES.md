@@ -9,19 +9,26 @@ None.
 2. I get the same characters, words and widths however my text is cut into chunks, and each byte
    is in exactly one character, even if the text is damaged.
 3. The tables do what my classes and rules say, and where two rules conflict, the earlier one wins.
-4. Text that fits my column is left alone. Other text keeps the longest run of whole characters
-   that fits when it's segmented with the ellipsis as one text, however I cut it into chunks and
-   whenever I flush. Nothing is written if no run fits. What's written is exactly as wide as its
-   `Fit` says, and never wider than the column.
+4. Truncation leaves text that fits my column alone. Other text keeps the longest run of whole
+   characters that fits when it's segmented with the ellipsis as one text, however I cut it into
+   chunks and whenever I flush. Nothing is written if no run fits. What's written is exactly as wide
+   as its `Fit` says, and never wider than the column.
 5. Truncation never separates a letter from its accents. An accent is whatever the rules join to it.
 6. A segmenter, a ruler and a writer use no more memory for a long text than for a short one. There's
    no limit in bytes: my list holds the undecided characters, however long or many.
 7. Once I've flushed, my list holds only the characters that would give way to the ellipsis, taking
    the open one at the rules' greatest width, and the start of an unfinished symbol. A `send` that
    fails loses nothing.
+8. Wrapping loses nothing. Unless my limit is passed, each character that's neither a blank nor an
+   end is whole in exactly one line, in order.
+9. No line is wider than the column, unless it's a single character.
+10. I get the same lines however my text is cut into chunks, and a reported line never changes. If a
+    `report` fails and I go on, no line is lost or repeated.
+11. A wrapper uses constant memory, even for endless pieces, characters or blanks.
 
 ## Other rules that a user would notice
-- A line break is a character like any other, so a writer doesn't start a new line after one.
+- Only wrapping reads the `line` rules. To a ruler or a writer, a line break is a character like any
+  other.
 - A writer doesn't pad, and copies damaged bytes as they are.
 - What lies between words, such as a space, is reported as a word too. Empty text has no characters
   and no words.
@@ -29,3 +36,8 @@ None.
 - A class counts even if earlier lines have taken all of its codes. So a rule about it can make
   `Column` refuse an ellipsis that no real text could widen.
 - The sample counts 3A2 as a letter. Unicode leaves that code unassigned, among the Greek capitals.
+- The sample's kana and ideographs are 3041 to 30FF and 4E00 to 9FFF, but for two accents. So a line
+  may begin with a sign from those blocks, such as `ー` or `・`.
+- In the sample, those codes and `(`, `[`, `“` and `「` have classes of their own, so a rule that I add
+  about `other` doesn't cover them.
+- A blank that's left out of a line takes any accents that are joined to it along.
