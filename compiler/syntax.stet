@@ -24,6 +24,13 @@ pub type Verdict = join | split
 // the gap, or all of it if the rule is anchored. `after` has to match what follows the gap.
 pub data Rule { verdict: Verdict, is_anchored: Bool, before: List<Term>, after: List<Classes> }
 
+// What a character is to wrapping. It's `content` unless a line of the rules says otherwise.
+pub type Role = content | blank | end
+pub data RoleRule { role: Role, classes: Classes }
+
+// Forbids or allows a wrap between two characters.
+pub data LineRule { verdict: Verdict, before: Classes, after: Classes }
+
 // Ranges and rules are in the order they were written in.
 pub data Rules {
   class_names: List<Text> = ["other", "damaged"],
@@ -31,6 +38,8 @@ pub data Rules {
   ranges: List<CodeRange> = [],
   character_rules: List<Rule> = [],
   word_rules: List<Rule> = [],
+  role_rules: List<RoleRule> = [],
+  line_rules: List<LineRule> = [],
 }
 
 pub data BadLine { line_number: Size, problem: Problem }
@@ -44,11 +53,12 @@ pub type Problem =
   | unknown_class(Text)
   | no_gap
   | looks_too_far
+  | not_one_term
 
 BadLine is Shown {
   fn text(self) -> Text {
     explanation: Text = match @problem {
-      :unknown_line => "expected a class, a character rule or a word rule"
+      :unknown_line => "expected a class, a character rule, a word rule or a line rule"
       :bad_class_name(name) => "'{name}' can't be the name of a class"
       :bad_width(width) => "'{width}' isn't a width from 0 to 255"
       :bad_range(range) => "'{range}' isn't a code up to 2087F, or a rising range such as 41-5A"
@@ -56,6 +66,7 @@ BadLine is Shown {
       :unknown_class(name) => "no class named '{name}' is declared above"
       :no_gap => "a rule needs one |, with classes on both sides"
       :looks_too_far => "after the |, a character rule takes one term and a word rule up to two"
+      :not_one_term => "a line rule takes one term, or one on each side of its |, with no * or ^"
     }
 
     "line {@line_number}: {explanation}"
@@ -89,6 +100,10 @@ fn Rules.add_line(edit self, words: [Str]) fails Problem {
     ["class", name, width, _, ..] => @add_class(name, width, words[3..])
     ["character", ..] => @character_rules.push(@parse_rule(words[1..], max_after: 1))
     ["word", ..] => @word_rules.push(@parse_rule(words[1..], max_after: 2))
+    ["line", "blank", ..] => @role_rules.push(@parse_role_rule(:blank, words[2..]))
+    ["line", "end", ..] => @role_rules.push(@parse_role_rule(:end, words[2..]))
+    ["line", "join", ..] => @line_rules.push(@parse_line_rule(:join, words[2..]))
+    ["line", "split", ..] => @line_rules.push(@parse_line_rule(:split, words[2..]))
     else => fail :unknown_line
   }
 }
@@ -147,6 +162,25 @@ fn Rules.parse_rule(self, words: [Str], max_after: Int) -> Rule fails Problem {
     before: terms[..gap].map(term => @parse_term(term)),
     after: after.map(term => @parse_classes(term)),
   }
+}
+
+fn Rules.parse_role_rule(self, role: Role, terms: [Str]) -> RoleRule fails Problem {
+  RoleRule { role, classes: @parse_only_term(terms) }
+}
+
+fn Rules.parse_line_rule(self, verdict: Verdict, terms: [Str]) -> LineRule fails Problem {
+  gap = terms.find("|") else fail :no_gap
+  LineRule {
+    verdict,
+    before: @parse_only_term(terms[..gap]),
+    after: @parse_only_term(terms[gap + 1..]),
+  }
+}
+
+fn Rules.parse_only_term(self, terms: [Str]) -> Classes fails Problem {
+  [term] = terms else fail :not_one_term
+  if term.ends_with("*") { fail :not_one_term }
+  @parse_classes(term)
 }
 
 fn Rules.parse_term(self, text: Str) -> Term fails Problem {

@@ -66,6 +66,31 @@ test problem_in {
   "word join any | any*"         => :looks_too_far
   "word join any | any any any"  => :looks_too_far
   "character join any | any any" => :looks_too_far
+  "line blank other,damaged"     => none
+  "line split any | other"       => none
+  "line"                         => :unknown_line
+  "line glue any | any"          => :unknown_line
+  "line join any any"            => :no_gap
+  "line join any |"              => :not_one_term
+  "line join any any | any"      => :not_one_term
+  "line join any | any*"         => :not_one_term
+  "line join any | any | any"    => :not_one_term
+  "line blank any*"              => :not_one_term
+  "line blank ^ any"             => :not_one_term
+  "line end other damaged"       => :not_one_term
+}
+
+test "a line rule takes only plain terms, of classes that are declared" {
+  (line, problem) = each(
+    ("line join a* | a", Problem.not_one_term),
+    ("line split ^ a | a", Problem.not_one_term),
+    ("line join a | dash a", Problem.not_one_term),
+    ("line blank", Problem.not_one_term),
+    ("line end nothing", Problem.unknown_class("nothing")),
+  )
+  source = "class a 1 61-7A\nclass dash 1 2D\nword join a | a\n{line}"
+  expect parse(source) fails BadLine { line_number: 4, .. }
+  expect problem_in(source) == problem
 }
 
 test "a failure names its line" {

@@ -7,8 +7,9 @@ import ../model/rules as model { SymbolList, has_every_kind, kind_number, kind_o
 import ../tercet { CodeOrDamaged, Symbol }
 import ./class_table { ClassTable }
 import ./joining { Mark, Output, output_for }
+import ./line_table { LineTable }
 import ./machine { Move, is_closed }
-import ./syntax { BadLine, Rules }
+import ./syntax { BadLine, Role, Rules, Verdict }
 
 // A State is the position of its row in the steps, so that a step needs no multiplication.
 pub type State = u16
@@ -18,7 +19,13 @@ const max_steps = 1 << 16
 pub data Step { next: State, mark: Mark, width: u8 }
 
 // Compiled classes and rules. Any number of segmenters and columns can share them.
-pub type Tables { classes: ClassTable, steps: List<Step>, columns: Size, widest: u8 }
+pub type Tables {
+  classes: ClassTable,
+  steps: List<Step>,
+  columns: Size,
+  widest: u8,
+  lines: LineTable,
+}
 
 pub data TooComplex {}
 
@@ -46,7 +53,7 @@ pub fn compile(source: Str) -> Tables fails BadLine | TooComplex {
   }
 
   widest = rules.kinds.map(kind => kind.width).max() else panic("two kinds are built in")
-  Tables { classes, steps, columns, widest }
+  Tables { classes, steps, columns, widest, lines: LineTable(rules) }
 }
 
 fn packed(rows: [List<Move<Output>>], columns: Size) -> List<Step> {
@@ -66,7 +73,9 @@ fn packed(rows: [List<Move<Output>>], columns: Size) -> List<Step> {
 pub fn Tables.state_count(self) -> Size { @steps.size / @columns }
 
 // A Step takes four bytes.
-pub fn Tables.size_in_bytes(self) -> Int { @classes.size_in_bytes() + 4 * @steps.size }
+pub fn Tables.size_in_bytes(self) -> Int {
+  @classes.size_in_bytes() + 4 * @steps.size + @lines.size_in_bytes()
+}
 
 pub fn step(tables: Tables, state: State, code: CodeOrDamaged) -> Step {
   claim result == step_for(tables, state, code)
@@ -78,6 +87,16 @@ pub fn step_at_end(tables: Tables, state: State) -> Step {
   claim result == last_step_for(tables, state)
 
   tables.steps[Int(state) + tables.columns - 1]
+}
+
+// The role of a character that begins with this code.
+pub fn role_of(tables: Tables, code: CodeOrDamaged) -> Role {
+  tables.lines.role(tables.classes.kind_of(code))
+}
+
+// What the line rules say of the gap between characters that begin with these codes.
+pub fn line_verdict(tables: Tables, before: CodeOrDamaged, after: CodeOrDamaged) -> Verdict? {
+  tables.lines.verdict(tables.classes.kind_of(before), tables.classes.kind_of(after))
 }
 
 // No character is wider than this.

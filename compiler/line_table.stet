@@ -1,0 +1,37 @@
+// Looks up the line rules by the kinds of characters' first symbols. They're kept out of the state
+// machine, so they add no states, and cost nothing to those who don't wrap.
+
+import ./syntax { Role, Rules, Verdict }
+
+pub type LineTable {
+  roles: List<Role>,
+  // A row for each kind before a gap, with a column for each kind after it. A row that no rule is
+  // about is empty.
+  verdicts: List<List<Verdict?>>,
+}
+
+pub fn LineTable.new(rules: Rules) -> LineTable {
+  LineTable {
+    roles: rules.kinds.map(kind => role_of(rules, kind.class)),
+    verdicts: rules.kinds.map(kind => verdicts_after(rules, kind.class)),
+  }
+}
+
+fn role_of(rules: Rules, class: Size) -> Role {
+  rules.role_rules.first_where(rule => rule.classes.has(class))?.role else :content
+}
+
+fn verdicts_after(rules: Rules, class: Size) -> List<Verdict?> {
+  matching = rules.line_rules.filter(rule => rule.before.has(class))
+  if matching.is_empty() { return [] }
+  rules.kinds.map(kind => matching.first_where(rule => rule.after.has(kind.class))?.verdict)
+}
+
+pub fn LineTable.role(self, kind: u8) -> Role { @roles[kind] }
+
+// Returns none if no rule applies.
+pub fn LineTable.verdict(self, before: u8, after: u8) -> Verdict? {
+  try @verdicts[before].get(after)
+}
+
+pub fn LineTable.size_in_bytes(self) -> Int { @roles.size + @verdicts.sum(row => row.size) }
