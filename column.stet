@@ -20,7 +20,7 @@ const piece_size = 64
 
 // A width, and the ellipsis that marks text which was cut to it.
 pub type Column {
-  tables: read Tables,
+  internal readonly tables: read Tables,
   pub readonly width: Size,
   pub readonly ellipsis: List<u8>,
   ellipsis_widths: EllipsisWidths,
@@ -171,7 +171,7 @@ fn Ruler.take_piece(edit self, piece: [u8]) {
       @tally.add(character, @tally.ellipsis.alone)
     })
   } else {
-    @segmenter.feed_with_states(piece, (character, state) => {
+    @segmenter.feed_with_states(piece, (character, state, _) => {
       invariant @tally.room() == room and @tally.has_counted(ended + @segmenter.latest_reports())
 
       @tally.add(character, @tally.ellipsis.after(state))
@@ -222,7 +222,7 @@ pub fn Ruler.finish(edit self) -> Fit {
   }
 
   @segmenter.finish_with_states(
-    (character, state) => @tally.add(character, @tally.ellipsis.after(state))
+    (character, state, _) => @tally.add(character, @tally.ellipsis.after(state))
   )
   prove @tally.has_counted(characters_of(tables, @taken))
   fit = @tally.fit()

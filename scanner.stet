@@ -3,7 +3,7 @@
 import ./compiler/tables { State, Step, Tables, first_state, step, step_at_end }
 import ./model/scan { Place, Span, final_reports, place_after, place_in, reports, span_of }
 import ./model/symbols { cut_short, first_symbol, first_symbol_stays, leftover, whole_symbols }
-import ./tercet
+import ./tercet { CodeOrDamaged }
 
 // A visible character. `start` and `end` count bytes from the start of the text, and `starts_word`
 // says whether there's a word boundary at `start`.
@@ -39,6 +39,16 @@ internal fn Segmenter.open_width(self) -> u8 { step_at_end(@tables, @open.state)
 // Where the last whole symbol ends.
 internal fn Segmenter.open_end(self) -> Size { @size - @partial_size }
 
+// The code of the symbol at `open_end`, if the text went on with this chunk and no more.
+internal fn Segmenter.next_code(self, chunk: [u8]) -> CodeOrDamaged {
+  require not chunk.is_empty()
+
+  var joined = @partial
+  size = min(@partial_size + chunk.size, 3)
+  joined[@partial_size..size].copy_from(chunk[..size - @partial_size])
+  tercet.symbol_at(joined[..size], 0)?.code else tercet.damaged
+}
+
 internal spec fn Segmenter.tables_used(self) -> Tables { @tables }
 
 internal spec fn Segmenter.place(self) -> Place { @open.place(@size - @partial_size) }
@@ -67,14 +77,15 @@ internal spec fn Segmenter.due_at_end(self) -> [Span] {
 // the next has arrived. If `report` fails, the reports before it stand, and the chunk is only taken
 // up to the symbol that brought the failed one. To go on, feed the text from `size`.
 pub fn Segmenter.feed<E>(edit self, chunk: [u8], report: fn(Character) fails E) fails E {
-  @feed_with_states(chunk, (character, _) => report(character))
+  @feed_with_states(chunk, (character, _, _) => report(character))
 }
 
-// The same, but this also reports the state that each character ends in.
+// The same, but this also reports the state that each character ends in, and the code that the next
+// one begins with. Keeping a character's own first code would slow the loop by a tenth.
 internal fn Segmenter.feed_with_states<E>(
   edit self,
   chunk: [u8],
-  report: fn(Character, State) fails E,
+  report: fn(Character, State, CodeOrDamaged?) fails E,
 ) fails E {
   claim old @size <= @size <= old @size + chunk.size
 
@@ -112,7 +123,13 @@ internal fn Segmenter.feed_with_states<E>(
       return
     }
 
-    open.advance(step(@tables, open.state, symbol.code), @open_end(), edit @reported, report)
+    open.advance(
+      step(@tables, open.state, symbol.code),
+      symbol.code,
+      @open_end(),
+      edit @reported,
+      report,
+    )
     at = symbol.size - @partial_size
     prove bytes[symbol.size..] == chunk[at..]
   }
@@ -132,11 +149,23 @@ internal fn Segmenter.feed_with_states<E>(
     {
       // A symbol of one byte is its own code. This copy of the step skips the table's first stage.
       if chunk[at] < 0x80 {
-        open.advance(step(@tables, open.state, chunk[at]), @size + at, edit @reported, report)
+        open.advance(
+          step(@tables, open.state, chunk[at]),
+          chunk[at],
+          @size + at,
+          edit @reported,
+          report,
+        )
         at += 1
       } else {
         symbol = tercet.symbol_at(chunk, at) else break
-        open.advance(step(@tables, open.state, symbol.code), @size + at, edit @reported, report)
+        open.advance(
+          step(@tables, open.state, symbol.code),
+          symbol.code,
+          @size + at,
+          edit @reported,
+          report,
+        )
         at += symbol.size
       }
     } catch failure {
@@ -154,11 +183,13 @@ internal fn Segmenter.feed_with_states<E>(
 // Reports what's left of the text, and makes the segmenter ready for another. If `report` fails,
 // calling this again reports what's still left.
 pub fn Segmenter.finish<E>(edit self, report: fn(Character) fails E) fails E {
-  @finish_with_states((character, _) => report(character))
+  @finish_with_states((character, _, _) => report(character))
 }
 
-internal fn Segmenter.finish_with_states<E>(edit self, report: fn(Character, State) fails E)
-    fails E {
+internal fn Segmenter.finish_with_states<E>(
+  edit self,
+  report: fn(Character, State, CodeOrDamaged?) fails E,
+) fails E {
   claim if succeeds {
     @reported == (old self).due_at_end() and @place() == Place {} and @pending() == []
   } else {
@@ -167,26 +198,34 @@ internal fn Segmenter.finish_with_states<E>(edit self, report: fn(Character, Sta
 
   @reported = proof_only([])
   if @partial_size > 0 {
-    @open.advance(step(@tables, @open.state, tercet.damaged), @open_end(), edit @reported, report)
+    @open.advance(
+      step(@tables, @open.state, tercet.damaged),
+      tercet.damaged,
+      @open_end(),
+      edit @reported,
+      report,
+    )
     @partial_size = 0
   }
 
-  @open.advance(step_at_end(@tables, @open.state), @size, edit @reported, report)
+  @open.advance(step_at_end(@tables, @open.state), none, @size, edit @reported, report)
   (@open, @size) = (OpenCharacter {}, 0)
 }
 
-// `offset` is where the step's symbol begins. Nothing changes if `report` fails.
+// `code` is that of the step's symbol, or none at the end of the text, and `offset` is where it
+// begins. Nothing changes if `report` fails.
 inline fn OpenCharacter.advance<E>(
   edit self,
   next: Step,
+  code: CodeOrDamaged?,
   offset: Size,
   edit reported: ProofOnly<List<Span>>,
-  report: fn(Character, State) fails E,
+  report: fn(Character, State, CodeOrDamaged?) fails E,
 ) fails E {
   if next.mark != :continues {
     starts_word = next.mark == :ends_first_in_word
     character = Character { start: @start, end: offset, width: next.width, starts_word }
-    report(character, @state)
+    report(character, @state, code)
     reported = proof_only(reported + [Span { ..span_of(character), state: @state }])
     @start = offset
   }

@@ -1,14 +1,16 @@
 // Finds the edges of visible characters and words in Tercet text, by rules that you give it,
-// and fits such text to a column.
+// and truncates or wraps such text to a column.
 
 pub module
 
 import ./column
 import ./compiler/syntax
 import ./compiler/tables
+import ./layout
 import ./model/scan { characters_of, span_of, text_ends, without_states }
 import ./scanner
 import ./tally
+import ./wrapper
 import ./writer
 
 pub type Tables = tables.Tables
@@ -23,6 +25,8 @@ pub type Ruler = column.Ruler
 pub type Writer = writer.Writer
 pub type Fit = tally.Fit
 pub type Outcome = tally.Outcome
+pub type Wrapper = wrapper.Wrapper
+pub type Line = layout.Line
 
 // Compiles classes and joining rules, in the format that README.md describes.
 pub fn compile(rules: Str) -> Tables fails BadLine | TooComplex {

@@ -34,4 +34,5 @@ pub fn LineTable.verdict(self, before: u8, after: u8) -> Verdict? {
   try @verdicts[before].get(after)
 }
 
-pub fn LineTable.size_in_bytes(self) -> Int { @roles.size + @verdicts.sum(row => row.size) }
+// An optional Verdict takes two bytes.
+pub fn LineTable.size_in_bytes(self) -> Int { @roles.size + 2 * @verdicts.sum(row => row.size) }

@@ -2,17 +2,22 @@
 // also draws rules and texts at random, to compare the two on.
 
 import random { Rng }
-import segmenter { Character, Fit, Word }
+import segmenter { Character, Fit, Line, Word }
 
 data ClassLine { name: Text, width: u8, first: Int, last: Int }
 
 // Each term is as it's written, such as "a,b*".
 data PlainRule { joins: Bool, is_anchored: Bool, before: List<Text>, after: List<Text> }
 
+// `role` is "blank" or "end".
+data RoleLine { role: Text, term: Text }
+
 pub type PlainRules {
   classes: List<ClassLine>,
   character_rules: List<PlainRule>,
   word_rules: List<PlainRule>,
+  roles: List<RoleLine> = [],
+  line_rules: List<PlainRule> = [],
 }
 
 pub data PlainSymbol { start: Size, end: Size, class: Text, width: u8 }
@@ -60,6 +65,86 @@ pub fn PlainRules.fit(self, text: [u8], column_width: Size, ellipsis: [u8]) -> F
   }
 
   Fit { outcome: :no_room, kept: 0, width: 0 }
+}
+
+// `role` is "blank", "end" or "content".
+pub data PlainCharacter { start: Size, end: Size, width: u8, role: Text, starts_piece: Bool }
+
+pub fn PlainRules.with_roles(self, text: [u8]) -> List<PlainCharacter> {
+  characters = @characters(text)
+  classes = characters.map(each => @symbols(text[each.start..each.end])[0].class)
+  roles = classes.map(
+    class => @roles.first_where(line => matches([line.term], [class]))?.role else "content"
+  )
+  List.filled_by(characters.size, i => {
+    Character { start, end, width, starts_word } = characters[i]
+    rule = @line_rules.first_where(each => each.applies(classes[..i].last_items(1), classes[i..]))
+    joins = rule?.joins else (not starts_word)
+    starts_piece = roles[i] == "content" and (i == 0 or roles[i - 1] != "content" or not joins)
+    PlainCharacter { start, end, width, role: roles[i], starts_piece }
+  })
+}
+
+pub fn PlainRules.lines(self, text: [u8], column_width: Size) -> List<Line> {
+  characters = @with_roles(text)
+  var lines = List<Line>(), rest = characters[..]
+  while not rest.is_empty() {
+    size = rest.find_where(each => each.role == "end") else rest.size
+    if rest[..size].all(each => each.role == "blank") {
+      lines.push(Line { start: rest[0].start, end: rest[0].start, outcome: :whole, width: 0 })
+    } else {
+      lines.append(paragraph_lines(rest[..size], column_width))
+    }
+
+    rest = rest[min(size + 1, rest.size)..]
+  }
+
+  lines
+}
+
+// These count characters, and not bytes.
+data Piece { start: Size, end: Size }
+
+fn pieces_of(paragraph: [PlainCharacter]) -> List<Piece> {
+  var pieces = List<Piece>()
+  for i, character in paragraph {
+    if character.starts_piece { pieces.push(Piece { start: i, end: i }) }
+    if character.role == "content" { pieces[pieces.size - 1].end = i + 1 }
+  }
+
+  pieces
+}
+
+fn width_of(run: [PlainCharacter]) -> Int { run.sum(each => Int(each.width)) }
+
+fn paragraph_lines(paragraph: [PlainCharacter], column_width: Size) -> List<Line> {
+  var pieces = pieces_of(paragraph), lines = List<Line>()
+  while not pieces.is_empty() {
+    first = pieces[0]
+    keeps_blanks = lines.is_empty() and width_of(paragraph[..first.end]) <= column_width
+    start = if keeps_blanks { 0 } else { first.start }
+
+    // The line takes one character, or the longest run of its first piece, or the most whole
+    // pieces.
+    var end = first.start + 1
+    for longer in first.start + 2..=paragraph.size {
+      may_end = longer < first.end or pieces.any(piece => piece.end == longer)
+      if may_end and width_of(paragraph[start..longer]) <= column_width { end = longer }
+    }
+
+    run = paragraph[start..end]
+    lines.push(Line {
+      start: run[0].start,
+      end: run[run.size - 1].end,
+      outcome: :whole,
+      width: width_of(run),
+    })
+
+    pieces.retain(piece => piece.end > end)
+    if end < first.end { pieces[0].start = end }
+  }
+
+  lines
 }
 
 pub fn PlainRules.symbols(self, text: [u8]) -> List<PlainSymbol> {
@@ -130,6 +215,8 @@ pub fn PlainRules.source(self) -> Text {
 
   for rule in @character_rules { source.add("character {rule.source()}\n") }
   for rule in @word_rules { source.add("word {rule.source()}\n") }
+  for line in @roles { source.add("line {line.role} {line.term}\n") }
+  for rule in @line_rules { source.add("line {rule.source()}\n") }
   source
 }
 
@@ -172,6 +259,25 @@ pub fn draw_rules(edit rng: Rng) -> PlainRules {
   }
 
   for _ in 0..rng.below(6) { rules.word_rules.push(draw_rule(edit rng, max_after: 2)) }
+  for _ in 0..rng.below(4) {
+    term = if rng.chance(0.1) {
+      draw_classes(edit rng)
+    } else {
+      class_names[rng.below(class_names.size)]
+    }
+
+    rules.roles.push(RoleLine { role: if rng.chance(0.6) { "blank" } else { "end" }, term })
+  }
+
+  for _ in 0..rng.below(4) {
+    rules.line_rules.push(PlainRule {
+      joins: rng.chance(0.7),
+      is_anchored: false,
+      before: [draw_classes(edit rng)],
+      after: [draw_classes(edit rng)],
+    })
+  }
+
   rules
 }
 
