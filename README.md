@@ -104,7 +104,7 @@ Each line is a class or a rule, with spaces between its parts. `#` begins a comm
   symbol, so accents don't get in their way. A character is as wide as its widest symbol.
 
 The tables hold 256 pairs of a class and a width, and 65,536 steps, which is a step for each pair and
-one more in each state. The sample's tables have 27 states and take under 8 KB.
+one more in each state. The sample's tables have 27 states and take under 9 KB.
 
 The compiler also gives up after exploring 65,536 states, or once those hold 2^24 partly matched
 rules in all, even if the finished machine would be small. By then it may have used about 700 MB.

@@ -21,7 +21,9 @@ pub const rules = """
   class flag      2 1F1E6-1F1FF
   class picture   1 2600-27BF
   class picture   2 1F300-1FAFF
-  class other     2 3041-30FF 4E00-9FFF
+  class japanese  2 3041-30FF 4E00-9FFF  # Kana and ideographs
+  class opener    1 28 5B 201C  # ( [ “
+  class corner    1 300C  # 「
 
   character join  return | newline
   character split return,newline,control | any
@@ -35,4 +37,10 @@ pub const rules = """
   word join digit | point digit
   word join digit point | digit
   word join space | space
+
+  line blank space
+  line end   return,newline
+  line join  opener,corner | any
+  line split any | japanese,picture,flag,corner
+  line join  any | any
   """

@@ -85,3 +85,14 @@ pub fn truncate(to: Column, text: [u8]) -> List<u8> {
   _ = stream.finish(edit out)
   out
 }
+
+// A line that's ready to show.
+pub data WrappedLine { bytes: List<u8>, width: Size }
+
+// Wraps a text that's all at hand.
+pub fn wrap(to: Column, text: [u8]) -> List<WrappedLine> {
+  var stream = Wrapper(to), lines = List<Line>()
+  stream.feed(text, line => lines.push(line))
+  stream.finish(line => lines.push(line))
+  lines.map(line => WrappedLine { bytes: text[line.start..line.end], width: line.width })
+}

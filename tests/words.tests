@@ -70,5 +70,5 @@ test "the boundary before a quote waits for what follows the quote" {
 }
 
 test "the sample's tables are small" {
-  expect tables.state_count() == 27 and tables.size_in_bytes() < 8192
+  expect tables.state_count() == 27 and tables.size_in_bytes() < 9216
 }

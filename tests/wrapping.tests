@@ -1,0 +1,123 @@
+import segmenter { Column, Line, Tables, Wrapper }
+import segmenter/sample
+import segmenter/tercet
+
+const tables = segmenter.compile(sample.rules)
+
+fn encoded(text: Str) -> List<u8> {
+  tercet.from_text(text) else panic("a test's text fits Tercet")
+}
+
+// Each line's text from `wrap`, with what a wrapper reports of it when it's fed a byte at a time.
+fn lines_in(column: Column, text: Str) -> List<Text> {
+  var wrapper = Wrapper(column), lines = List<Line>()
+  for byte in encoded(text) { wrapper.feed([byte], line => lines.push(line)) }
+  wrapper.finish(line => lines.push(line))
+
+  shown = segmenter.wrap(column, encoded(text))
+  expect shown.map(line => line.width) == lines.map(line => line.width)
+  List.filled_by(lines.size, i => {
+    Line { start, end, outcome, width } = lines[i]
+    mark: Text = if outcome == :whole { "" } else { " {outcome.name}" }
+    "{tercet.to_text_lossy(shown[i].bytes)} ({start}, {end}, {width}){mark}"
+  })
+}
+
+fn wrapped(text: Str, width: Size) -> List<Text> {
+  lines_in(Column(tables, width, encoded("…")), text)
+}
+
+const title = "Quarterly report for the board, (final)"
+
+test "a line takes as many whole pieces as fit" {
+  expect wrapped(title, 16)
+    == ["Quarterly report (0, 16, 16)", "for the board, (17, 31, 14)", "(final) (32, 39, 7)"]
+  expect wrapped(title, 13) == [
+    "Quarterly (0, 9, 9)",
+    "report for (10, 20, 10)",
+    "the board, (21, 31, 10)",
+    "(final) (32, 39, 7)",
+  ]
+}
+
+test "each paragraph starts a line, and keeps its first blanks if there's room" {
+  expect wrapped("  ab cd  \r\n \n    efgh\n", 6)
+    == ["  ab (0, 4, 4)", "cd (5, 7, 2)", " (11, 11, 0)", "efgh (17, 21, 4)"]
+}
+
+test wrapped {
+  "", 6           => []
+  " ", 6          => [" (0, 0, 0)"]
+  "\n\r", 6       => [" (0, 0, 0)", " (1, 1, 0)"]
+  "a\n ", 6       => ["a (0, 1, 1)", " (2, 2, 0)"]
+  " abc", 2       => ["ab (1, 3, 2)", "c (3, 4, 1)"]
+  "a日b", 1       => ["a (0, 1, 1)", "日 (1, 4, 2)", "b (4, 5, 1)"]
+  "\tＡ\t", 1     => ["\t (0, 1, 0)", "Ａ (1, 4, 2)", "\t (4, 5, 0)"]
+  " a b ", 0      => ["a (1, 2, 1)", "b (3, 4, 1)"]
+  "a \u{301}b", 2 => ["a (0, 1, 1)", "b (4, 5, 1)"]
+  "a  b", 1 << 56 => ["a  b (0, 4, 4)"]
+}
+
+const cafeteria = "a cafe\u{301}teria is"
+
+test "a piece that's wider than the column is cut between characters" {
+  expect wrapped(cafeteria, 4)
+    == ["a (0, 1, 1)", "cafe\u{301} (2, 8, 4)", "teri (8, 12, 4)", "a is (12, 16, 4)"]
+}
+
+data Refused {}
+
+test "after a failed report, the text can be fed again from the wrapper's size" {
+  (column, text) = (Column(tables, 4, encoded("…")), encoded(cafeteria))
+  var wrapper = Wrapper(column), lines = List<Line>()
+  expect wrapper.feed(text, line => {
+    if lines.size == 1 { fail Refused {} }
+    lines.push(line)
+  }) fails Refused {}
+
+  wrapper.feed(text[wrapper.size..], line => lines.push(line))
+  wrapper.finish(line => lines.push(line))
+  expect lines.map(line => (line.start, line.end, line.width))
+    == [(0, 1, 1), (2, 8, 4), (8, 12, 4), (12, 16, 4)]
+}
+
+test "Japanese is wrapped between characters, with its punctuation kept in place" {
+  expect wrapped("日本語。「東京」へ", 5)
+    == ["日本 (0, 6, 4)", "語。 (6, 12, 3)", "「東 (12, 18, 3)", "京」へ (18, 27, 5)"]
+}
+
+test "without a blank, the sample wraps just before a kana, ideograph, picture, flag or 「" {
+  starters = ["ぁ", "カ", "一", "\u{9fff}", "❤", "🍳", "🇫🇷", "「"]
+  others = ["a", "Ａ", "7", "'", ",", "-", "/", "。", "」", "”", ")", "]", "(", "[", "“", "\t"]
+  for before in starters[..] + others {
+    for after in starters[..] + others {
+      // The pair fills the column, so its first half only stays with the tab if it's a piece.
+      width = segmenter.characters(tables, encoded("{before}{after}")).sum(one => Int(one.width))
+      lines = wrapped("\t {before}{after}", width)
+      may_wrap = starters.has(after) and not ["(", "[", "“", "「"].has(before)
+      expect lines[0].starts_with("\t {before} (") == may_wrap
+    }
+  }
+}
+
+test "a line is wrapped at word boundaries, unless a line rule applies" {
+  source = "class a 1 61-7A\nclass dash 1 2D\nword join a | a\n"
+  by_words = segmenter.compile(source)
+  expect lines_in(Column(by_words, 5, encoded("…")), "ab-cd-ef")
+    == ["ab-cd (0, 5, 5)", "-ef (5, 8, 3)"]
+
+  by_rules = segmenter.compile(source + "line join any | dash\nline split a | dash")
+  expect lines_in(Column(by_rules, 5, encoded("…")), "ab-cd-ef")
+    == ["ab- (0, 3, 3)", "cd-ef (3, 8, 5)"]
+}
+
+test "to characters and words, the sample's classes for wrapping are like `other`" {
+  var source = sample.rules.lines().filter(line => not line.starts_with("line")).join("\n")
+  for name in ["japanese", "opener", "corner"] { source = source.replace(name, "other") }
+  without = segmenter.compile(source)
+  symbols = "か日([“「a'7. \n\u{301}\u{200d}❤🇫-".char_list()
+  for first in symbols {
+    text = encoded(symbols.map(second => "{first}{second}{first}").join(""))
+    expect segmenter.characters(tables, text) == segmenter.characters(without, text)
+  }
+}
