@@ -23,7 +23,7 @@ pub type Column {
   internal readonly tables: read Tables,
   pub readonly width: Size,
   pub readonly ellipsis: List<u8>,
-  ellipsis_widths: EllipsisWidths,
+  internal readonly ellipsis_widths: EllipsisWidths,
 }
 
 internal spec fn Column.tables_used(self) -> Tables { @tables }

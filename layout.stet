@@ -7,11 +7,15 @@ import ./tally { Outcome }
 // `start` and `end` count bytes from the start of the text, and `width` includes any ellipsis.
 pub data Line { start: Size, end: Size, outcome: Outcome, width: Size }
 
+pub type LineLimit = Int where it >= 1
+
 // A character, with all that wrapping needs to know of it.
 pub data Item {
   start: Size,
   end: Size,
   width: u8,
+  // What the ellipsis would add after it.
+  ellipsis_width: Size,
   role: Role,
   // Whether the rules allow a wrap before it. After a blank, one is allowed whatever this says.
   may_wrap: Bool,
@@ -25,14 +29,22 @@ data Draft {
   end: Size,
   width: Size = 0,
   width_with_blanks: Size = 0,
+  // The longest run that doesn't end in a blank and fits with the ellipsis, unless that's empty.
+  short: Shortened? = none,
 }
+
+// `width` includes the ellipsis.
+data Shortened { end: Size, width: Size }
 
 fn Draft.new(start: Size) -> Draft { Draft { start, end: start } }
 
-fn Draft.followed_by(self, item: Item) -> Draft {
+fn Draft.followed_by(self, item: Item, column_width: Size) -> Draft {
   width = @width_with_blanks + item.width
   if item.role != :content { return Draft { ..self, width_with_blanks: width } }
-  Draft { start: @start, end: item.end, width, width_with_blanks: width }
+
+  cut_here = Shortened { end: item.end, width: width + item.ellipsis_width }
+  short = if cut_here.width <= column_width { some(cut_here) } else { @short }
+  Draft { start: @start, end: item.end, width, width_with_blanks: width, short }
 }
 
 fn Draft.whole(self) -> Line {
@@ -41,30 +53,36 @@ fn Draft.whole(self) -> Line {
 
 pub type Layout {
   column_width: Size,
+  // The ellipsis's width when it's alone.
+  ellipsis_width: Size,
+  pub readonly limit: LineLimit?,
+  lines_reported: Size = 0,
+  pub readonly has_passed_limit: Bool = false,
   // The line that hasn't been reported, its last piece, and what it was before that piece began.
   line: Draft,
   piece: Draft,
   before_piece: Draft,
 }
 
-pub fn Layout.new(column_width: Size) -> Layout {
+pub fn Layout.new(column_width: Size, ellipsis_width: Size, limit: LineLimit?) -> Layout {
   empty = Draft(0)
-  Layout { column_width, line: empty, piece: empty, before_piece: empty }
+  Layout { column_width, ellipsis_width, limit, line: empty, piece: empty, before_piece: empty }
 }
 
 // Reports each line that the item brings to an end. If `report` fails, adding the item again
 // reports those that are left.
 pub fn Layout.add<E>(edit self, item: Item, report: fn(Line) fails E) fails E {
   // A piece that has moved to a new line may still be too wide, so this can run twice.
-  while @overflows(item) { @wrap_before(item, report) }
+  while not @has_passed_limit and @overflows(item) { @wrap_before(item, report) }
+  if @has_passed_limit { return }
 
   if item.role == :end or item.ends_text {
-    report(@line.followed_by(item).whole())
+    @end_line(@line.followed_by(item, @column_width), not item.ends_text, report)
     @start_line(Draft(item.end))
   } else {
     if @starts_piece(item) { (@before_piece, @piece) = (@line, Draft(item.start)) }
-    @line = @line.followed_by(item)
-    @piece = @piece.followed_by(item)
+    @line = @line.followed_by(item, @column_width)
+    @piece = @piece.followed_by(item, @column_width)
   }
 }
 
@@ -89,8 +107,28 @@ fn Layout.wrap_before<E>(edit self, item: Item, report: fn(Line) fails E) fails 
   }
 
   // Blanks that begin a paragraph get no line of their own.
-  if ended.start < ended.end { report(ended.whole()) }
+  if ended.start < ended.end { @end_line(ended, needs_another: true, report) }
   @start_line(rest)
+}
+
+// Nothing changes if `report` fails.
+fn Layout.end_line<E>(edit self, ended: Draft, needs_another: Bool, report: fn(Line) fails E)
+    fails E {
+  passes_limit = needs_another and @limit == @lines_reported + 1
+  report(if passes_limit { @truncated_line() } else { ended.whole() })
+  @lines_reported += 1
+  @has_passed_limit = passes_limit
+}
+
+// The open line has reached the end of its paragraph or of the column, so no longer run could fit.
+fn Layout.truncated_line(self) -> Line {
+  start = @line.start
+  short = @line.short else Shortened { end: start, width: @ellipsis_width }
+  if short.width > @column_width {
+    return Line { start, end: start, outcome: :no_room, width: 0 }
+  }
+
+  Line { start, end: short.end, outcome: :truncated, width: short.width }
 }
 
 fn Layout.start_line(edit self, piece: Draft) { (@line, @piece) = (piece, piece) }

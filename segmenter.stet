@@ -27,6 +27,7 @@ pub type Fit = tally.Fit
 pub type Outcome = tally.Outcome
 pub type Wrapper = wrapper.Wrapper
 pub type Line = layout.Line
+pub type LineLimit = layout.LineLimit
 
 // Compiles classes and joining rules, in the format that README.md describes.
 pub fn compile(rules: Str) -> Tables fails BadLine | TooComplex {
@@ -86,13 +87,17 @@ pub fn truncate(to: Column, text: [u8]) -> List<u8> {
   out
 }
 
-// A line that's ready to show.
+// A line that's ready to show, with any ellipsis.
 pub data WrappedLine { bytes: List<u8>, width: Size }
 
 // Wraps a text that's all at hand.
-pub fn wrap(to: Column, text: [u8]) -> List<WrappedLine> {
-  var stream = Wrapper(to), lines = List<Line>()
+pub fn wrap(to: Column, text: [u8], limit: LineLimit? = none) -> List<WrappedLine> {
+  var stream = Wrapper(to, limit), lines = List<Line>()
   stream.feed(text, line => lines.push(line))
   stream.finish(line => lines.push(line))
-  lines.map(line => WrappedLine { bytes: text[line.start..line.end], width: line.width })
+  lines.map(line => {
+    var bytes = copy text[line.start..line.end]
+    if line.outcome == :truncated { bytes.extend(to.ellipsis) }
+    WrappedLine { bytes, width: line.width }
+  })
 }

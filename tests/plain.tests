@@ -85,7 +85,40 @@ pub fn PlainRules.with_roles(self, text: [u8]) -> List<PlainCharacter> {
   })
 }
 
-pub fn PlainRules.lines(self, text: [u8], column_width: Size) -> List<Line> {
+pub fn PlainRules.lines(
+  self,
+  text: [u8],
+  column_width: Size,
+  ellipsis: [u8],
+  limit: Int?,
+) -> List<Line> {
+  lines = @all_lines(text, column_width)
+  count = limit else return lines
+  if lines.size <= count { return lines }
+  lines[..count - 1] + [@truncated_line(text, lines[count - 1].start, column_width, ellipsis)]
+}
+
+// Tries every run of the paragraph from `start`, from the longest down, and segments it with the
+// ellipsis.
+fn PlainRules.truncated_line(
+  self,
+  text: [u8],
+  start: Size,
+  column_width: Size,
+  ellipsis: [u8],
+) -> Line {
+  rest = @with_roles(text).filter(each => each.start >= start)
+  paragraph = rest[..rest.find_where(each => each.role == "end") else rest.size]
+  ends = [start] + paragraph.filter(each => each.role != "blank").map(each => each.end)
+  for end in reverse ends {
+    width = @width(text[start..end] + ellipsis)
+    if width <= column_width { return Line { start, end, outcome: :truncated, width } }
+  }
+
+  Line { start, end: start, outcome: :no_room, width: 0 }
+}
+
+fn PlainRules.all_lines(self, text: [u8], column_width: Size) -> List<Line> {
   characters = @with_roles(text)
   var lines = List<Line>(), rest = characters[..]
   while not rest.is_empty() {

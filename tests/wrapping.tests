@@ -1,4 +1,4 @@
-import segmenter { Column, Line, Tables, Wrapper }
+import segmenter { Column, Line, LineLimit, Wrapper }
 import segmenter/sample
 import segmenter/tercet
 
@@ -9,12 +9,12 @@ fn encoded(text: Str) -> List<u8> {
 }
 
 // Each line's text from `wrap`, with what a wrapper reports of it when it's fed a byte at a time.
-fn lines_in(column: Column, text: Str) -> List<Text> {
-  var wrapper = Wrapper(column), lines = List<Line>()
+fn lines_in(column: Column, text: Str, limit: LineLimit? = none) -> List<Text> {
+  var wrapper = Wrapper(column, limit), lines = List<Line>()
   for byte in encoded(text) { wrapper.feed([byte], line => lines.push(line)) }
   wrapper.finish(line => lines.push(line))
 
-  shown = segmenter.wrap(column, encoded(text))
+  shown = segmenter.wrap(column, encoded(text), limit)
   expect shown.map(line => line.width) == lines.map(line => line.width)
   List.filled_by(lines.size, i => {
     Line { start, end, outcome, width } = lines[i]
@@ -120,4 +120,53 @@ test "to characters and words, the sample's classes for wrapping are like `other
     text = encoded(symbols.map(second => "{first}{second}{first}").join(""))
     expect segmenter.characters(tables, text) == segmenter.characters(without, text)
   }
+}
+
+fn limited(text: Str, width: Size, limit: LineLimit, ellipsis: Str = "…") -> List<Text> {
+  lines_in(Column(tables, width, encoded(ellipsis)), text, limit)
+}
+
+test "a limit changes nothing for text that needs no more lines" {
+  expect limited(title, 16, each(3, 4, Int.max_value())) == wrapped(title, 16)
+  expect limited("ab\n", 5, 1) == ["ab (0, 2, 2)"]
+  expect limited("日  \r\n", 1, 1) == ["日 (0, 3, 2)"]
+}
+
+test "the last line allowed keeps the longest run that doesn't end in a blank" {
+  expect limited(title, 14, 2) == ["Quarterly (0, 9, 9)", "report for th… (10, 23, 14) truncated"]
+  expect limited(title, 12, 2) == ["Quarterly (0, 9, 9)", "report for… (10, 20, 11) truncated"]
+}
+
+test "the last line allowed begins where it would have" {
+  expect limited("  abcd e", 5, 1) == ["abcd… (2, 6, 5) truncated"]
+  expect limited("  a b", 3, 1) == ["… (0, 0, 1) truncated"]
+  expect limited("a 日b", 1, 2) == ["a (0, 1, 1)", "… (2, 2, 1) truncated"]
+}
+
+test "the last line allowed gets the ellipsis even if only later paragraphs are lost" {
+  expect limited(each("ab  \ncd", "ab\n\n", "ab\n "), 5, 1) == ["ab… (0, 2, 3) truncated"]
+  expect limited(" \ncd", 5, 1) == ["… (0, 0, 1) truncated"]
+}
+
+test "the last line allowed is empty if no run fits with the ellipsis" {
+  expect limited("ab cd", 2, 1, "...") == [" (0, 0, 0) no_room"]
+}
+
+test "an ellipsis that joins the last line's picture is measured as part of it" {
+  expect limited("x\na👩\u{200d}bc", 3, 2, "✂")[1] == "a👩\u{200d}✂ (2, 9, 3) truncated"
+}
+
+test "a caller can stop once the limit is passed, and then wrap another text" {
+  column = Column(tables, 14, encoded("…"))
+  var wrapper = Wrapper(column, limit: 2), lines = List<Line>()
+  while not wrapper.has_passed_limit() {
+    wrapper.feed([title.bytes[wrapper.size]], line => lines.push(line))
+  }
+
+  expect wrapper.size == "Quarterly report for the bo".size
+  wrapper.finish(line => lines.push(line))
+  expect not wrapper.has_passed_limit()
+  wrapper.feed("a\nb", line => lines.push(line))
+  wrapper.finish(line => lines.push(line))
+  expect lines.map(line => (line.start, line.end)) == [(0, 9), (10, 23), (0, 1), (2, 3)]
 }
