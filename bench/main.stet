@@ -1,8 +1,8 @@
-// Times the compiler, the segmenter and the writer. Its argument is how many MiB to stream of each
-// kind of text, which is made once and fed again and again.
+// Times the compiler, the segmenter, the writer and the wrapper. Its argument is how many MiB to
+// stream of each kind of text, which is made once and fed again and again.
 
 import random
-import segmenter { Column, Segmenter, Tables, Writer }
+import segmenter { Column, Segmenter, Tables, Wrapper, Writer }
 import segmenter/sample
 import segmenter/tercet
 
@@ -52,6 +52,17 @@ fn time_writer(tables: Tables, name: Str, text: [u8], rounds: Int) {
   print_rate(name, text.size * rounds, start, "{sent} bytes sent")
 }
 
+fn time_wrapper(tables: Tables, name: Str, text: [u8], rounds: Int) {
+  start = Clock.monotonic()
+  column = Column(tables, 80, "...")
+  var wrapper = Wrapper(column), lines = 0
+  for _ in 0..rounds {
+    for chunk in text.chunks(chunk_size) { wrapper.feed(chunk, _ => lines += 1) }
+  }
+
+  print_rate(name, wrapper.size, start, "{lines} lines")
+}
+
 fn main() -> u8 {
   rounds = Env.args().first()?.to_int() else {
     Log.line("usage: bench MEBIBYTES")
@@ -73,5 +84,7 @@ fn main() -> u8 {
   time_segmenter(tables, "random bytes", rng.bytes(mebibyte), rounds)
   time_writer(tables, "write English", english, rounds)
   time_writer(tables, "write accents", shuffled("\u{301}/\u{323}"), rounds)
+  time_wrapper(tables, "wrap English", english, rounds)
+  time_wrapper(tables, "wrap mixed", mixed, rounds)
   0
 }

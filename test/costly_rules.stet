@@ -57,6 +57,13 @@ fn pair_table(count: Size) -> Case {
   Case { name: "a table of pairs", source: classes(count) + rules.join(""), states: 2 * count + 2 }
 }
 
+// Line rules add no states, even if each pair of the most classes has one.
+fn line_table() -> Case {
+  count = 254
+  rules = List.filled_by(count * count, pair => "line join c{pair / count} | c{pair % count}\n")
+  Case { name: "a table of line rules", source: classes(count) + rules.join(""), states: 2 }
+}
+
 fn state_count(source: Str) -> Size? {
   tasks.isolated(limits: tasks.Limits { memory: memory_limit }, () => {
     tables = segmenter.compile(source) catch segmenter.TooComplex(_) { return none }
@@ -66,7 +73,7 @@ fn state_count(source: Str) -> Size? {
 
 fn main() -> u8 {
   var code: u8 = 0
-  for case in cases("character") + cases("word") + [pair_table(40)] {
+  for case in cases("character") + cases("word") + [pair_table(40), line_table()] {
     states = state_count(case.source) catch e {
       Console.print("{case.name}: {e}")
       code = 1

@@ -154,6 +154,17 @@ test "an ellipsis is measured up to the last state of the largest tables" {
     == "{"a".repeat(kept)}.".bytes
 }
 
+test "line rules take no room from the largest tables, and work up to their last kind" {
+  line_rules = "\nline blank c252\nline split c251 | c251\nline join any | any"
+  full = segmenter.compile(counting_rules(states: 256, columns: 256) + line_rules)
+  expect full.state_count() == 256
+
+  // Each character is 255 symbols long, and 1 wide.
+  text = "\u{fb}\u{fb}a\u{fc}a".char_list().map(char => "{char}".repeat(255)).join("")
+  lines = segmenter.wrap(Column(full, 2, ""), encoded(text))
+  expect lines.map(line => line.width) == [1, 2, 1]
+}
+
 test "the next size of tables is refused" {
   // 65,537 is prime, so the next is 65,538.
   expect segmenter.compile(counting_rules(states: 331, columns: 198)) fails TooComplex {}

@@ -1,4 +1,5 @@
 import segmenter { Column, Line, LineLimit, Wrapper }
+import tasks
 import segmenter/sample
 import segmenter/tercet
 
@@ -169,4 +170,20 @@ test "a caller can stop once the limit is passed, and then wrap another text" {
   wrapper.feed("a\nb", line => lines.push(line))
   wrapper.finish(line => lines.push(line))
   expect lines.map(line => (line.start, line.end)) == [(0, 9), (10, 23), (0, 1), (2, 3)]
+}
+
+test "a wrapper needs no memory for an endless piece, character or run of blanks" {
+  // Each text is about 1 MB, between an "a" and a "z".
+  (unit, line_count) = each(("bbbb", 104_858), ("\u{301}\u{301}", 1), ("\t\t\t\t", 1), ("    ", 2))
+  (chunk, column) = (encoded(unit.repeat(256)), Column(tables, 10, encoded("✂")))
+  found = tasks.isolated(limits: tasks.Limits { memory: 64 << 10 }, () => {
+    var wrapper = Wrapper(column), count = 0
+    wrapper.feed("a", _ => count += 1)
+    for _ in 0..1024 { wrapper.feed(chunk, _ => count += 1) }
+    wrapper.feed("z", _ => count += 1)
+    wrapper.finish(_ => count += 1)
+    count
+  })
+
+  expect found == line_count
 }
