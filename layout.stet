@@ -38,13 +38,13 @@ data Shortened { end: Size, width: Size }
 
 fn Draft.new(start: Size) -> Draft { Draft { start, end: start } }
 
-fn Draft.followed_by(self, item: Item, column_width: Size) -> Draft {
-  width = @width_with_blanks + item.width
-  if item.role != :content { return Draft { ..self, width_with_blanks: width } }
+fn Draft.add(edit self, item: Item, column_width: Size) {
+  @width_with_blanks += item.width
+  if item.role != :content { return }
 
-  cut_here = Shortened { end: item.end, width: width + item.ellipsis_width }
-  short = if cut_here.width <= column_width { some(cut_here) } else { @short }
-  Draft { start: @start, end: item.end, width, width_with_blanks: width, short }
+  (@end, @width) = (item.end, @width_with_blanks)
+  cut_here = Shortened { end: @end, width: @width + item.ellipsis_width }
+  if cut_here.width <= column_width { @short = cut_here }
 }
 
 fn Draft.whole(self) -> Line {
@@ -77,12 +77,15 @@ pub fn Layout.add<E>(edit self, item: Item, report: fn(Line) fails E) fails E {
   if @has_passed_limit { return }
 
   if item.role == :end or item.ends_text {
-    @end_line(@line.followed_by(item, @column_width), not item.ends_text, report)
+    // This is a copy, so that a failed report leaves the item out.
+    var ended = copy @line
+    ended.add(item, @column_width)
+    @end_line(ended, needs_another: not item.ends_text, report)
     @start_line(Draft(item.end))
   } else {
     if @starts_piece(item) { (@before_piece, @piece) = (@line, Draft(item.start)) }
-    @line = @line.followed_by(item, @column_width)
-    @piece = @piece.followed_by(item, @column_width)
+    @line.add(item, @column_width)
+    @piece.add(item, @column_width)
   }
 }
 
