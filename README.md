@@ -1,7 +1,8 @@
 # segmenter
-A Stet package that finds the edges of visible characters and words in multibyte text, and fits such
-text to a column. You give it classes and joining rules. It compiles them into a two-stage class
-table and one small state machine, and then reads text in chunks that may be cut anywhere.
+A Stet package that finds the edges of visible characters and words in multibyte text, and truncates
+or wraps such text to a column. You give it classes and joining rules. It compiles them into a
+two-stage class table and one small state machine, and then reads text in chunks that may be cut
+anywhere.
 
 Add it to a program with `stet add FOLDER text/segmenter`.
 
@@ -13,9 +14,11 @@ import text/segmenter/tercet
 const tables = segmenter.compile("""
   class letter 1 41-5A 61-7A
   class accent 0 300-36F
+  class space  1 20
 
   character join any | accent
   word join letter | letter
+  line blank space
   """)
 
 fn main() {
@@ -29,6 +32,9 @@ fn main() {
   // Prints "Zoë...".
   column = Column(tables, 6, "...")
   Console.print(tercet.to_text_lossy(segmenter.truncate(column, text)))
+
+  // Prints "Zoë" and "sings".
+  for line in segmenter.wrap(column, text) { Console.print(tercet.to_text_lossy(line.bytes)) }
 }
 
 fn print_word_start(character: segmenter.Character) {
@@ -46,12 +52,15 @@ Build it with `stet build demo/main.stet -o tmp/demo`.
 | `Column(tables, width, ellipsis)` | A place to fit text. Fails if the rules could make the ellipsis wider after some text than it is alone, or if it begins with a stray `10xxxxxx` byte. |
 | `Writer(column)` | `write(chunk, edit out)` and `finish(edit out)` append the fitted text to a list. `finish` returns a `Fit`, with its `outcome`, how many bytes were `kept`, and the `width` of what was written. |
 | `Ruler(column)` | `feed(chunk)` and `finish()` work out the same `Fit`, and write nothing. |
+| `Wrapper(column, limit)` | `feed(chunk, report)` and `finish(report)` report each `Line`, with its `start` and `end` in the text, its `outcome`, and its `width` with any ellipsis. The limit on lines is optional. |
 | `characters(tables, text)`, `words(tables, text)`, `truncate(column, text)` | The same jobs, for a text that's all at hand. |
+| `wrap(column, text, limit)` | Wraps a text that's all at hand, and returns each line's `bytes`, ready to show, and its `width`. |
 
-If `report` fails, the call stops and passes the failure on, and the reports before it stand. The
-segmenter's `size` says how many bytes of the text it has taken, so to go on, feed the text from
-there, and not the whole chunk again. A `finish` that failed can just be called again.
+If `report` fails, the call stops and passes the failure on, and the reports before it stand. A
+segmenter's or a wrapper's `size` says how many bytes of the text it has taken, so to go on, feed the
+text from there, and not the whole chunk again. A `finish` that failed can just be called again.
 
+## Truncation
 Text that fits the column is left `whole`. Other text is `truncated` to the longest run of whole
 characters that fits with the ellipsis, when the two are segmented as one text. An ellipsis that joins
 the last character can take less room than it does alone, so a run may fit where a shorter one
@@ -69,6 +78,39 @@ ellipsis "…", nine letters and a million accents leave 2,000,001 bytes, since 
 whether the ninth letter is kept. Characters of no width add up in the same way, so ten letters and
 a million newlines leave 1,000,001. If you can't trust the text, set your own limit on
 `writer.unsettled()`, and not on the size of a character.
+
+## Wrapping
+The `line` rules, below, say which characters are blanks, which end a paragraph, and where a line may
+be wrapped. A piece is a run without blanks, from one place to wrap to the next.
+
+1. Each paragraph starts a new line. The character that ends it is in no line. An empty or blank
+   paragraph gives one empty line, at its start. Empty text gives no lines, and none follows an end
+   that closes the text.
+2. A line takes as many whole pieces as fit, with the blanks between them. Blanks at a wrap, or at a
+   paragraph's end, are left out and need no room.
+3. Blanks that begin a paragraph are kept if its first piece fits after them. Otherwise they're all
+   left out.
+4. A piece wider than the column starts a line, which takes its longest run of whole characters that
+   fits. The rest is a piece like any other. **A character wider than the column gets a line to
+   itself, at its real width.** No other line is wider than the column.
+5. A limit of one or more lines changes nothing for text that needs no more. Otherwise the last line
+   allowed begins where it would have, and is `truncated`. It keeps the longest run of whole
+   characters of its paragraph that doesn't end in a blank and fits with the ellipsis, which it gets
+   even if only later paragraphs were lost. If no run fits, it's empty, with `no_room`.
+
+A wrapper holds no text, so keep the bytes from the end of the last line that it reported if you
+mean to show the next. You can stop feeding once `wrapper.has_passed_limit()`, which is true as soon
+as it has reported the line that the limit cut.
+
+```stet
+var wrapper = Wrapper(column, limit: 2), lines = List<Line>()
+for chunk in text.chunks(4096) {
+  wrapper.feed(chunk, line => lines.push(line))
+  if wrapper.has_passed_limit() { break }
+}
+
+wrapper.finish(line => lines.push(line))
+```
 
 ## The encoding
 Text is in Tercet, an invented encoding. It agrees with ASCII, but it isn't UTF-8.
@@ -88,12 +130,15 @@ Each line is a class or a rule, with spaces between its parts. `#` begins a comm
     class NAME WIDTH CODES...
     character join|split BEFORE | AFTER
     word join|split BEFORE | AFTER
+    line blank TERM
+    line end TERM
+    line join|split TERM | TERM
 
 - Codes are hexadecimal, as in `27` or `41-5A`, and a width is from 0 to 255. A class may have several
   lines, with different widths. Where two lines list a code, the earlier wins. Unlisted codes are of
   the class `other`, and damaged symbols of the class `damaged`, both with a width of 1.
 - A rule is about the gap at its `|`. **The earliest rule that applies decides,** and a gap that no
-  rule applies to is split.
+  character or word rule applies to is split.
 - Each side is a series of terms. A term is `any`, or classes that are declared above, as in
   `letter,digit`.
 - BEFORE matches the end of the character or word so far, and never reaches into an earlier one. If
@@ -102,9 +147,17 @@ Each line is a class or a rule, with spaces between its parts. `#` begins a comm
 - AFTER is one term in a character rule, and one or two in a word rule.
 - Character rules read symbols. Word rules read whole characters, each with the class of its first
   symbol, so accents don't get in their way. A character is as wide as its widest symbol.
+- Line rules read whole characters too, and take no `*`, `^` or extra term. `blank` and `end` say
+  which characters are blanks and which end a paragraph. For a class in both, the earlier line wins.
+- A line may always be wrapped at blanks. Between two other characters, `join` forbids a wrap and
+  `split` allows one. If neither applies, it's allowed just at a word boundary.
+
+In the sample, spaces are blanks, and returns and newlines are ends. Its only other places to wrap are
+before a kana, ideograph, picture, flag or `「`, unless that directly follows `(`, `[`, `“` or `「`.
 
 The tables hold 256 pairs of a class and a width, and 65,536 steps, which is a step for each pair and
-one more in each state. The sample's tables have 27 states and take under 9 KB.
+one more in each state. Line rules have a table of their own, and take no steps. The sample's tables
+have 27 states and take under 9 KB.
 
 The compiler also gives up after exploring 65,536 states, or once those hold 2^24 partly matched
 rules in all, even if the finished machine would be small. By then it may have used about 700 MB.

@@ -1,6 +1,6 @@
-// Shows a line's characters and words, and then fits it to narrower and narrower columns.
+// Shows a line's characters and words, fits it to narrower and narrower columns, and then wraps it.
 
-import segmenter { Character, Column, Segmenter, Writer }
+import segmenter { Character, Column, LineLimit, Segmenter, Writer }
 import segmenter/sample
 import segmenter/tercet
 
@@ -35,11 +35,25 @@ fn print_fitted(text: [u8], width: Size) {
   var writer = Writer(column), out = List<u8>()
   for chunk in text.chunks(2) { writer.write(chunk, edit out) }
   fit = writer.finish(edit out)
-  Console.print("[{tercet.to_text_lossy(out)}{" ".repeat(width - fit.width)}]")
+  print_cell(out, width - fit.width)
+}
+
+fn print_wrapped(text: [u8], width: Size, limit: LineLimit?) {
+  column = Column(tables, width, encoded("…"))
+  Console.print("")
+  for wrapped in segmenter.wrap(column, text, limit) {
+    print_cell(wrapped.bytes, width - wrapped.width)
+  }
+}
+
+fn print_cell(bytes: [u8], padding: Size) {
+  Console.print("[{tercet.to_text_lossy(bytes)}{" ".repeat(padding)}]")
 }
 
 fn main() {
   text = encoded(line)
   print_boundaries(text)
   for width in [23, 19, 15, 11, 10, 4] { print_fitted(text, width) }
+  print_wrapped(text, 10, limit: none)
+  print_wrapped(text, 10, limit: 2)
 }
