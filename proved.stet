@@ -4,6 +4,7 @@
 import ./column { Column, Ruler }
 import ./compiler/syntax
 import ./compiler/tables { Tables, are_compiled, widest }
+import ./layout { LineLimit }
 import ./model/boundaries { characters_cover_text, is_chain, nothing_is_withdrawn }
 import ./model/characters { characters_by_rules, characters_follow_rules }
 import ./model/cut { Cut, cut_in, most_is_settled, settled_stays, width_of }
@@ -15,6 +16,7 @@ import ./model/symbols { leftover, whole_symbols }
 import ./scanner { Character, Segmenter }
 import ./segmenter { compile, truncate }
 import ./tally { Fit }
+import ./wrapper { Wrapper }
 import ./writer { Writer }
 
 spec fn whole_text(chunks: [List<u8>]) -> [u8] {
@@ -331,4 +333,14 @@ pub fn truncate_to_width(tables: Tables, width: Size, ellipsis: [u8], text: [u8]
   column = Column(tables, width, ellipsis)
   proof cut_is_right(column.room(), tables, text, ellipsis)
   truncate(column, text)
+}
+
+pub fn count_lines(column: Column, limit: LineLimit?, chunks: [List<u8>]) -> Int {
+  // A wrapper needs no memory but its own few fields, whatever the text.
+  claim never allocates
+
+  var wrapper = Wrapper(column, limit), count = 0
+  for chunk in chunks { wrapper.feed(chunk, _ => count += 1) }
+  wrapper.finish(_ => count += 1)
+  count
 }

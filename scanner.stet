@@ -226,7 +226,7 @@ inline fn OpenCharacter.advance<E>(
     starts_word = next.mark == :ends_first_in_word
     character = Character { start: @start, end: offset, width: next.width, starts_word }
     report(character, @state, code)
-    reported = proof_only(reported + [Span { ..span_of(character), state: @state }])
+    reported = proof_only(reported + [Span { ..span_of(character), state: @state, next: code }])
     @start = offset
   }
 

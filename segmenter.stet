@@ -35,6 +35,8 @@ pub fn compile(rules: Str) -> Tables fails BadLine | TooComplex {
     tables.follow_rules(result, syntax.parse(rules)) and tables.are_compiled(result)
   }
 
+  claim if succeeds { tables.follow_line_rules(result, syntax.parse(rules)) }
+
   tables.compile(rules)
 }
 

@@ -41,6 +41,8 @@ pub fn compile(source: Str) -> Tables fails BadLine | TooComplex {
     follow_rules(result, syntax.parse(source)) and are_compiled(result)
   }
 
+  claim if succeeds { follow_line_rules(result, syntax.parse(source)) }
+
   rules = syntax.parse(source)
   rows = (joining.compile(rules) else fail TooComplex {}).rows
   columns = rules.kinds.size + 1
@@ -91,11 +93,15 @@ pub fn step_at_end(tables: Tables, state: State) -> Step {
 
 // The role of a character that begins with this code.
 pub fn role_of(tables: Tables, code: CodeOrDamaged) -> Role {
+  claim result == role_for(tables, code)
+
   tables.lines.role(tables.classes.kind_of(code))
 }
 
 // What the line rules say of the gap between characters that begin with these codes.
 pub fn line_verdict(tables: Tables, before: CodeOrDamaged, after: CodeOrDamaged) -> Verdict? {
+  claim result == line_verdict_for(tables, before, after)
+
   tables.lines.verdict(tables.classes.kind_of(before), tables.classes.kind_of(after))
 }
 
@@ -120,6 +126,18 @@ pub spec fn follow_rules(tables: Tables, rules: Rules) -> Bool {
     }
 }
 
+pub spec fn follow_line_rules(tables: Tables, rules: Rules) -> Bool {
+  opaque
+
+  every code: CodeOrDamaged {
+    class = kind_of(rules, code).class
+    role_for(tables, code) == model.role_by_rules(rules, class) and every next: CodeOrDamaged {
+      line_verdict_for(tables, code, next)
+        == model.verdict_by_rules(rules, class, kind_of(rules, next).class)
+    }
+  }
+}
+
 // True of all the tables that a caller can get. It isn't a claim on the type, because a program
 // whose tables are a constant would then have to prove it from their value.
 pub spec fn are_compiled(tables: Tables) -> Bool {
@@ -138,6 +156,22 @@ pub spec fn last_step_for(tables: Tables, state: State) -> Step {
   opaque
 
   step_in(tables.steps, state + tables.columns - 1)
+}
+
+pub spec fn role_for(tables: Tables, code: CodeOrDamaged) -> Role {
+  opaque
+
+  tables.lines.role_at(tables.classes.kind_of(code))
+}
+
+pub spec fn line_verdict_for(
+  tables: Tables,
+  before: CodeOrDamaged,
+  after: CodeOrDamaged,
+) -> Verdict? {
+  opaque
+
+  tables.lines.verdict_at(tables.classes.kind_of(before), tables.classes.kind_of(after))
 }
 
 // Some text leads to this state.

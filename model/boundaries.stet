@@ -41,7 +41,7 @@ pub proof fn stays_sound(tables: Tables, place: Place, ended: [Span], symbols: [
 
   if symbols.first() is some(first) {
     step_is_sound(tables, place.state, first)
-    more = ended + place.ended_by(step_for(tables, place.state, first.code))
+    more = ended + place.ended_by(step_for(tables, place.state, first.code), first.code)
     stays_sound(tables, place.after(tables, first), more, symbols[1..])
   }
 }

@@ -175,7 +175,7 @@ proof fn symbols_settle(
 
   if symbols.first() is some(first) {
     step = step_for(tables, place.state, first.code)
-    (next, more) = (place.after(tables, first), ended + place.ended_by(step))
+    (next, more) = (place.after(tables, first), ended + place.ended_by(step, first.code))
     step_is_sound(tables, place.state, first)
     run_is_inside(room, tables, place, ended)
     prove room.width_with_ellipsis(more) <= width_of(more) + room.ellipsis.alone
@@ -184,7 +184,7 @@ proof fn symbols_settle(
 }
 
 proof fn end_settles(room: Room, tables: Tables, place: Place, ended: [Span]) {
-  spec all = ended + place.ended_by(last_step_for(tables, place.state))
+  spec all = ended + place.ended_by(last_step_for(tables, place.state), none)
 
   require is_sound(tables, place, ended)
 

@@ -67,7 +67,7 @@ pub proof fn widths_add_up(tables: Tables, place: Place, symbols: [Symbol]) {
 
 proof fn first_report(tables: Tables, place: Place, first: Symbol, rest: [Symbol]) {
   claim final_reports(tables, place, [first] + rest)
-    == place.ended_by(step_for(tables, place.state, first.code))
+    == place.ended_by(step_for(tables, place.state, first.code), first.code)
       + final_reports(tables, place.after(tables, first), rest)
 }
 
@@ -116,7 +116,7 @@ proof fn run_adds_up(
   if not text.is_empty() {
     head = head_of(text)
     rest = text[head.size..]
-    ended = place.ended_by(step_for(tables, place.state, head.code))
+    ended = place.ended_by(step_for(tables, place.state, head.code), head.code)
     head_comes_first(text)
     first_report(tables, place, head, symbols_of(rest))
     step_is_sound(tables, place.state, head)

@@ -1,6 +1,8 @@
 // What classes and rules mean, as README.md defines them. Nothing here knows of tables or states.
 
-import ../compiler/syntax { Classes, CodeRange, Kind, Rule, Rules, damaged_kind, unlisted_kind }
+import ../compiler/syntax {
+  Classes, CodeRange, Kind, Role, Rule, Rules, Verdict, damaged_kind, unlisted_kind,
+}
 import ../tercet { Symbol, damaged }
 
 // Lets `every` range over lists of any length, where a List would stop at what memory can hold.
@@ -53,4 +55,16 @@ pub spec fn joins(rules: [Rule], before: [Size], after: [Size]) -> Bool {
   opaque
 
   rules.first_where(rule => applies(rule, before, after)) is some(rule) and rule.verdict == :join
+}
+
+// For a class that's both a blank and an end, the earlier line wins.
+pub spec fn role_by_rules(rules: Rules, class: Size) -> Role {
+  rules.role_rules.first_where(rule => is_among(class, rule.classes))?.role else :content
+}
+
+// The earliest line rule that applies decides, and there may be none.
+pub spec fn verdict_by_rules(rules: Rules, before: Size, after: Size) -> Verdict? {
+  rules.line_rules.first_where(
+    rule => is_among(before, rule.before) and is_among(after, rule.after)
+  )?.verdict
 }

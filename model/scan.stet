@@ -2,16 +2,18 @@
 
 import ../compiler/tables { State, Step, Tables, first_state, last_step_for, step_for }
 import ../scanner { Character }
-import ../tercet { Symbol }
+import ../tercet { CodeOrDamaged, Symbol }
 import ./symbols { cut_short, leftover, symbols_go_on, symbols_of, whole_symbols }
 
-// A Character whose offsets have no limit, with the state that the loop is in at its end.
+// A Character whose offsets have no limit, with the state that the loop is in at its end, and the
+// code that comes next.
 pub spec data Span {
   start: Int,
   end: Int,
   width: u8,
   starts_word: Bool,
   state: State = first_state,
+  next: CodeOrDamaged? = none,
 }
 
 pub spec fn span_of(character: Character) -> Span {
@@ -25,7 +27,7 @@ pub spec fn span_of(character: Character) -> Span {
 
 // What a caller is told of these characters.
 pub spec fn without_states(spans: [Span]) -> [Span] {
-  spans.map(span => Span { ..span, state: first_state })
+  spans.map(span => Span { ..span, state: first_state, next: none })
 }
 
 pub spec fn end_of(spans: [Span]) -> Int { spans.last()?.end else 0 }
@@ -43,7 +45,7 @@ pub spec fn Place.after(self, tables: Tables, symbol: Symbol) -> Place {
 }
 
 // The character that a step ends, if there's one.
-pub spec fn Place.ended_by(self, step: Step) -> [Span] {
+pub spec fn Place.ended_by(self, step: Step, next: CodeOrDamaged?) -> [Span] {
   if step.mark == :continues { return [] }
   [
     Span {
@@ -52,6 +54,7 @@ pub spec fn Place.ended_by(self, step: Step) -> [Span] {
       width: step.width,
       starts_word: step.mark == :ends_first_in_word,
       state: @state,
+      next,
     },
   ]
 }
@@ -68,14 +71,14 @@ pub spec fn reports(tables: Tables, place: Place, symbols: [Symbol]) -> [Span] {
   decreases symbols.size
 
   first = symbols.first() else return []
-  place.ended_by(step_for(tables, place.state, first.code))
+  place.ended_by(step_for(tables, place.state, first.code), first.code)
     + reports(tables, place.after(tables, first), symbols[1..])
 }
 
 // The same, if the text ends after those symbols.
 pub spec fn final_reports(tables: Tables, place: Place, symbols: [Symbol]) -> [Span] {
   last = place_after(tables, place, symbols)
-  reports(tables, place, symbols) + last.ended_by(last_step_for(tables, last.state))
+  reports(tables, place, symbols) + last.ended_by(last_step_for(tables, last.state), none)
 }
 
 pub spec fn characters_of(tables: Tables, text: [u8]) -> [Span] {
