@@ -2,6 +2,7 @@
 // the last piece may yet move to the next line, so it's measured both ways as it grows.
 
 import ./compiler/syntax { Role }
+import ./model/page { Cell, Page, Row, Stretch, cell_of, row_of, width_of }
 import ./tally { Outcome }
 
 // `start` and `end` count bytes from the start of the text, and `width` includes any ellipsis.
@@ -31,14 +32,33 @@ data Draft {
   width_with_blanks: Size = 0,
   // The longest run that doesn't end in a blank and fits with the ellipsis, unless that's empty.
   short: Shortened? = none,
+  cells: ProofOnly<List<Cell>> = proof_only([]),
 }
 
 // `width` includes the ellipsis.
 data Shortened { end: Size, width: Size }
 
+spec fn Draft.stretch(self) -> Stretch { Stretch { start: @start, cells: @cells } }
+
+spec fn Draft.is_measured(self, column_width: Size) -> Bool {
+  (whole, short) = (@stretch().whole(), @stretch().shortened(column_width))
+  @end == whole.end
+    and @width == whole.width
+    and @width_with_blanks == width_of(@cells)
+    and if @short is some(kept) {
+      short is some(row) and row.end == kept.end and row.width == kept.width
+    } else {
+      short is none
+    }
+}
+
 fn Draft.new(start: Size) -> Draft { Draft { start, end: start } }
 
 fn Draft.add(edit self, item: Item, column_width: Size) {
+  claim @stretch() == (old self).stretch().followed_by(cell_of(item))
+  claim if (old self).is_measured(column_width) { @is_measured(column_width) }
+
+  @cells = proof_only(@cells + [cell_of(item)])
   @width_with_blanks += item.width
   if item.role != :content { return }
 
@@ -62,9 +82,30 @@ pub type Layout {
   line: Draft,
   piece: Draft,
   before_piece: Draft,
+  // What `report` has accepted. Claims can't name a closure's calls.
+  reported: ProofOnly<List<Row>> = proof_only([]),
+}
+  claim @lines_reported == @reported.size
+  claim @line.is_measured(@column_width)
+    and @piece.is_measured(@column_width)
+    and @before_piece.is_measured(@column_width)
+
+pub spec fn Layout.page(self) -> Page {
+  Page {
+    column: @column_width,
+    ellipsis_width: @ellipsis_width,
+    limit: @limit,
+    rows: @reported,
+    has_passed_limit: @has_passed_limit,
+    line: @line.stretch(),
+    piece: @piece.stretch(),
+    before_piece: @before_piece.stretch(),
+  }
 }
 
 pub fn Layout.new(column_width: Size, ellipsis_width: Size, limit: LineLimit?) -> Layout {
+  claim result.page() == Page { column: column_width, ellipsis_width, limit }
+
   empty = Draft(0)
   Layout { column_width, ellipsis_width, limit, line: empty, piece: empty, before_piece: empty }
 }
@@ -72,8 +113,16 @@ pub fn Layout.new(column_width: Size, ellipsis_width: Size, limit: LineLimit?) -
 // Reports each line that the item brings to an end. If `report` fails, adding the item again
 // reports those that are left.
 pub fn Layout.add<E>(edit self, item: Item, report: fn(Line) fails E) fails E {
+  spec cell = cell_of(item)
+  claim (old self).page().after(cell) == if succeeds { @page() } else { @page().after(cell) }
+
   // A piece that has moved to a new line may still be too wide, so this can run twice.
-  while not @has_passed_limit and @overflows(item) { @wrap_before(item, report) }
+  while not @has_passed_limit and @overflows(item) {
+    invariant @page().with_room_for(cell) == (old self).page().with_room_for(cell)
+
+    @wrap_before(item, report)
+  }
+
   if @has_passed_limit { return }
 
   if item.role == :end or item.ends_text {
@@ -103,6 +152,10 @@ fn Layout.starts_piece(self, item: Item) -> Bool {
 
 // Ends the line before the item's piece, or before the item itself if its piece fills the line.
 fn Layout.wrap_before<E>(edit self, item: Item, report: fn(Line) fails E) fails E {
+  proved require @page().needs_wrap(cell_of(item))
+  claim @page()
+    == if succeeds { (old self).page().wrapped_for(cell_of(item)) } else { (old self).page() }
+
   (ended, rest) = if @starts_piece(item) or @piece.start == @line.start {
     (@line, Draft(item.start))
   } else {
@@ -117,8 +170,18 @@ fn Layout.wrap_before<E>(edit self, item: Item, report: fn(Line) fails E) fails 
 // Nothing changes if `report` fails.
 fn Layout.end_line<E>(edit self, ended: Draft, needs_another: Bool, report: fn(Line) fails E)
     fails E {
+  proved require ended.is_measured(@column_width)
+  claim @page()
+    == if succeeds {
+      (old self).page().with_row(ended.stretch(), needs_another)
+    } else {
+      (old self).page()
+    }
+
   passes_limit = needs_another and @limit == @lines_reported + 1
-  report(if passes_limit { @truncated_line() } else { ended.whole() })
+  line = if passes_limit { @truncated_line() } else { ended.whole() }
+  report(line)
+  @reported = proof_only(@reported + [row_of(line)])
   @lines_reported += 1
   @has_passed_limit = passes_limit
 }
@@ -134,4 +197,8 @@ fn Layout.truncated_line(self) -> Line {
   Line { start, end: short.end, outcome: :truncated, width: short.width }
 }
 
-fn Layout.start_line(edit self, piece: Draft) { (@line, @piece) = (piece, piece) }
+fn Layout.start_line(edit self, piece: Draft) {
+  proved require piece.is_measured(@column_width)
+
+  (@line, @piece) = (piece, piece)
+}

@@ -1,0 +1,154 @@
+// How characters are laid out in lines, one at a time. This keeps all the characters of the open
+// line, where a Layout keeps only a few numbers.
+
+import ../compiler/syntax { Role }
+import ../layout { Item, Line, LineLimit }
+import ../tally { Outcome }
+
+// An Item and a Line whose numbers have no limit.
+pub spec data Cell {
+  start: Int,
+  end: Int,
+  width: u8,
+  ellipsis_width: Size,
+  role: Role,
+  may_wrap: Bool,
+  ends_text: Bool,
+}
+
+pub spec data Row { start: Int, end: Int, outcome: Outcome, width: Int }
+
+pub spec fn cell_of(item: Item) -> Cell {
+  Item { start, end, width, ellipsis_width, role, may_wrap, ends_text } = item
+  Cell { start, end, width, ellipsis_width, role, may_wrap, ends_text }
+}
+
+pub spec fn row_of(line: Line) -> Row {
+  Row { start: line.start, end: line.end, outcome: line.outcome, width: line.width }
+}
+
+// Some characters in a row, or none.
+pub spec data Stretch { start: Int, cells: List<Cell> = [] }
+
+pub spec fn Stretch.followed_by(self, cell: Cell) -> Stretch {
+  Stretch { start: @start, cells: @cells + [cell] }
+}
+
+pub spec fn width_of(cells: [Cell]) -> Int { cells.sum(cell => Int(cell.width)) }
+
+// The line that has all of it but the blanks at its end.
+pub spec fn Stretch.whole(self) -> Row { whole_row(@start, @cells) }
+
+spec fn whole_row(start: Int, cells: [Cell]) -> Row {
+  claim result.start == start and result.outcome == :whole
+
+  last = cells.last() else return Row { start, end: start, outcome: :whole, width: 0 }
+  if last.role != :content { return whole_row(start, cells[..cells.size - 1]) }
+  Row { start, end: last.end, outcome: :whole, width: width_of(cells) }
+}
+
+// Its longest run that doesn't end in a blank and fits with the ellipsis, unless that's empty.
+pub spec fn Stretch.shortened(self, column: Int) -> Row? { short_row(@start, @cells, column) }
+
+spec fn short_row(start: Int, cells: [Cell], column: Int) -> Row? {
+  claim if result is some(row) {
+    row.start == start and row.outcome == :truncated and row.width <= column
+  }
+
+  last = try cells.last()
+  width = width_of(cells) + last.ellipsis_width
+  if last.role != :content or width > column {
+    return short_row(start, cells[..cells.size - 1], column)
+  }
+
+  Row { start, end: last.end, outcome: :truncated, width }
+}
+
+pub spec data Page {
+  column: Size,
+  ellipsis_width: Size,
+  limit: LineLimit?,
+  rows: List<Row> = [],
+  has_passed_limit: Bool = false,
+  line: Stretch = Stretch { start: 0 },
+  piece: Stretch = Stretch { start: 0 },
+  before_piece: Stretch = Stretch { start: 0 },
+}
+
+pub spec fn Page.after(self, cell: Cell) -> Page {
+  opaque
+
+  claim @rows.is_prefix_of(result.rows)
+  claim if @has_passed_limit { result == self }
+
+  @with_room_for(cell).with_cell(cell)
+}
+
+// The cell's piece first moves to a new line, and is then cut if it's still too wide.
+pub spec fn Page.with_room_for(self, cell: Cell) -> Page { @wrapped_for(cell).wrapped_for(cell) }
+
+pub spec fn Page.needs_wrap(self, cell: Cell) -> Bool {
+  not @has_passed_limit
+    and cell.role == :content
+    and width_of(@line.cells) + cell.width > @column
+    and @line.start < cell.start
+}
+
+pub spec fn Page.wrapped_for(self, cell: Cell) -> Page {
+  opaque
+
+  claim @rows.is_prefix_of(result.rows)
+  claim if @needs_wrap(cell) { result.piece == result.line } else { result == self }
+  claim if @piece.start == @line.start { not result.needs_wrap(cell) }
+
+  if not @needs_wrap(cell) { return self }
+  (ended, rest) = if @starts_piece(cell) or @piece.start == @line.start {
+    (@line, Stretch { start: cell.start })
+  } else {
+    (@before_piece, @piece)
+  }
+
+  page = if ended.start < ended.whole().end { @with_row(ended, needs_another: true) } else { self }
+  Page { ..page, line: rest, piece: rest }
+}
+
+pub spec fn Page.with_cell(self, cell: Cell) -> Page {
+  if @has_passed_limit { return self }
+  line = @line.followed_by(cell)
+  if cell.role == :end or cell.ends_text {
+    empty = Stretch { start: cell.end }
+    Page { ..@with_row(line, needs_another: not cell.ends_text), line: empty, piece: empty }
+  } else if @starts_piece(cell) {
+    Page {
+      ..self,
+      line,
+      piece: Stretch { start: cell.start }.followed_by(cell),
+      before_piece: @line,
+    }
+  } else {
+    Page { ..self, line, piece: @piece.followed_by(cell) }
+  }
+}
+
+pub spec fn Page.starts_piece(self, cell: Cell) -> Bool {
+  cell.role == :content and (cell.may_wrap or @line.whole().end < cell.start)
+}
+
+pub spec fn Page.with_row(self, ended: Stretch, needs_another: Bool) -> Page {
+  is_cut = needs_another and @limit is some(limit) and limit == @rows.size + 1
+  Page {
+    ..self,
+    rows: @rows + [if is_cut { @truncated_row() } else { ended.whole() }],
+    has_passed_limit: is_cut,
+  }
+}
+
+pub spec fn Page.truncated_row(self) -> Row {
+  if @line.shortened(@column) is some(row) { return row }
+  empty = Row { start: @line.start, end: @line.start, outcome: :no_room, width: 0 }
+  if @ellipsis_width > @column {
+    empty
+  } else {
+    Row { ..empty, outcome: :truncated, width: @ellipsis_width }
+  }
+}
