@@ -123,6 +123,11 @@ pub fn Layout.add<E>(edit self, item: Item, report: fn(Line) fails E) fails E {
     @wrap_before(item, report)
   }
 
+  prove @page() == (old self).page().with_room_for(cell)
+  prove @page().with_cell(cell) == (old self).page().after(cell) by {
+    unfold (old self).page().after(cell)
+  }
+
   if @has_passed_limit { return }
 
   if item.role == :end or item.ends_text {

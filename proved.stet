@@ -4,11 +4,13 @@
 import ./column { Column, Ruler }
 import ./compiler/syntax
 import ./compiler/tables { Tables, are_compiled, widest }
-import ./layout { LineLimit }
+import ./layout { Item, Layout, Line, LineLimit }
 import ./model/boundaries { characters_cover_text, is_chain, nothing_is_withdrawn }
 import ./model/characters { characters_by_rules, characters_follow_rules }
 import ./model/cut { Cut, cut_in, most_is_settled, settled_stays, width_of }
 import ./model/fitted { cut_is_right, is_right_cut, shown, text_width }
+import ./model/lines { lines_stand, page_of }
+import ./model/page { row_of }
 import ./model/scan {
   characters_of, end_of, ended_in, place_after, span_of, text_ends, text_goes_on, without_states,
 }
@@ -343,4 +345,58 @@ pub fn count_lines(column: Column, limit: LineLimit?, chunks: [List<u8>]) -> Int
   for chunk in chunks { wrapper.feed(chunk, _ => count += 1) }
   wrapper.finish(_ => count += 1)
   count
+}
+
+pub fn add_and_collect(edit layout: Layout, item: Item) -> List<Line> {
+  // A page's rows are the lines that `report` was given, so the laws below speak of those.
+  claim layout.page().rows == (old layout).page().rows + result.map(row_of)
+
+  spec earlier = layout.page().rows
+  var found = List<Line>()
+  layout.add(item, line => {
+    invariant layout.page().rows == earlier + found.map(row_of)
+
+    found.push(line)
+  })
+
+  found
+}
+
+fn feed_wrapper(column: Column, limit: LineLimit?, chunks: [List<u8>]) -> Wrapper {
+  from column
+  claim identical(result.column(), column) and result.limit() == limit
+  claim result.is_in_step() and result.text() == whole_text(chunks)
+
+  var wrapper = Wrapper(column, limit)
+  for at, chunk in chunks {
+    invariant identical(wrapper.column(), column) and wrapper.limit() == limit
+    invariant wrapper.is_in_step() and wrapper.text() == whole_text(chunks[..at])
+
+    wrapper.feed(chunk, _ => {})
+  }
+
+  wrapper
+}
+
+pub fn lines_so_far(column: Column, limit: LineLimit?, chunks: [List<u8>], _more: [u8]) -> Wrapper {
+  from column
+  spec in_the_end = page_of(column, limit, whole_text(chunks) + _more).rows
+
+  // A reported line stands whatever text comes next, and none follows once the limit is passed.
+  claim result.rows().is_prefix_of(in_the_end)
+  claim if result.has_passed_limit() { result.rows() == in_the_end }
+
+  proof lines_stand(column, limit, whole_text(chunks), _more)
+  feed_wrapper(column, limit, chunks)
+}
+
+pub fn wrap_chunks(column: Column, limit: LineLimit?, chunks: [List<u8>]) -> Wrapper {
+  from column
+
+  // The lines are the plain page's, so the chunks make no difference.
+  claim result.finished_rows() == page_of(column, limit, whole_text(chunks)).rows
+
+  var wrapper = feed_wrapper(column, limit, chunks)
+  wrapper.finish(_ => {})
+  wrapper
 }

@@ -2,7 +2,9 @@
 
 import ./compiler/tables { State, Step, Tables, first_state, step, step_at_end }
 import ./model/scan { Place, Span, final_reports, place_after, place_in, reports, span_of }
-import ./model/symbols { cut_short, first_symbol, first_symbol_stays, leftover, whole_symbols }
+import ./model/symbols {
+  cut_short, first_symbol, first_symbol_stays, head_of, leftover, whole_symbols,
+}
 import ./tercet { CodeOrDamaged }
 
 // A visible character. `start` and `end` count bytes from the start of the text, and `starts_word`
@@ -42,6 +44,7 @@ internal fn Segmenter.open_end(self) -> Size { @size - @partial_size }
 // The code of the symbol at `open_end`, if the text went on with this chunk and no more.
 internal fn Segmenter.next_code(self, chunk: [u8]) -> CodeOrDamaged {
   require not chunk.is_empty()
+  claim result == head_of(@pending() + chunk).code
 
   var joined = @partial
   size = min(@partial_size + chunk.size, 3)

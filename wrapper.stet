@@ -1,95 +1,140 @@
 // Wraps text that arrives in chunks, without keeping any of the text.
 
 import ./column { Column }
-import ./compiler/tables { State, line_verdict, role_of }
-import ./layout { Item, Layout, Line, LineLimit }
-import ./scanner { Character, Segmenter }
-import ./tercet { CodeOrDamaged }
+import ./layout { Line, LineLimit }
+import ./line_breaker { LineBreaker }
+import ./model/lines { lines_stand, page_in, page_of }
+import ./model/page { Row }
+import ./model/scan { characters_of, ended_in, text_ends, text_goes_on }
+import ./model/symbols { first_symbol, first_symbol_stays, head_of }
+import ./scanner { Segmenter }
 
 // A wrapper looks at its limit after each portion of a chunk, so it reads little beyond it.
 const portion_size = 256
 
 // Wraps one text after another to a column.
 pub type Wrapper {
-  column: read Column,
   segmenter: Segmenter,
-  codes: FirstCodes = FirstCodes {},
-  layout: Layout,
+  breaker: LineBreaker,
   // How many bytes of this text have been taken.
   pub readonly size: Size = 0,
+  // The bytes of this text that have been fed without a failure, and the lines of the last text.
+  fed: ProofOnly<List<u8>> = proof_only([]),
+  finished: ProofOnly<List<Row>> = proof_only([]),
+}
+  claim identical(@segmenter.tables_used(), @breaker.column.tables)
+  claim every method { @is_set_up_as(old self) }
+
+internal spec fn Wrapper.column(self) -> Column { @breaker.column }
+
+internal spec fn Wrapper.limit(self) -> LineLimit? { @breaker.layout.limit }
+
+internal spec fn Wrapper.text(self) -> [u8] { @fed }
+
+internal spec fn Wrapper.rows(self) -> [Row] { @breaker.layout.page().rows }
+
+internal spec fn Wrapper.finished_rows(self) -> [Row] { @finished }
+
+internal spec fn Wrapper.is_set_up_as(self, other: Wrapper) -> Bool {
+  identical(@column(), other.column()) and @limit() == other.limit()
 }
 
-// The codes that the open character and the one before it begin with, which give their classes.
-data FirstCodes { previous: CodeOrDamaged = 0, open: CodeOrDamaged = 0 }
+// It has the plain page of its text, all of which it has read unless its limit is passed.
+internal spec fn Wrapper.is_in_step(self) -> Bool {
+  @breaker.layout.page() == page_in(@column(), @limit(), @fed)
+    and if not @breaker.layout.has_passed_limit {
+      @segmenter.has_read(@fed)
+        and @breaker.is_in_step()
+        and @breaker.first_code == head_of(@fed).code
+        and @breaker.added == ended_in(@column().tables, @fed)
+    }
+}
 
 // A text that needs more than `limit` lines is truncated in the last of them.
 pub fn Wrapper.new(column: Column, limit: LineLimit? = none) -> Wrapper {
-  Wrapper {
-    column,
-    segmenter: Segmenter(column.tables),
-    layout: Layout(column.width, column.ellipsis_widths.alone, limit),
-  }
+  claim identical(result.column(), column) and result.limit() == limit
+  claim result.is_in_step() and result.text() == [] and result.rows() == []
+
+  Wrapper { segmenter: Segmenter(column.tables), breaker: LineBreaker(column, limit) }
 }
 
 // Reports each line that the chunk settles. If `report` fails, the reports before it stand, and
 // only some of the chunk is taken. To go on, feed the text from `size`.
 pub fn Wrapper.feed<E>(edit self, chunk: [u8], report: fn(Line) fails E) fails E {
-  for portion in chunk.chunks(portion_size) {
-    if @has_passed_limit() { break }
+  claim if succeeds { @text() == (old self).text() + chunk }
+  claim if succeeds and (old self).is_in_step() { @is_in_step() }
+
+  var rest = chunk
+  while not rest.is_empty() and not @has_passed_limit() {
+    invariant @fed + rest == old @fed + chunk
+    invariant if (old self).is_in_step() { @is_in_step() }
+
+    portion = rest.first_items(portion_size)
     @take_portion(portion, report) catch failure {
       @size = @segmenter.size
       fail failure
     }
+
+    rest = rest[portion.size..]
   }
 
+  proof lines_stand(@column(), @limit(), @fed, rest)
+  @fed = proof_only(@fed + rest)
   @size += chunk.size
 }
 
 fn Wrapper.take_portion<E>(edit self, portion: [u8], report: fn(Line) fails E) fails E {
-  // Each character's first code comes with the character before it, and the text's first has none.
-  if @segmenter.open_end() == 0 { @codes.open = @segmenter.next_code(portion) }
+  spec was_in_step = (old self).is_in_step() and not old @breaker.layout.has_passed_limit
+  claim if succeeds { @fed == old @fed + portion }
+  claim if succeeds and was_in_step { @is_in_step() }
 
+  spec ended = @breaker.added
+  proof text_goes_on(@column().tables, @fed, portion)
+  proof first_symbol_stays(@fed, portion)
+  prove if was_in_step { (@segmenter.open_end() == 0) == (first_symbol(@fed) is none) }
+  if @segmenter.open_end() == 0 { @breaker.begin_with(@segmenter.next_code(portion)) }
+  prove if was_in_step {
+    @breaker.is_in_step() and @breaker.first_code == head_of(@fed + portion).code
+  }
+
+  spec primed = @breaker
   @segmenter.feed_with_states(portion, (character, state, next) => {
-    @layout.add(@codes.item_for(@column, character, state, next), report)
-    @codes.advance(next)
+    invariant @breaker.added == ended + @segmenter.latest_reports()
+    invariant if primed.is_in_step() { @breaker.is_in_step() }
+    invariant @breaker.first_code == primed.first_code
+
+    invariant identical(@breaker.column, old @breaker.column)
+      and @breaker.layout.limit == old @breaker.layout.limit
+
+    @breaker.add(character, state, next, report)
   })
+
+  prove if was_in_step { @segmenter.has_read(@fed + portion) }
+  prove if was_in_step { @breaker.added == ended_in(@column().tables, @fed + portion) }
+  @fed = proof_only(@fed + portion)
 }
 
 // Once this is true the last line has been reported, so there's no need to feed the rest of the
 // text.
-pub fn Wrapper.has_passed_limit(self) -> Bool { @layout.has_passed_limit }
+pub fn Wrapper.has_passed_limit(self) -> Bool { @breaker.layout.has_passed_limit }
 
 // Reports the lines that are left, and makes the wrapper ready for another text. If `report` fails,
 // calling this again reports those that are still left.
 pub fn Wrapper.finish<E>(edit self, report: fn(Line) fails E) fails E {
-  @segmenter.finish_with_states((character, state, next) => {
-    @layout.add(@codes.item_for(@column, character, state, next), report)
-    @codes.advance(next)
-  })
-
-  self = Wrapper(@column, @layout.limit)
-}
-
-// `next` is the code after the open character, or none at the end of the text.
-fn FirstCodes.item_for(
-  self,
-  column: Column,
-  character: Character,
-  state: State,
-  next: CodeOrDamaged?,
-) -> Item {
-  verdict = line_verdict(column.tables, @previous, @open)
-  Item {
-    start: character.start,
-    end: character.end,
-    width: character.width,
-    ellipsis_width: column.ellipsis_widths.after(state),
-    role: role_of(column.tables, @open),
-    may_wrap: if verdict is none { character.starts_word } else { verdict == :split },
-    ends_text: next is none,
+  claim if succeeds { @is_in_step() and @text() == [] and @rows() == [] }
+  claim if succeeds and (old self).is_in_step() {
+    @finished_rows() == page_of(@column(), @limit(), (old self).text()).rows
   }
-}
 
-fn FirstCodes.advance(edit self, next: CodeOrDamaged?) {
-  if next is some(code) { (@previous, @open) = (@open, code) }
+  proof text_ends(@column().tables, @fed)
+  proof lines_stand(@column(), @limit(), @fed, [])
+  @segmenter.finish_with_states(
+    (character, state, next) => @breaker.add(character, state, next, report)
+  )
+  prove @breaker.added == old @breaker.added + @segmenter.latest_reports()
+  prove if (old self).is_in_step() { @rows() == page_of(@column(), @limit(), @fed).rows }
+  self = Wrapper {
+    ..Wrapper(@breaker.column, @breaker.layout.limit),
+    finished: proof_only(@rows()),
+  }
 }

@@ -4,10 +4,10 @@ import ../compiler/tables {
   State, Tables, are_compiled, is_reached, last_step_for, start_is_sound, step_for, step_is_sound,
 }
 import ../ellipsis_widths { EllipsisWidths }
-import ../tercet { Symbol, damaged }
+import ../tercet { Symbol }
 import ./cut { Room, width_of }
 import ./scan { Place, characters_of, end_of, final_reports }
-import ./symbols { first_symbol, symbols_of }
+import ./symbols { head_comes_first, head_of, symbols_of }
 
 // The width of the open character and the symbols that follow it, if the text ends there.
 pub spec fn width_from(tables: Tables, state: State, symbols: [Symbol]) -> Int {
@@ -69,19 +69,6 @@ proof fn first_report(tables: Tables, place: Place, first: Symbol, rest: [Symbol
   claim final_reports(tables, place, [first] + rest)
     == place.ended_by(step_for(tables, place.state, first.code), first.code)
       + final_reports(tables, place.after(tables, first), rest)
-}
-
-// The first symbol of a text that has ended.
-spec fn head_of(text: [u8]) -> Symbol {
-  first_symbol(text) else Symbol { code: damaged, size: if text.size == 2 { 2 } else { 1 } }
-}
-
-proof fn head_comes_first(text: [u8]) {
-  spec head = head_of(text)
-
-  require not text.is_empty()
-
-  claim head.size <= text.size and symbols_of(text) == [head] + symbols_of(text[head.size..])
 }
 
 // Even a damaged symbol reads the same before the ellipsis as it did in the text.

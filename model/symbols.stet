@@ -67,3 +67,16 @@ pub proof fn symbols_go_on(text: [u8], more: [u8]) {
 pub proof fn first_symbol_stays(text: [u8], more: [u8]) {
   claim if first_symbol(text) is some(symbol) { first_symbol(text + more) == symbol }
 }
+
+// The first symbol of a text that has ended.
+pub spec fn head_of(text: [u8]) -> Symbol {
+  first_symbol(text) else Symbol { code: damaged, size: if text.size == 2 { 2 } else { 1 } }
+}
+
+pub proof fn head_comes_first(text: [u8]) {
+  spec head = head_of(text)
+
+  require not text.is_empty()
+
+  claim head.size <= text.size and symbols_of(text) == [head] + symbols_of(text[head.size..])
+}

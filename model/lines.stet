@@ -1,0 +1,96 @@
+// A text's lines: the plain loop's characters, laid out on a page, with no chunks.
+
+import ../column { Column }
+import ../compiler/tables { line_verdict_for, role_for }
+import ../layout { LineLimit }
+import ../tercet { CodeOrDamaged }
+import ./boundaries { nothing_is_withdrawn }
+import ./page { Cell, Page }
+import ./scan { Span, characters_of, ended_in, text_goes_on }
+import ./symbols { first_symbol, first_symbol_stays, head_of }
+
+// The code that the character after `spans` begins with, in a text that begins with `first`.
+pub spec fn code_after(first: CodeOrDamaged, spans: [Span]) -> CodeOrDamaged {
+  last = spans.last() else return first
+  last.next else 0
+}
+
+// The code that the last of `spans` begins with.
+pub spec fn last_code(first: CodeOrDamaged, spans: [Span]) -> CodeOrDamaged {
+  if spans.is_empty() { 0 } else { code_after(first, spans[..spans.size - 1]) }
+}
+
+pub spec fn cell_for(
+  column: Column,
+  previous: CodeOrDamaged,
+  code: CodeOrDamaged,
+  span: Span,
+) -> Cell {
+  verdict = line_verdict_for(column.tables_used(), previous, code)
+  Cell {
+    start: span.start,
+    end: span.end,
+    width: span.width,
+    ellipsis_width: column.room().ellipsis.after(span.state),
+    role: role_for(column.tables_used(), code),
+    may_wrap: verdict == :split or (verdict is none and span.starts_word),
+    ends_text: span.next is none,
+  }
+}
+
+pub spec fn page_after(
+  column: Column,
+  limit: LineLimit?,
+  first: CodeOrDamaged,
+  spans: [Span],
+) -> Page {
+  last = spans.last()
+    else return Page { column: column.width, ellipsis_width: column.room().ellipsis.alone, limit }
+  before = spans[..spans.size - 1]
+  cell = cell_for(column, last_code(first, before), code_after(first, before), last)
+  page_after(column, limit, first, before).after(cell)
+}
+
+// The page of a text that may go on.
+pub spec fn page_in(column: Column, limit: LineLimit?, text: [u8]) -> Page {
+  page_after(column, limit, head_of(text).code, ended_in(column.tables_used(), text))
+}
+
+// The page of a text that has ended.
+pub spec fn page_of(column: Column, limit: LineLimit?, text: [u8]) -> Page {
+  page_after(column, limit, head_of(text).code, characters_of(column.tables_used(), text))
+}
+
+// The later page has the earlier one's lines, and no more once the limit is passed.
+pub spec fn goes_on(earlier: Page, later: Page) -> Bool {
+  earlier.rows.is_prefix_of(later.rows) and if earlier.has_passed_limit { later == earlier }
+}
+
+pub proof fn lines_stand(column: Column, limit: LineLimit?, text: [u8], more: [u8]) {
+  claim goes_on(page_in(column, limit, text), page_in(column, limit, text + more))
+  claim goes_on(page_in(column, limit, text), page_of(column, limit, text + more))
+
+  (tables, first) = (column.tables_used(), head_of(text + more).code)
+  first_symbol_stays(text, more)
+  prove if first_symbol(text) is none { ended_in(tables, text) == [] }
+  text_goes_on(tables, text, more)
+  nothing_is_withdrawn(tables, text, more)
+  page_goes_on(column, limit, first, ended_in(tables, text), ended_in(tables, text + more))
+  page_goes_on(column, limit, first, ended_in(tables, text), characters_of(tables, text + more))
+}
+
+proof fn page_goes_on(
+  column: Column,
+  limit: LineLimit?,
+  first: CodeOrDamaged,
+  spans: [Span],
+  all: [Span],
+) {
+  require spans.is_prefix_of(all)
+  decreases all.size
+  claim goes_on(page_after(column, limit, first, spans), page_after(column, limit, first, all))
+
+  if spans.size < all.size {
+    page_goes_on(column, limit, first, spans, all[..all.size - 1])
+  }
+}
