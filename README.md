@@ -197,9 +197,19 @@ Truncation, by a ruler, a writer or `truncate`:
 - What a writer has flushed, followed by what's in its list after `finish`, is exactly the kept run
   and its ellipsis. That holds whenever you flush, and if a `send` fails.
 
+Wrapping, by a wrapper whose reports don't fail:
+- The tables give each class the role, and each pair of classes the verdict, of the earliest line rule
+  that applies.
+- Chunks make no difference to the lines, and a reported line stands however the text goes on. None
+  follows once `has_passed_limit` is true.
+- The lines are in order and never overlap. Each character that's neither a blank nor an end is whole
+  in one of them, unless the limit is reached and the last line is `truncated` or has `no_room`.
+- There are never more lines than the limit, and only a line that's a single character has a `width`
+  above the column's.
+
 Memory:
-- A ruler, and the segmenter in it, never allocate as they're fed or finished. Nor does making a
-  writer.
+- A ruler, and the segmenter in it, never allocate as they're fed or finished. Nor does a wrapper,
+  or making a writer.
 - A flushed list has none of a character that has ended with room for the ellipsis after it. It has
   at most two bytes while the open character, even at the rules' greatest width, would leave room for
   the ellipsis's own width. It's empty after an overflow. Nothing limits the bytes of the characters
@@ -219,7 +229,11 @@ and `send` is proved for the closures in this package, which collect or count it
   anything. The limits on kinds, steps and explored states are tried at their edges.
 - That `compile` answers before it fills the memory. A script gives it large rules and 1 GiB.
 - That `words` puts characters together into words, and adds up their widths.
-- `from_text` and `to_text_lossy`.
+- That lines begin and end just where the five rules of wrapping say, so that a limit only cuts text
+  that needs more lines, and that a line is as wide as its `width` when it's segmented again.
+- That a wrapper can go on after a failed `report`, with no line lost or repeated.
+- That `wrap` returns a wrapper's lines, with their bytes and any ellipsis.
+- Where the sample's rules let a line be wrapped.
 - That no call panics, and that each one ends.
 - That a writer needs no memory but the caller's list. A test streams text under a memory limit, and
   a script streams 4 GiB.
@@ -228,6 +242,6 @@ and `send` is proved for the closures in this package, which collect or count it
 - That each of Unicode's letters from 0 to 4FF is a letter of width 1 in the sample, and that no sign,
   punctuation or accent there is. Each of those codes is tried.
 
-The whole package is also compared with a slow, plain segmenter that shares nothing with it or with
-model/. The rules, texts, ellipses and chunks are drawn at random, with widths up to 255, damaged
-text, and sends that fail.
+The whole package is also compared with a slow, plain version that shares nothing with it or with
+model/. The rules, texts, ellipses, limits and chunks are drawn at random, with widths up to 255,
+damaged text, and reports and sends that fail.

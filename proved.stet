@@ -15,6 +15,7 @@ import ./model/scan {
   characters_of, end_of, ended_in, place_after, span_of, text_ends, text_goes_on, without_states,
 }
 import ./model/symbols { leftover, whole_symbols }
+import ./model/wrapped { are_cut_short, are_in_order, fit_column, lose_nothing, page_is_safe }
 import ./scanner { Character, Segmenter }
 import ./segmenter { compile, truncate }
 import ./tally { Fit }
@@ -399,4 +400,23 @@ pub fn wrap_chunks(column: Column, limit: LineLimit?, chunks: [List<u8>]) -> Wra
   var wrapper = feed_wrapper(column, limit, chunks)
   wrapper.finish(_ => {})
   wrapper
+}
+
+pub fn wrap_safely(column: Column, limit: LineLimit?, chunks: [List<u8>]) -> Wrapper {
+  from column
+  spec tables = column.tables_used()
+  spec text = whole_text(chunks)
+  spec lines = result.finished_rows()
+  proved require are_compiled(tables)
+
+  // Nothing is repeated or out of order. Nothing is lost, unless the last line allowed says so.
+  claim are_in_order(lines)
+  claim lose_nothing(lines, tables, text) or are_cut_short(lines, limit)
+
+  // The text stays in its box, but for a character that's too wide for any line.
+  claim fit_column(lines, column.width, characters_of(tables, text))
+  claim if limit is some(count) { lines.size <= count }
+
+  proof page_is_safe(column, limit, text)
+  wrap_chunks(column, limit, chunks)
 }

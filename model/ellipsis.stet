@@ -65,7 +65,7 @@ pub proof fn widths_add_up(tables: Tables, place: Place, symbols: [Symbol]) {
   }
 }
 
-proof fn first_report(tables: Tables, place: Place, first: Symbol, rest: [Symbol]) {
+pub proof fn first_report(tables: Tables, place: Place, first: Symbol, rest: [Symbol]) {
   claim final_reports(tables, place, [first] + rest)
     == place.ended_by(step_for(tables, place.state, first.code), first.code)
       + final_reports(tables, place.after(tables, first), rest)
