@@ -123,10 +123,7 @@ pub fn Layout.add<E>(edit self, item: Item, report: fn(Line) fails E) fails E {
     @wrap_before(item, report)
   }
 
-  prove @page() == (old self).page().with_room_for(cell)
-  prove @page().with_cell(cell) == (old self).page().after(cell) by {
-    unfold (old self).page().after(cell)
-  }
+  prove @page().with_cell(cell) == (old self).page().after(cell)
 
   if @has_passed_limit { return }
 

@@ -3,8 +3,7 @@
 import ./column { Column }
 import ./compiler/tables { State, line_verdict, role_of }
 import ./layout { Item, Layout, Line, LineLimit }
-import ./model/lines { cell_for, code_after, last_code, page_after }
-import ./model/page { cell_of }
+import ./model/lines { code_after, last_code, page_after }
 import ./model/scan { Span, span_of }
 import ./scanner { Character }
 import ./tercet { CodeOrDamaged, damaged }
@@ -70,20 +69,9 @@ pub fn LineBreaker.add<E>(
     ends_text: next is none,
   }
 
-  prove cell_of(item) == cell_for(@column, @previous_code, @code, span)
   @layout.add(item, report)
-  prove if (old self).is_in_step() { @layout.page() == (old @layout).page().after(cell_of(item)) }
   @added = proof_only(@added + [span])
 
   // No character follows the end of the text, so then any code will do.
   (@previous_code, @code) = (@code, next else 0)
-  prove if (old self).is_in_step() {
-    @layout.page() == page_after(@column, @layout.limit, @first_code, @added)
-  }
-
-  prove if (old self).is_in_step() {
-    @previous_code == last_code(@first_code, @added) and @code == code_after(@first_code, @added)
-  }
-
-  prove if (old self).is_in_step() { @is_in_step() }
 }

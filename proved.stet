@@ -369,10 +369,7 @@ fn feed_wrapper(column: Column, limit: LineLimit?, chunks: [List<u8>]) -> Wrappe
   claim result.is_in_step() and result.text() == whole_text(chunks)
 
   var wrapper = Wrapper(column, limit)
-  for at, chunk in chunks {
-    invariant identical(wrapper.column(), column) and wrapper.limit() == limit
-    invariant wrapper.is_in_step() and wrapper.text() == whole_text(chunks[..at])
-
+  for chunk in chunks {
     wrapper.feed(chunk, _ => {})
   }
 

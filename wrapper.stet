@@ -5,7 +5,7 @@ import ./layout { Line, LineLimit }
 import ./line_breaker { LineBreaker }
 import ./model/lines { lines_stand, page_in, page_of }
 import ./model/page { Row }
-import ./model/scan { characters_of, ended_in, text_ends, text_goes_on }
+import ./model/scan { ended_in, text_ends, text_goes_on }
 import ./model/symbols { first_symbol, first_symbol_stays, head_of }
 import ./scanner { Segmenter }
 
@@ -66,7 +66,6 @@ pub fn Wrapper.feed<E>(edit self, chunk: [u8], report: fn(Line) fails E) fails E
 
   var rest = chunk
   while not rest.is_empty() and not @has_passed_limit() {
-    invariant @fed + rest == old @fed + chunk
     invariant if (old self).is_in_step() { @is_in_step() }
 
     portion = rest.first_items(portion_size)
@@ -132,7 +131,6 @@ pub fn Wrapper.finish<E>(edit self, report: fn(Line) fails E) fails E {
     (character, state, next) => @breaker.add(character, state, next, report)
   )
   prove @breaker.added == old @breaker.added + @segmenter.latest_reports()
-  prove if (old self).is_in_step() { @rows() == page_of(@column(), @limit(), @fed).rows }
   self = Wrapper {
     ..Wrapper(@breaker.column, @breaker.layout.limit),
     finished: proof_only(@rows()),

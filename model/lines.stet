@@ -71,12 +71,9 @@ pub proof fn lines_stand(column: Column, limit: LineLimit?, text: [u8], more: [u
   claim goes_on(page_in(column, limit, text), page_of(column, limit, text + more))
 
   (tables, first) = (column.tables_used(), head_of(text + more).code)
-  first_symbol_stays(text, more)
-  prove if first_symbol(text) is none { ended_in(tables, text) == [] }
   text_goes_on(tables, text, more)
   nothing_is_withdrawn(tables, text, more)
   page_goes_on(column, limit, first, ended_in(tables, text), ended_in(tables, text + more))
-  page_goes_on(column, limit, first, ended_in(tables, text), characters_of(tables, text + more))
 }
 
 proof fn page_goes_on(

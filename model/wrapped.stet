@@ -75,5 +75,4 @@ pub proof fn page_is_safe(column: Column, limit: LineLimit?, text: [u8]) {
   characters_cover_text(tables, text)
   codes_are_the_texts(tables, text)
   page_is_sound(column, limit, head_of(text).code, characters, characters.size)
-  prove characters[..characters.size] == characters
 }

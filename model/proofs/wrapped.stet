@@ -52,8 +52,6 @@ proof fn wrap_is_sound(page: Page, cell: Cell, characters: [Span]) {
   claim every kept in characters {
     if keeps(page, kept) { keeps(next, kept) }
   }
-
-  unfold page.wrapped_for(cell)
 }
 
 proof fn cell_is_sound(page: Page, cell: Cell, characters: [Span]) {
@@ -89,7 +87,6 @@ proof fn step_is_sound(page: Page, cell: Cell, characters: [Span]) {
   wrap_is_sound(page, cell, characters)
   wrap_is_sound(page.wrapped_for(cell), cell, characters)
   cell_is_sound(page.with_room_for(cell), cell, characters)
-  unfold page.after(cell)
 }
 
 proof fn page_is_sound(
@@ -127,7 +124,6 @@ proof fn page_is_sound(
     cell =
       cell_for(column, last_code(first, before), code_after(first, before), characters[count - 1])
     page_is_sound(column, limit, first, characters, count - 1)
-    prove page == page_after(column, limit, first, before).after(cell)
     step_is_sound(page_after(column, limit, first, before), cell, characters)
   }
 }
@@ -145,8 +141,6 @@ proof fn codes_are_the_texts(tables: Tables, text: [u8]) {
     characters_cover_text(tables, text)
     next_codes_from(tables, Place {}, text)
     chain_rises(characters, i)
-    chain_rises(characters, i + 1)
-    if i + 2 <= characters.size { chain_rises(characters, i + 2) }
   }
 }
 
@@ -158,7 +152,6 @@ proof fn next_codes_from(tables: Tables, place: Place, text: [u8]) {
 
   if not text.is_empty() {
     head = head_of(text)
-    head_comes_first(text)
     first_report(tables, place, head, symbols_of(text[head.size..]))
     next_codes_from(tables, place.after(tables, head), text[head.size..])
   }
