@@ -173,6 +173,8 @@ bench/main.stet measured these on one core of a Xeon server. The process stayed 
 |-|-:|-:|-:|-:|-:|
 | MB segmented in a second | 510 | 400 | 690 | 260 | 110 |
 
+A wrapper takes about 40 MB of the English text in a second, and 65 MB of the mixed.
+
 ## What's proved
 model/ has the definitions above in a plain form, and proved.stet has the claims that compare the
 real calls with them. They hold for any rules that compile, any text, and any way of cutting it into
