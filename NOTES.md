@@ -12,7 +12,8 @@ None.
 4. Truncation leaves text that fits my column alone. Other text keeps the longest run of whole
    characters that fits when it's segmented with the ellipsis as one text, however I cut it into
    chunks and whenever I flush. Nothing is written if no run fits. What's written is exactly as wide
-   as its `Fit` says, and never wider than the column.
+   as its `Fit` says, and never wider than the column. If my column trims, a run only counts if it's
+   empty or its last character is neither a blank nor an end.
 5. Truncation never separates a letter from its accents. An accent is whatever the rules join to it.
 6. A segmenter, a ruler and a writer use no more memory for a long text than for a short one. There's
    no limit in bytes: my list holds the undecided characters, however long or many.
@@ -25,10 +26,15 @@ None.
 10. I get the same lines however my text is cut into chunks, and a reported line never changes. If a
     `report` fails and I go on, no line is lost or repeated.
 11. A wrapper uses constant memory, even for endless pieces, characters or blanks.
+12. In a column that trims, the ellipsis never directly follows a blank or an end.
+13. A column only trims if I ask. Trimming changes neither the answers nor the speed of one that
+    doesn't, and wrapping gives the same lines either way.
 
 ## Other rules that a user would notice
-- Only wrapping reads the `line` rules. To a ruler or a writer, a line break is a character like any
-  other.
+- Only wrapping and trimming read the `line` rules. A ruler or a writer doesn't stop at a line break,
+  even in a column that trims.
+- A character of no width that's neither a blank nor an end keeps the blanks before it from being
+  trimmed. In the sample, a tab is one.
 - A writer doesn't pad, and copies damaged bytes as they are.
 - What lies between words, such as a space, is reported as a word too. Empty text has no characters
   and no words.
