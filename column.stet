@@ -2,7 +2,7 @@
 
 import ./compiler/tables {
   State, Tables, are_compiled, is_in_rows, is_reached, last_step_for, reached_state_has_row,
-  start_is_sound, state_of_row, widest,
+  role_of, start_is_sound, state_of_row, widest,
 }
 import ./ellipsis_widths { EllipsisWidths }
 import ./model/cut { Room, cut_in, settled_is_kept, settled_stays, width_of }
@@ -13,7 +13,7 @@ import ./model/scan {
 import ./model/symbols { cut_short, leftover, symbols_of, whole_symbols }
 import ./scanner { Segmenter }
 import ./tally { Fit, Tally }
-import ./tercet
+import ./tercet { CodeOrDamaged }
 
 // A ruler looks for an overflow after each piece, so it reads at most this far beyond one.
 const piece_size = 64
@@ -23,6 +23,7 @@ pub type Column {
   internal readonly tables: read Tables,
   pub readonly width: Size,
   pub readonly ellipsis: List<u8>,
+  pub readonly trims: Bool,
   internal readonly ellipsis_widths: EllipsisWidths,
 }
 
@@ -39,7 +40,9 @@ UnstableEllipsis is Shown {
   }
 }
 
-pub fn Column.new(tables: Tables, width: Size, ellipsis: [u8]) -> Column fails UnstableEllipsis {
+// A column that `trims` leaves out any blanks and ends that would come just before its ellipsis.
+pub fn Column.new(tables: Tables, width: Size, ellipsis: [u8], trims: Bool = false) -> Column
+    fails UnstableEllipsis {
   from tables
   claim if succeeds {
     identical(result.tables_used(), tables)
@@ -78,7 +81,12 @@ pub fn Column.new(tables: Tables, width: Size, ellipsis: [u8]) -> Column fails U
     reached_state_has_row(tables, state)
   }
 
-  Column { tables, width, ellipsis, ellipsis_widths: widths }
+  Column { tables, width, ellipsis, trims, ellipsis_widths: widths }
+}
+
+// Whether a character that begins with this code is a gap, which the ellipsis can't follow.
+fn Column.is_gap(self, code: CodeOrDamaged) -> Bool {
+  @trims and role_of(@tables, code) != :content
 }
 
 fn added_width(take segmenter: Segmenter, text: [u8]) -> Size {
@@ -104,9 +112,12 @@ fn added_width(take segmenter: Segmenter, text: [u8]) -> Size {
 
 // Measures one text after another against a column.
 pub type Ruler {
+  column: read Column,
   segmenter: Segmenter,
   tally: Tally,
   widest: u8,
+  // Whether the open character is a gap.
+  is_in_gap: Bool = false,
   // The bytes of this text that the segmenter has read, and those that came after an overflow.
   taken: ProofOnly<List<u8>> = proof_only([]),
   skipped: ProofOnly<List<u8>> = proof_only([]),
@@ -132,6 +143,7 @@ pub fn Ruler.new(column: Column) -> Ruler {
     and result.text() == []
 
   Ruler {
+    column,
     segmenter: Segmenter(column.tables),
     tally: Tally(column.width, column.ellipsis_widths),
     widest: widest(column.tables),
@@ -164,12 +176,16 @@ fn Ruler.take_piece(edit self, piece: [u8]) {
   proof text_goes_on(@tables_used(), @taken, piece)
 
   // Most ellipses never join, and run up to a tenth faster without the lookup.
-  if @tally.ellipsis.is_fixed() {
+  if @tally.ellipsis.is_fixed() and not @column.trims {
     @segmenter.feed(piece, character => {
       invariant @tally.room() == room and @tally.has_counted(ended + @segmenter.latest_reports())
 
       @tally.add(character, @tally.ellipsis.alone)
     })
+  } else if @column.trims {
+    // Asking this first, or writing its loop here, slows short untrimmed texts by a twentieth.
+    @take_piece_with_gaps(piece)
+    return
   } else {
     @segmenter.feed_with_states(piece, (character, state, _) => {
       invariant @tally.room() == room and @tally.has_counted(ended + @segmenter.latest_reports())
@@ -177,6 +193,17 @@ fn Ruler.take_piece(edit self, piece: [u8]) {
       @tally.add(character, @tally.ellipsis.after(state))
     })
   }
+
+  @taken = proof_only(@taken + piece)
+}
+
+fn Ruler.take_piece_with_gaps(edit self, piece: [u8]) {
+  // Each character's first code comes with the character before it, but for the text's first.
+  if @segmenter.open_end() == 0 { @is_in_gap = @column.is_gap(@segmenter.next_code(piece)) }
+  @segmenter.feed_with_states(piece, (character, state, next) => {
+    @tally.add(character, @tally.ellipsis.after(state), @is_in_gap)
+    @is_in_gap = next is some(code) and @column.is_gap(code)
+  })
 
   @taken = proof_only(@taken + piece)
 }
@@ -201,7 +228,8 @@ pub fn Ruler.settled(self) -> Size {
   }
 
   // The open character counts if it fits however wide it grows, as it may go on for ever.
-  if @tally.has_room_for(@widest) { @segmenter.open_end() } else { @tally.short.size }
+  keeps_open = @tally.has_room_for(@widest) and not @is_in_gap
+  if keeps_open { @segmenter.open_end() } else { @tally.short.size }
 }
 
 // Ends the text, and makes the ruler ready for another.
@@ -221,9 +249,11 @@ pub fn Ruler.finish(edit self) -> Fit {
     settled_is_kept(room, tables, @text())
   }
 
-  @segmenter.finish_with_states(
-    (character, state, _) => @tally.add(character, @tally.ellipsis.after(state))
-  )
+  @segmenter.finish_with_states((character, state, next) => {
+    @tally.add(character, @tally.ellipsis.after(state), @is_in_gap)
+    @is_in_gap = next is some(code) and @column.is_gap(code)
+  })
+
   prove @tally.has_counted(characters_of(tables, @taken))
   fit = @tally.fit()
   @tally = Tally(@tally.column_width, @tally.ellipsis)

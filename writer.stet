@@ -85,7 +85,8 @@ pub fn Writer.has_overflowed(self) -> Bool {
 
 // Moves all that can't be taken back out of the list, and passes it to `send`. With this, the list
 // can be a small buffer in front of a terminal or a socket. What stays is the column's last
-// characters, however long or many, or else at most the two bytes of an unfinished symbol.
+// characters and any that it may yet trim, however long or many, or else at most the two bytes of
+// an unfinished symbol.
 pub fn Writer.flush<E>(self, edit out: List<u8>, send: fn([u8]) fails E) fails E {
   require out.size >= @unsettled()
 

@@ -101,12 +101,13 @@ test "each byte is in exactly one character" (seed: u64, text: List<u8>) {
 }
 
 test "a ruler finds the plain fit, and the result is never wider than the column" (seed: u64) {
+  trims = each(false, true)
   var rng = random.new(seed)
   rules = plain.draw_rules(edit rng)
   tables = segmenter.compile(rules.source())
   for widths in [4, 8, 16, 60, 1000] {
     ellipsis = plain.draw_text(edit rng, 3)
-    column = Column(tables, rng.below(widths), ellipsis) catch _ {
+    column = Column(tables, rng.below(widths), ellipsis, trims) catch _ {
       // One symbol can't fall apart, so it's only refused if it's a stray trail byte.
       expect rules.symbols(ellipsis).size > 1 or (ellipsis[0] >> 6) == 2
       continue
@@ -117,7 +118,7 @@ test "a ruler finds the plain fit, and the result is never wider than the column
       text = plain.draw_text(edit rng, min(column.width, 60) + 3)
       for chunk in plain.draw_chunks(edit rng, text) { ruler.feed(chunk) }
       fit = ruler.finish()
-      expect fit == rules.fit(text, column.width, ellipsis)
+      expect fit == rules.fit(text, column.width, ellipsis, trims)
       if fit.outcome == :truncated {
         expect rules.width(text[..fit.kept] + ellipsis) == fit.width <= column.width
       }
@@ -128,13 +129,14 @@ test "a ruler finds the plain fit, and the result is never wider than the column
 data Unsent {}
 
 test "a writer writes the plain fit, and never takes back what it has flushed" (seed: u64) {
+  trims = each(false, true)
   var rng = random.new(seed)
   rules = plain.draw_rules(edit rng)
   tables = segmenter.compile(rules.source())
   for widths in [4, 8, 16, 60, 1000] {
     width = rng.below(widths)
-    column = Column(tables, width, plain.draw_text(edit rng, 4)) catch _ {
-      Column(tables, width, [0x7f])
+    column = Column(tables, width, plain.draw_text(edit rng, 4), trims) catch _ {
+      Column(tables, width, [0x7f], trims)
     }
 
     var writer = Writer(column), buffer = List<u8>(), sent = List<u8>(), expected = List<u8>()
@@ -149,7 +151,7 @@ test "a writer writes the plain fit, and never takes back what it has flushed" (
         if rng.chance(0.5) { writer.flush(edit buffer, bytes => sent.extend(bytes)) }
       }
 
-      fit = rules.fit(text, column.width, column.ellipsis)
+      fit = rules.fit(text, column.width, column.ellipsis, trims)
       expect writer.finish(edit buffer) == fit
       var shown = copy text[..fit.kept]
       if fit.outcome == :truncated { shown.extend(column.ellipsis) }
@@ -158,5 +160,21 @@ test "a writer writes the plain fit, and never takes back what it has flushed" (
       expect segmenter.truncate(column, text) == shown
       expect rules.width(shown) == fit.width
     }
+  }
+}
+
+test "a trimmed text's ellipsis never directly follows a blank or an end" (seed: u64) {
+  var rng = random.new(seed)
+  rules = plain.draw_rules(edit rng)
+  tables = segmenter.compile(rules.source())
+  for width in 0..20 {
+    text = plain.draw_text(edit rng, 24)
+    column = Column(tables, width, [0x7f], trims: true)
+    var writer = Writer(column), out = List<u8>()
+    writer.write(text, edit out)
+    if writer.finish(edit out).outcome != :truncated { continue }
+
+    before_ellipsis = rules.with_roles(out[..out.size - 1])
+    if before_ellipsis.last() is some(last) { expect last.role == "content" }
   }
 }

@@ -52,12 +52,14 @@ pub fn PlainRules.words(self, text: [u8]) -> List<Word> {
 }
 
 // Tries every run of whole characters, from the longest down, and segments it with the ellipsis.
-pub fn PlainRules.fit(self, text: [u8], column_width: Size, ellipsis: [u8]) -> Fit {
+pub fn PlainRules.fit(self, text: [u8], column_width: Size, ellipsis: [u8], trims: Bool) -> Fit {
   if @width(text) <= column_width {
     return Fit { outcome: :whole, kept: text.size, width: @width(text) }
   }
 
-  for dropped in reverse @characters(text) {
+  characters = @with_roles(text)
+  for i, dropped in reverse characters {
+    if trims and i > 0 and characters[i - 1].role != "content" { continue }
     width = @width(text[..dropped.start] + ellipsis)
     if width <= column_width {
       return Fit { outcome: :truncated, kept: dropped.start, width }

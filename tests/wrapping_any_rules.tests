@@ -38,6 +38,17 @@ test "any chunks give the plain lines" (seed: u64) {
   }
 }
 
+test "a column that trims gives the same lines" (seed: u64) {
+  var rng = random.new(seed)
+  tables = segmenter.compile(plain.draw_rules(edit rng).source())
+  for widths in column_widths {
+    (column, limit) = (draw_column(edit rng, tables, widths), draw_limit(edit rng))
+    trimming = Column(tables, column.width, column.ellipsis, trims: true)
+    text = plain.draw_text(edit rng, 24)
+    expect segmenter.wrap(trimming, text, limit) == segmenter.wrap(column, text, limit)
+  }
+}
+
 test "a line that's shown is as wide as it says, and only a lone character overflows" (seed: u64) {
   var rng = random.new(seed)
   rules = plain.draw_rules(edit rng)

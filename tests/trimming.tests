@@ -1,0 +1,106 @@
+import segmenter { Column, Outcome, Ruler, Tables, Writer }
+import segmenter/sample
+import segmenter/tercet
+
+const tables = segmenter.compile(sample.rules)
+
+fn encoded(text: Str) -> List<u8> {
+  tercet.from_text(text) else panic("a test's text fits Tercet")
+}
+
+// What's shown, and the parts of its Fit.
+type Fitted = (Text, Outcome, Size, Size)
+
+// Writes a byte at a time, with a flush after each. A ruler and `truncate` have to agree.
+fn fitted(column: Column, text: [u8]) -> Fitted {
+  var writer = Writer(column), buffer = List<u8>(), sent = List<u8>()
+  for byte in text {
+    writer.write([byte], edit buffer)
+    writer.flush(edit buffer, ready => sent.extend(ready))
+  }
+
+  fit = writer.finish(edit buffer)
+  var ruler = Ruler(column)
+  ruler.feed(text)
+  expect ruler.finish() == fit
+  expect segmenter.truncate(column, text) == sent + buffer
+  (tercet.to_text_lossy(sent + buffer), fit.outcome, fit.kept, fit.width)
+}
+
+fn trimmed_by(rules: Tables, text: Str, width: Size, ellipsis: Str = "…") -> Fitted {
+  fitted(Column(rules, width, encoded(ellipsis), trims: true), encoded(text))
+}
+
+fn trimmed(text: Str, width: Size) -> Fitted { trimmed_by(tables, text, width) }
+
+test trimmed {
+  "Quarterly report", 11 => ("Quarterly…", :truncated, 9, 10)
+  "Quarterly report", 12 => ("Quarterly r…", :truncated, 11, 12)
+  "ab   cd", 6           => ("ab…", :truncated, 2, 3)
+  "a b cde", 5           => ("a b…", :truncated, 3, 4)
+  "ab  ", 4              => ("ab  ", :whole, 4, 4)
+  "ab   ", 4             => ("ab…", :truncated, 2, 3)
+  "   abc", 4            => ("…", :truncated, 0, 1)
+  "   abc", 5            => ("   a…", :truncated, 4, 5)
+  "ab \u{301}cd", 4      => ("ab…", :truncated, 2, 3)
+  "ab \r\ncd", 4         => ("ab…", :truncated, 2, 3)
+  "日本 語だ", 7         => ("日本…", :truncated, 6, 5)
+  "\na\nbcd", 3          => ("\na\nb…", :truncated, 4, 3)
+  "ab \tcd", 4           => ("ab \t…", :truncated, 4, 4)
+  "", 0                  => ("", :whole, 0, 0)
+}
+
+test "a column doesn't trim unless it's asked to" {
+  (text, ellipsis) = (encoded("Quarterly report"), encoded("…"))
+  expect fitted(Column(tables, 11, ellipsis), text) == ("Quarterly …", :truncated, 10, 11)
+  expect fitted(Column(tables, 12, ellipsis), text) == ("Quarterly r…", :truncated, 11, 12)
+}
+
+test "the line rules say what's trimmed" {
+  classes = "class a 1 61-7A\nclass dash 1 2D\n"
+  dashed = segmenter.compile(classes + "line blank dash")
+  expect trimmed_by(dashed, "ab-cd", 4) == ("ab…", :truncated, 2, 3)
+  expect trimmed_by(dashed, "ab cd", 4) == ("ab …", :truncated, 3, 4)
+  expect trimmed_by(segmenter.compile(classes), "ab-cd", 4) == ("ab-…", :truncated, 3, 4)
+}
+
+test "there's no room if no run fits, or only one that ends in a blank" {
+  expect trimmed_by(tables, "a bc", 2, "...") == ("", :no_room, 0, 0)
+
+  dotted = segmenter.compile("""
+    class space 1 20
+    class dot 1 2E
+    character join space dot* | dot
+    line blank space
+    """)
+  expect fitted(Column(dotted, 2, "..."), "a bc") == ("a ...", :truncated, 2, 2)
+  expect trimmed_by(dotted, "a bc", 2, "...") == ("", :no_room, 0, 0)
+}
+
+test "a text's first blank is trimmed even if it arrives in parts" {
+  wide = segmenter.compile("class space 2 3000\nline blank space")
+  expect trimmed_by(wide, "\u{3000}ab", 3) == ("…", :truncated, 0, 1)
+}
+
+test "a symbol is only trimmed as damaged if it turns out to be" {
+  rules = segmenter.compile("line blank damaged")
+  column = Column(rules, 2, ".", trims: true)
+  expect fitted(column, encoded("日ab")) == ("日.", :truncated, 3, 2)
+  expect fitted(column, [0xe0, 0x80, 'a', 'b']) == (".", :truncated, 0, 1)
+}
+
+test "a flushed list holds blanks and ends just until something that's kept follows them" {
+  gap = " \u{301}\n".repeat(100)
+  (text, held) = each(("a" + gap, 400), (gap, 400), ("a" + gap + "b\u{301}", 0), (gap + gap, 0))
+  column = Column(tables, 150, ".", trims: true)
+  var writer = Writer(column), buffer = List<u8>()
+  writer.write(encoded(text), edit buffer)
+  writer.flush(edit buffer, _ => {})
+  expect buffer.size == held and writer.unsettled() == held
+}
+
+test "wrapping gives the same lines whether its column trims or not" {
+  column = Column(tables, 11, encoded("…"), trims: each(false, true))
+  lines = segmenter.wrap(column, "Quarterly report")
+  expect lines.map(line => tercet.to_text_lossy(line.bytes)) == ["Quarterly", "report"]
+}
