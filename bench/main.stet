@@ -38,9 +38,9 @@ fn time_segmenter(tables: Tables, name: Str, text: [u8], rounds: Int) {
 }
 
 // The column is so wide that all of the text has to pass through.
-fn time_writer(tables: Tables, name: Str, text: [u8], rounds: Int) {
+fn time_writer(tables: Tables, name: Str, text: [u8], rounds: Int, trims: Bool = false) {
   start = Clock.monotonic()
-  column = Column(tables, 1 << 50, "...")
+  column = Column(tables, 1 << 50, "...", trims)
   var writer = Writer(column), buffer = List<u8>(), sent = 0
   for _ in 0..rounds {
     for chunk in text.chunks(chunk_size) {
@@ -84,6 +84,7 @@ fn main() -> u8 {
   time_segmenter(tables, "random bytes", rng.bytes(mebibyte), rounds)
   time_writer(tables, "write English", english, rounds)
   time_writer(tables, "write accents", shuffled("\u{301}/\u{323}"), rounds)
+  time_writer(tables, "trim English", english, rounds, trims: true)
   time_wrapper(tables, "wrap English", english, rounds)
   time_wrapper(tables, "wrap mixed", mixed, rounds)
   0
