@@ -18,8 +18,9 @@ None.
 6. A segmenter, a ruler and a writer use no more memory for a long text than for a short one. There's
    no limit in bytes: my list holds the undecided characters, however long or many.
 7. Once I've flushed, my list holds only the characters that would give way to the ellipsis, taking
-   the open one at the rules' greatest width, and the start of an unfinished symbol. A `send` that
-   fails loses nothing.
+   the open one at the rules' greatest width, and the start of an unfinished symbol. If my column
+   trims, the blanks and ends that my text so far ends in would give way too, however wide the column
+   is. A `send` that fails loses nothing.
 8. Wrapping loses nothing. Unless my limit is passed, each character that's neither a blank nor an
    end is whole in exactly one line, in order.
 9. No line is wider than the column, unless it's a single character.

@@ -33,6 +33,11 @@ fn main() {
   column = Column(tables, 6, "...")
   Console.print(tercet.to_text_lossy(segmenter.truncate(column, text)))
 
+  // Prints "Zoë…", where a column that doesn't trim gives "Zoë …".
+  ellipsis = tercet.from_text("…") else panic("this code fits")
+  trimming = Column(tables, 5, ellipsis, trims: true)
+  Console.print(tercet.to_text_lossy(segmenter.truncate(trimming, text)))
+
   // Prints "Zoë" and "sings".
   for line in segmenter.wrap(column, text) { Console.print(tercet.to_text_lossy(line.bytes)) }
 }
@@ -49,7 +54,7 @@ Build it with `stet build demo/main.stet -o tmp/demo`.
 |-|-|
 | `compile(rules)` | Returns `Tables`. Fails with `BadLine`, which names the line, or with `TooComplex`. |
 | `Segmenter(tables)` | `feed(chunk, report)` and `finish(report)` report each `Character`, with its `start`, `end`, `width` and `starts_word`. A character is reported when the next one's first symbol has arrived. |
-| `Column(tables, width, ellipsis)` | A place to fit text. Fails if the rules could make the ellipsis wider after some text than it is alone, or if it begins with a stray `10xxxxxx` byte. |
+| `Column(tables, width, ellipsis, trims)` | A place to fit text. `trims` is optional, and false unless you give it. Fails if the rules could make the ellipsis wider after some text than it is alone, or if it begins with a stray `10xxxxxx` byte. |
 | `Writer(column)` | `write(chunk, edit out)` and `finish(edit out)` append the fitted text to a list. `finish` returns a `Fit`, with its `outcome`, how many bytes were `kept`, and the `width` of what was written. |
 | `Ruler(column)` | `feed(chunk)` and `finish()` work out the same `Fit`, and write nothing. |
 | `Wrapper(column, limit)` | `feed(chunk, report)` and `finish(report)` report each `Line`, with its `start` and `end` in the text, its `outcome`, and its `width` with any ellipsis. The limit on lines is optional. |
@@ -71,13 +76,30 @@ the text overflows, so leave the end of the list alone until `finish`. To stream
 `writer.flush(edit out, bytes => …)` after each write, which moves out all that is final, and send
 what's left in the list after `finish`. You can stop writing once `writer.has_overflowed()`.
 
-After a flush, the list has at most two bytes, for as long as the column has room for the ellipsis
-and a character of the rules' widest class. From there it holds the last characters, **however many
-bytes they have,** until the text overflows or ends. With the sample's rules, a column of 10 and the
-ellipsis "…", nine letters and a million accents leave 2,000,001 bytes, since later text decides
-whether the ninth letter is kept. Characters of no width add up in the same way, so ten letters and
-a million newlines leave 1,000,001. If you can't trust the text, set your own limit on
-`writer.unsettled()`, and not on the size of a character.
+After a flush, in a column that doesn't trim, the list has at most two bytes, for as long as the
+column has room for the ellipsis and a character of the rules' widest class. From there it holds the
+last characters, **however many bytes they have,** until the text overflows or ends. With the
+sample's rules, a column of 10 and the ellipsis "…", nine letters and a million accents leave
+2,000,001 bytes, since later text decides whether the ninth letter is kept. Characters of no width
+add up in the same way, so ten letters and a million newlines leave 1,000,001. If you can't trust
+the text, set your own limit on `writer.unsettled()`, and not on the size of a character.
+
+### Trimming
+A column that's made with `trims: true` leaves no gap before its ellipsis. With the sample's rules,
+"Quarterly report" in 11 gives "Quarterly…", and not "Quarterly …".
+
+- Text that fits is still left whole, with any blanks at its end, and those count towards its width.
+- Other text keeps the longest run that fits with the ellipsis, and whose last character is neither a
+  blank nor an end. The empty run counts. If no such run fits, the outcome is `no_room`.
+- The `line blank` and `line end` rules, below, say what those are, so without such rules nothing is
+  trimmed. One that's trimmed takes its accents along. Those at the start or in the middle of the run
+  stay.
+- The `Fit` is that of the trimmed result. Wrapping gives the same lines whether its column trims or
+  not.
+
+Later text decides whether blanks and ends are trimmed. So **even far from the column's edge,** a
+flushed list holds them, however many there are, until another character follows with room for the
+ellipsis, or the text overflows or ends. `writer.unsettled()` counts them too.
 
 ## Wrapping
 The `line` rules, below, say which characters are blanks, which end a paragraph, and where a line may
@@ -173,7 +195,8 @@ bench/main.stet measured these on one core of a Xeon server. The process stayed 
 |-|-:|-:|-:|-:|-:|
 | MB segmented in a second | 510 | 400 | 690 | 260 | 110 |
 
-A wrapper takes about 40 MB of the English text in a second, and 65 MB of the mixed.
+A wrapper takes about 40 MB of the English text in a second, and 65 MB of the mixed. A writer
+takes about 480 MB of the English, or 280 MB if its column trims.
 
 ## What's proved
 model/ has the definitions above in a plain form, and proved.stet has the claims that compare the

@@ -1,4 +1,5 @@
-// Shows a line's characters and words, fits it to narrower and narrower columns, and then wraps it.
+// Shows a line's characters and words, fits it to narrower and narrower columns, trims the gap
+// before its ellipsis, and then wraps it.
 
 import segmenter { Character, Column, LineLimit, Segmenter, Writer }
 import segmenter/sample
@@ -30,8 +31,8 @@ fn mark(edit marked: Text, text: [u8], character: Character) {
   marked.add(tercet.to_text_lossy(text[character.start..character.end]))
 }
 
-fn print_fitted(text: [u8], width: Size) {
-  column = Column(tables, width, encoded("…"))
+fn print_fitted(text: [u8], width: Size, trims: Bool = false) {
+  column = Column(tables, width, encoded("…"), trims)
   var writer = Writer(column), out = List<u8>()
   for chunk in text.chunks(2) { writer.write(chunk, edit out) }
   fit = writer.finish(edit out)
@@ -54,6 +55,8 @@ fn main() {
   text = encoded(line)
   print_boundaries(text)
   for width in [23, 19, 15, 11, 10, 4] { print_fitted(text, width) }
+  Console.print("")
+  for trims in [false, true] { print_fitted(text, 12, trims) }
   print_wrapped(text, 10, limit: none)
   print_wrapped(text, 10, limit: 2)
 }

@@ -13,6 +13,9 @@ test "the demo marks the boundaries, and keeps each column straight" {
     "[Zoe\u{308}'s caf…]",
     "[Zoe\u{308}…]",
     "",
+    "[Zoe\u{308}'s cafe\u{301} …]",
+    "[Zoe\u{308}'s cafe\u{301}… ]",
+    "",
     "[Zoe\u{308}'s cafe\u{301}]",
     "[🇫🇷🇯🇵 👩\u{200d}🍳   ]",
     "[3.50      ]",
