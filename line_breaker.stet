@@ -3,7 +3,8 @@
 import ./column { Column }
 import ./compiler/tables { State, line_verdict, role_of }
 import ./layout { Item, Layout, Line, LineLimit }
-import ./model/lines { code_after, last_code, page_after }
+import ./model/codes { code_after, last_code }
+import ./model/lines { page_after }
 import ./model/scan { Span, span_of }
 import ./scanner { Character }
 import ./tercet { CodeOrDamaged, damaged }

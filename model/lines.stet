@@ -5,20 +5,10 @@ import ../compiler/tables { line_verdict_for, role_for }
 import ../layout { LineLimit }
 import ../tercet { CodeOrDamaged }
 import ./boundaries { nothing_is_withdrawn }
+import ./codes { code_after, last_code }
 import ./page { Cell, Page }
 import ./scan { Span, characters_of, ended_in, text_goes_on }
 import ./symbols { first_symbol, first_symbol_stays, head_of }
-
-// The code that the character after `spans` begins with, in a text that begins with `first`.
-pub spec fn code_after(first: CodeOrDamaged, spans: [Span]) -> CodeOrDamaged {
-  last = spans.last() else return first
-  last.next else 0
-}
-
-// The code that the last of `spans` begins with.
-pub spec fn last_code(first: CodeOrDamaged, spans: [Span]) -> CodeOrDamaged {
-  if spans.is_empty() { 0 } else { code_after(first, spans[..spans.size - 1]) }
-}
 
 pub spec fn cell_for(
   column: Column,

@@ -7,12 +7,12 @@ import ../column { Column }
 import ../compiler/tables { Tables, are_compiled, role_for }
 import ../layout { LineLimit }
 import ../tercet { CodeOrDamaged }
-import ./boundaries { chain_rises, characters_cover_text, is_chain }
-import ./ellipsis { first_report }
-import ./lines { cell_for, code_after, last_code, page_after, page_of }
+import ./boundaries { characters_cover_text, is_chain }
+import ./codes { code_after, code_at, codes_are_the_texts, last_code }
+import ./lines { cell_for, page_after, page_of }
 import ./page { Cell, Page, Row, width_of }
-import ./scan { Place, Span, characters_of, end_of, final_reports }
-import ./symbols { head_comes_first, head_of, symbols_of }
+import ./scan { Span, characters_of, end_of }
+import ./symbols { head_of }
 
 // No line begins before an earlier one has ended, so no character is in two of them.
 pub spec fn are_in_order(rows: [Row]) -> Bool {
@@ -37,10 +37,6 @@ pub spec fn fit_column(rows: [Row], column: Int, characters: [Span]) -> Bool {
 // The limit was reached, and the last line says that the text was cut.
 pub spec fn are_cut_short(rows: [Row], limit: LineLimit?) -> Bool {
   limit is some(count) and rows.size == count and rows[count - 1].outcome != :whole
-}
-
-spec fn code_at(text: [u8], at: Int) -> CodeOrDamaged? {
-  if 0 <= at < text.size { head_of(text[at..]).code } else { none }
 }
 
 spec fn holds(row: Row, character: Span) -> Bool {

@@ -127,32 +127,3 @@ proof fn page_is_sound(
     step_is_sound(page_after(column, limit, first, before), cell, characters)
   }
 }
-
-// The code that comes with each character is the one that the text has after it.
-proof fn codes_are_the_texts(tables: Tables, text: [u8]) {
-  spec characters = characters_of(tables, text)
-
-  require are_compiled(tables)
-
-  claim every i, character in characters {
-    (character.next is none) == (i == characters.size - 1)
-      and code_at(text, character.start) == code_after(head_of(text).code, characters[..i])
-  } by {
-    characters_cover_text(tables, text)
-    next_codes_from(tables, Place {}, text)
-    chain_rises(characters, i)
-  }
-}
-
-proof fn next_codes_from(tables: Tables, place: Place, text: [u8]) {
-  decreases text.size
-  claim every span in final_reports(tables, place, symbols_of(text)) {
-    span.end >= place.end and span.next == code_at(text, span.end - place.end)
-  }
-
-  if not text.is_empty() {
-    head = head_of(text)
-    first_report(tables, place, head, symbols_of(text[head.size..]))
-    next_codes_from(tables, place.after(tables, head), text[head.size..])
-  }
-}

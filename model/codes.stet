@@ -1,0 +1,52 @@
+// The code that each character begins with, which says whether it's a blank or an end.
+
+import ../compiler/tables { Tables, are_compiled }
+import ../tercet { CodeOrDamaged }
+import ./boundaries { chain_rises, characters_cover_text }
+import ./ellipsis { first_report }
+import ./scan { Place, Span, characters_of, final_reports }
+import ./symbols { head_comes_first, head_of, symbols_of }
+
+pub spec fn code_at(text: [u8], at: Int) -> CodeOrDamaged? {
+  if 0 <= at < text.size { head_of(text[at..]).code } else { none }
+}
+
+// The code that the character after `spans` begins with, in a text that begins with `first`.
+pub spec fn code_after(first: CodeOrDamaged, spans: [Span]) -> CodeOrDamaged {
+  last = spans.last() else return first
+  last.next else 0
+}
+
+// The code that the last of `spans` begins with.
+pub spec fn last_code(first: CodeOrDamaged, spans: [Span]) -> CodeOrDamaged {
+  if spans.is_empty() { 0 } else { code_after(first, spans[..spans.size - 1]) }
+}
+
+// The code that comes with each character is the one that the text has after it.
+pub proof fn codes_are_the_texts(tables: Tables, text: [u8]) {
+  spec characters = characters_of(tables, text)
+
+  require are_compiled(tables)
+
+  claim every i, character in characters {
+    (character.next is none) == (i == characters.size - 1)
+      and code_at(text, character.start) == code_after(head_of(text).code, characters[..i])
+  } by {
+    characters_cover_text(tables, text)
+    next_codes_from(tables, Place {}, text)
+    chain_rises(characters, i)
+  }
+}
+
+proof fn next_codes_from(tables: Tables, place: Place, text: [u8]) {
+  decreases text.size
+  claim every span in final_reports(tables, place, symbols_of(text)) {
+    span.end >= place.end and span.next == code_at(text, span.end - place.end)
+  }
+
+  if not text.is_empty() {
+    head = head_of(text)
+    first_report(tables, place, head, symbols_of(text[head.size..]))
+    next_codes_from(tables, place.after(tables, head), text[head.size..])
+  }
+}
