@@ -216,6 +216,8 @@ Characters and words:
 Truncation, by a ruler, a writer or `truncate`:
 - Text that fits is kept whole. Other text is cut at the end of a character, and keeps the longest
   run that fits when it's segmented with its ellipsis. The outcome is `no_room` only if no run does.
+- In a column that trims, that's the longest of the runs that don't end in a blank or an end, so the
+  ellipsis never directly follows one. In any other column, the line rules make no difference.
 - The result, when it's segmented again, is exactly as wide as its `Fit` says, and never wider than
   the column.
 - What a ruler has settled never goes back, and is always kept. An overflow is final.
@@ -237,8 +239,9 @@ Memory:
   or making a writer.
 - A flushed list has none of a character that has ended with room for the ellipsis after it. It has
   at most two bytes while the open character, even at the rules' greatest width, would leave room for
-  the ellipsis's own width. It's empty after an overflow. Nothing limits the bytes of the characters
-  in between.
+  the ellipsis's own width. In a column that trims, both are only so of a character that's neither a
+  blank nor an end. It's empty after an overflow. Nothing limits the bytes of the characters in
+  between.
 
 The encoding:
 - Each code that `tercet.put` writes reads back. Damage never swallows the start of the next symbol,
@@ -253,6 +256,8 @@ and `send` is proved for the closures in this package, which collect or count it
 - That `compile` and `Column` accept what they should, since the proofs would let them refuse
   anything. The limits on kinds, steps and explored states are tried at their edges.
 - That `compile` answers before it fills the memory. A script gives it large rules and 1 GiB.
+- That a column doesn't trim if `trims` is left out, and that wrapping gives the same lines whether
+  its column trims or not.
 - That `words` puts characters together into words, and adds up their widths.
 - That lines begin and end just where the five rules of wrapping say, so that a limit only cuts text
   that needs more lines, and that a line is as wide as its `width` when it's segmented again.
@@ -261,7 +266,7 @@ and `send` is proved for the closures in this package, which collect or count it
 - Where the sample's rules let a line be wrapped.
 - That no call panics, and that each one ends.
 - That a writer needs no memory but the caller's list. A test streams text under a memory limit, and
-  a script streams 4 GiB.
+  a script streams 4 GiB. slow/long_trim.stet does that in a column that trims, and is run by hand.
 - That the sample's rules join accents to their letters. That's tried for each accent in Unicode's
   blocks from 0 to 4FF and from 3040 to 30FF. The sample lacks those of other scripts.
 - That each of Unicode's letters from 0 to 4FF is a letter of width 1 in the sample, and that no sign,
@@ -269,4 +274,4 @@ and `send` is proved for the closures in this package, which collect or count it
 
 The whole package is also compared with a slow, plain version that shares nothing with it or with
 model/. The rules, texts, ellipses, limits and chunks are drawn at random, with widths up to 255,
-damaged text, and reports and sends that fail.
+damaged text, columns that trim, and reports and sends that fail.

@@ -5,6 +5,7 @@ import ./compiler/tables {
   role_of, start_is_sound, state_of_row, widest,
 }
 import ./ellipsis_widths { EllipsisWidths }
+import ./model/codes { code_after, first_code, first_code_stays }
 import ./model/cut { Room, cut_in, settled_is_kept, settled_stays, width_of }
 import ./model/ellipsis { is_measured, width_added, widths_add_up }
 import ./model/scan {
@@ -29,7 +30,9 @@ pub type Column {
 
 internal spec fn Column.tables_used(self) -> Tables { @tables }
 
-internal spec fn Column.room(self) -> Room { Room { column: @width, ellipsis: @ellipsis_widths } }
+internal spec fn Column.room(self) -> Room {
+  Room { column: @width, ellipsis: @ellipsis_widths, trims: @trims }
+}
 
 // Some text would change how the ellipsis is read, so that the two could overflow the column.
 pub data UnstableEllipsis {}
@@ -48,6 +51,7 @@ pub fn Column.new(tables: Tables, width: Size, ellipsis: [u8], trims: Bool = fal
     identical(result.tables_used(), tables)
       and result.ellipsis == ellipsis
       and result.room().column == width
+      and result.room().trims == trims
       and if are_compiled(tables) {
         result.room().ellipsis.alone == width_of(characters_of(tables, ellipsis))
       }
@@ -122,17 +126,26 @@ pub type Ruler {
   taken: ProofOnly<List<u8>> = proof_only([]),
   skipped: ProofOnly<List<u8>> = proof_only([]),
 }
-  claim @widest == widest(@segmenter.tables_used())
+  claim identical(@segmenter.tables_used(), @column.tables) and @widest == widest(@column.tables)
   claim @segmenter.has_read(@taken)
-    and @tally.has_counted(ended_in(@segmenter.tables_used(), @taken))
-  claim @skipped.is_empty() or @tally.room().overflows(@segmenter.tables_used(), @taken)
+    and @tally.has_counted(
+      @room(),
+      @column.tables,
+      first_code(@taken),
+      ended_in(@column.tables, @taken),
+    )
+  claim if not @taken.is_empty() or not @column.trims {
+    @is_in_gap == @room()
+      .is_gap(@column.tables, code_after(first_code(@taken), ended_in(@column.tables, @taken)))
+  }
+  claim @skipped.is_empty() or @room().overflows(@column.tables, @taken)
   claim every method {
     identical(@tables_used(), (old self).tables_used()) and @room() == (old self).room()
   }
 
 internal spec fn Ruler.tables_used(self) -> Tables { @segmenter.tables_used() }
 
-internal spec fn Ruler.room(self) -> Room { @tally.room() }
+internal spec fn Ruler.room(self) -> Room { @column.room() }
 
 // All that has been fed since the last `finish`.
 internal spec fn Ruler.text(self) -> [u8] { @taken + @skipped }
@@ -172,13 +185,14 @@ fn Ruler.take_piece(edit self, piece: [u8]) {
   claim @taken == old @taken + piece and @skipped.is_empty()
 
   spec ended = ended_in(@tables_used(), @taken)
-  spec room = @room()
-  proof text_goes_on(@tables_used(), @taken, piece)
+  spec (room, tables, first) = (@room(), @tables_used(), first_code(@taken + piece))
+  proof text_goes_on(tables, @taken, piece)
+  proof first_code_stays(tables, @taken, piece)
 
   // Most ellipses never join, and run up to a tenth faster without the lookup.
   if @tally.ellipsis.is_fixed() and not @column.trims {
     @segmenter.feed(piece, character => {
-      invariant @tally.room() == room and @tally.has_counted(ended + @segmenter.latest_reports())
+      invariant @tally.has_counted(room, tables, first, ended + @segmenter.latest_reports())
 
       @tally.add(character, @tally.ellipsis.alone)
     })
@@ -188,7 +202,7 @@ fn Ruler.take_piece(edit self, piece: [u8]) {
     return
   } else {
     @segmenter.feed_with_states(piece, (character, state, _) => {
-      invariant @tally.room() == room and @tally.has_counted(ended + @segmenter.latest_reports())
+      invariant @tally.has_counted(room, tables, first, ended + @segmenter.latest_reports())
 
       @tally.add(character, @tally.ellipsis.after(state))
     })
@@ -198,9 +212,21 @@ fn Ruler.take_piece(edit self, piece: [u8]) {
 }
 
 fn Ruler.take_piece_with_gaps(edit self, piece: [u8]) {
+  proved require @skipped.is_empty()
+  claim @taken == old @taken + piece and @skipped.is_empty()
+
+  spec ended = ended_in(@tables_used(), @taken)
+  spec (room, tables, first) = (@room(), @tables_used(), first_code(@taken + piece))
+  proof text_goes_on(tables, @taken, piece)
+  proof first_code_stays(tables, @taken, piece)
+
   // Each character's first code comes with the character before it, but for the text's first.
   if @segmenter.open_end() == 0 { @is_in_gap = @column.is_gap(@segmenter.next_code(piece)) }
   @segmenter.feed_with_states(piece, (character, state, next) => {
+    invariant @tally.has_counted(room, tables, first, ended + @segmenter.latest_reports())
+    invariant @is_in_gap
+      == room.is_gap(tables, code_after(first, ended + @segmenter.latest_reports()))
+
     @tally.add(character, @tally.ellipsis.after(state), @is_in_gap)
     @is_in_gap = next is some(code) and @column.is_gap(code)
   })
@@ -238,12 +264,12 @@ pub fn Ruler.finish(edit self) -> Fit {
   spec room = (old self).room()
   claim never allocates
   claim @text() == []
-  claim if are_compiled(tables) {
-    cut_in(result) == room.cut(characters_of(tables, (old self).text()))
-  }
+  claim if are_compiled(tables) { cut_in(result) == room.cut(tables, (old self).text()) }
 
   proof text_ends(tables, @taken)
+  proof first_code_stays(tables, @taken, @skipped)
   proof if are_compiled(tables) {
+    start_is_sound(tables)
     settled_stays(room, tables, @taken, @skipped)
     settled_is_kept(room, tables, @taken)
     settled_is_kept(room, tables, @text())
@@ -254,7 +280,10 @@ pub fn Ruler.finish(edit self) -> Fit {
     @is_in_gap = next is some(code) and @column.is_gap(code)
   })
 
-  prove @tally.has_counted(characters_of(tables, @taken))
+  prove if are_compiled(tables) {
+    @tally.has_counted(room, tables, first_code(@taken), characters_of(tables, @taken))
+  }
+
   fit = @tally.fit()
   @tally = Tally(@tally.column_width, @tally.ellipsis)
   (@taken, @skipped) = (proof_only([]), proof_only([]))

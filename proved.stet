@@ -7,8 +7,11 @@ import ./compiler/tables { Tables, are_compiled, widest }
 import ./layout { Item, Layout, Line, LineLimit }
 import ./model/boundaries { characters_cover_text, is_chain, nothing_is_withdrawn }
 import ./model/characters { characters_by_rules, characters_follow_rules }
+import ./model/codes { code_after, first_code }
 import ./model/cut { Cut, cut_in, most_is_settled, settled_stays, width_of }
-import ./model/fitted { cut_is_right, is_right_cut, shown, text_width }
+import ./model/fitted {
+  cut_is_right, is_right_cut, leaves_gap, shown, text_width, trimming_leaves_no_gap,
+}
 import ./model/lines { lines_stand, page_of }
 import ./model/page { row_of }
 import ./model/scan {
@@ -160,7 +163,7 @@ pub fn compile_and_segment(source: Str, chunks: [List<u8>]) -> List<Character> {
 fn measure_chunks(column: Column, chunks: [List<u8>]) -> Fit {
   spec tables = column.tables_used()
   proved require are_compiled(tables)
-  claim cut_in(result) == column.room().cut(characters_of(tables, whole_text(chunks)))
+  claim cut_in(result) == column.room().cut(tables, whole_text(chunks))
 
   var ruler = Ruler(column)
   for at, chunk in chunks {
@@ -234,7 +237,7 @@ pub fn write_stream(column: Column, actions: [Action]) -> (Fit, Stream) {
   proved require are_compiled(column.tables_used())
 
   // A writer finds the fit that a ruler does.
-  claim cut_in(result.0) == column.room().cut(characters_of(column.tables_used(), text))
+  claim cut_in(result.0) == column.room().cut(column.tables_used(), text)
 
   // The bytes are the kept run and its ellipsis, so nothing that was flushed had to be taken back.
   claim result.0.kept <= text.size
@@ -255,15 +258,17 @@ pub fn flush_stream(column: Column, actions: [Action]) -> Stream {
   spec ended = ended_in(tables, text)
   proved require are_compiled(tables)
 
-  // If the open character would leave room for the ellipsis at any width, the list has at most the
-  // start of one symbol.
-  claim if width_of(ended) + widest(tables) + room.ellipsis.alone <= room.column {
+  // If the open character would leave room for the ellipsis at any width, and wouldn't be trimmed,
+  // the list has at most the start of one symbol.
+  claim if width_of(ended) + widest(tables) + room.ellipsis.alone <= room.column
+      and not room.is_gap(tables, code_after(first_code(text), ended)) {
     result.list.size <= 2
   }
 
-  // It never has any of a character that has ended with room for the ellipsis.
+  // It has nothing up to a character that has ended with room for the ellipsis, and wouldn't be
+  // trimmed.
   claim every count in 0..=ended.size {
-    if room.width_with_ellipsis(ended[..count]) <= room.column {
+    if room.may_keep(tables, first_code(text), ended[..count]) {
       result.list.size <= text.size - end_of(ended[..count])
     }
   }
@@ -277,20 +282,30 @@ pub fn flush_stream(column: Column, actions: [Action]) -> Stream {
   stream
 }
 
-pub fn measure_to_width(tables: Tables, width: Size, ellipsis: [u8], chunks: [List<u8>]) -> Fit {
+pub fn measure_to_width(
+  tables: Tables,
+  width: Size,
+  ellipsis: [u8],
+  trims: Bool,
+  chunks: [List<u8>],
+) -> Fit {
   proved require are_compiled(tables)
 
   // Text that fits is left alone. Other text keeps the longest run of whole characters that fits
-  // when it's segmented with its ellipsis.
+  // when it's segmented with its ellipsis, and if it's trimmed, doesn't end in a blank or an end.
   claim if succeeds {
-    is_right_cut(cut_in(result), tables, whole_text(chunks), width, ellipsis)
+    is_right_cut(cut_in(result), tables, whole_text(chunks), width, ellipsis, trims)
   }
 
   // The next column is never pushed out of line.
   claim if succeeds { result.width <= width }
 
-  column = Column(tables, width, ellipsis)
+  // A column that trims never shows a gap before its ellipsis.
+  claim if succeeds and trims { not leaves_gap(cut_in(result), tables, whole_text(chunks)) }
+
+  column = Column(tables, width, ellipsis, trims)
   proof cut_is_right(column.room(), tables, whole_text(chunks), ellipsis)
+  proof trimming_leaves_no_gap(column.room(), tables, whole_text(chunks))
   measure_chunks(column, chunks)
 }
 
@@ -298,6 +313,7 @@ pub fn write_to_width(
   tables: Tables,
   width: Size,
   ellipsis: [u8],
+  trims: Bool,
   actions: [Action],
 ) -> (Fit, Stream) {
   spec text = text_of(actions)
@@ -305,7 +321,7 @@ pub fn write_to_width(
 
   // A writer writes that run, whatever the chunks and the flushes.
   claim if succeeds {
-    is_right_cut(cut_in(result.0), tables, text, width, ellipsis)
+    is_right_cut(cut_in(result.0), tables, text, width, ellipsis, trims)
       and result.1.sent + result.1.list == shown(cut_in(result.0), text, ellipsis)
   }
 
@@ -314,12 +330,21 @@ pub fn write_to_width(
     text_width(tables, result.1.sent + result.1.list) == result.0.width <= width
   }
 
-  column = Column(tables, width, ellipsis)
+  claim if succeeds and trims { not leaves_gap(cut_in(result.0), tables, text) }
+
+  column = Column(tables, width, ellipsis, trims)
   proof cut_is_right(column.room(), tables, text, ellipsis)
+  proof trimming_leaves_no_gap(column.room(), tables, text)
   write_stream(column, actions)
 }
 
-pub fn truncate_to_width(tables: Tables, width: Size, ellipsis: [u8], text: [u8]) -> List<u8> {
+pub fn truncate_to_width(
+  tables: Tables,
+  width: Size,
+  ellipsis: [u8],
+  trims: Bool,
+  text: [u8],
+) -> List<u8> {
   proved require are_compiled(tables)
 
   // What's written never overflows the column, even if the rules join the ellipsis to the text.
@@ -329,12 +354,15 @@ pub fn truncate_to_width(tables: Tables, width: Size, ellipsis: [u8], text: [u8]
   // It's the same run as a ruler's and a writer's.
   claim if succeeds {
     any cut: Cut {
-      is_right_cut(cut, tables, text, width, ellipsis) and result == shown(cut, text, ellipsis)
+      is_right_cut(cut, tables, text, width, ellipsis, trims)
+        and result == shown(cut, text, ellipsis)
+        and if trims { not leaves_gap(cut, tables, text) }
     }
   }
 
-  column = Column(tables, width, ellipsis)
+  column = Column(tables, width, ellipsis, trims)
   proof cut_is_right(column.room(), tables, text, ellipsis)
+  proof trimming_leaves_no_gap(column.room(), tables, text)
   truncate(column, text)
 }
 

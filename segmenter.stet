@@ -77,7 +77,7 @@ pub fn words(compiled: Tables, text: [u8]) -> List<Word> {
 
 // Truncates a text that's all at hand.
 pub fn truncate(to: Column, text: [u8]) -> List<u8> {
-  spec cut = to.room().cut(characters_of(to.tables_used(), text))
+  spec cut = to.room().cut(to.tables_used(), text)
   claim if tables.are_compiled(to.tables_used()) {
     0 <= cut.kept <= text.size
       and result == text[..cut.kept] + if cut.outcome == :truncated { to.ellipsis[..] } else { [] }

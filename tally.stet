@@ -1,9 +1,11 @@
 // Decides where to cut a text, from its characters' ends and widths, which it sees only once.
 
+import ./compiler/tables { Tables }
 import ./ellipsis_widths { EllipsisWidths }
 import ./model/cut { Room, width_of }
 import ./model/scan { Span, end_of }
 import ./scanner { Character }
+import ./tercet { CodeOrDamaged }
 
 pub type Outcome =
   | whole      // The text fits, and needs no ellipsis.
@@ -30,14 +32,21 @@ pub fn Tally.new(column_width: Size, ellipsis: EllipsisWidths) -> Tally {
   Tally { column_width, ellipsis, short: Run { width: ellipsis.alone } }
 }
 
-pub spec fn Tally.room(self) -> Room { Room { column: @column_width, ellipsis: @ellipsis } }
-
-pub spec fn Tally.has_counted(self, spans: [Span]) -> Bool {
-  short = @room().longest_run(spans)
-  @seen.size == end_of(spans)
+// `first` is the code that the text begins with.
+pub spec fn Tally.has_counted(
+  self,
+  room: Room,
+  tables: Tables,
+  first: CodeOrDamaged,
+  spans: [Span],
+) -> Bool {
+  short = room.longest_run(tables, first, spans)
+  @column_width == room.column
+    and @ellipsis == room.ellipsis
+    and @seen.size == end_of(spans)
     and @seen.width == width_of(spans)
     and @short.size == end_of(short)
-    and @short.width == @room().width_with_ellipsis(short)
+    and @short.width == room.width_with_ellipsis(short)
 }
 
 // `ellipsis_width` is what the ellipsis would add after this character. A gap takes room like any

@@ -7,7 +7,6 @@
 import ./column { Column, Ruler }
 import ./compiler/tables { Tables, are_compiled }
 import ./model/cut { Room, cut_in, settled_is_kept, settled_stays }
-import ./model/scan { characters_of }
 import ./tally { Fit }
 
 // Until a text is finished, each call has to get the same list, with its end as the writer left it.
@@ -106,7 +105,7 @@ pub fn Writer.finish(edit self, edit out: List<u8>) -> Fit {
 
   claim @text() == []
   claim if @is_compiled() {
-    cut_in(result) == @room().cut(characters_of(@tables_used(), (old self).text()))
+    cut_in(result) == @room().cut(@tables_used(), (old self).text())
       and (old self).settled() <= result.kept <= old @written
       and out
         == (old out)[..old out.size - (old @written - result.kept)]

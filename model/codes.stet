@@ -4,8 +4,10 @@ import ../compiler/tables { Tables, are_compiled }
 import ../tercet { CodeOrDamaged }
 import ./boundaries { chain_rises, characters_cover_text }
 import ./ellipsis { first_report }
-import ./scan { Place, Span, characters_of, final_reports }
-import ./symbols { head_comes_first, head_of, symbols_of }
+import ./scan { Place, Span, characters_of, ended_in, final_reports, place_in }
+import ./symbols {
+  first_symbol, first_symbol_stays, head_comes_first, head_of, leftover, symbols_of,
+}
 
 pub spec fn code_at(text: [u8], at: Int) -> CodeOrDamaged? {
   if 0 <= at < text.size { head_of(text[at..]).code } else { none }
@@ -20,6 +22,19 @@ pub spec fn code_after(first: CodeOrDamaged, spans: [Span]) -> CodeOrDamaged {
 // The code that the last of `spans` begins with.
 pub spec fn last_code(first: CodeOrDamaged, spans: [Span]) -> CodeOrDamaged {
   if spans.is_empty() { 0 } else { code_after(first, spans[..spans.size - 1]) }
+}
+
+pub spec fn first_code(text: [u8]) -> CodeOrDamaged { head_of(text).code }
+
+// More text only changes the first code while nothing has been read.
+pub proof fn first_code_stays(tables: Tables, text: [u8], more: [u8]) {
+  claim if first_symbol(text) is none {
+    place_in(tables, text) == Place {} and ended_in(tables, text) == []
+  } else {
+    leftover(text).size < text.size and first_code(text + more) == first_code(text)
+  }
+
+  first_symbol_stays(text, more)
 }
 
 // The code that comes with each character is the one that the text has after it.
