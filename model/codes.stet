@@ -5,9 +5,7 @@ import ../tercet { CodeOrDamaged }
 import ./boundaries { chain_rises, characters_cover_text }
 import ./ellipsis { first_report }
 import ./scan { Place, Span, characters_of, ended_in, final_reports, place_in }
-import ./symbols {
-  first_symbol, first_symbol_stays, head_comes_first, head_of, leftover, symbols_of,
-}
+import ./symbols { first_symbol, head_comes_first, head_of, leftover, symbols_of }
 
 pub spec fn code_at(text: [u8], at: Int) -> CodeOrDamaged? {
   if 0 <= at < text.size { head_of(text[at..]).code } else { none }
@@ -33,8 +31,6 @@ pub proof fn first_code_stays(tables: Tables, text: [u8], more: [u8]) {
   } else {
     leftover(text).size < text.size and first_code(text + more) == first_code(text)
   }
-
-  first_symbol_stays(text, more)
 }
 
 // The code that comes with each character is the one that the text has after it.

@@ -115,7 +115,6 @@ pub proof fn trimming_leaves_no_gap(room: Room, tables: Tables, text: [u8]) {
   run = room.longest_run(tables, first_code(text), characters)
   characters_cover_text(tables, text)
   codes_are_the_texts(tables, text)
-  prove run == characters[..run.size]
   prove every i, character in characters {
     if character.start < end_of(run) <= character.end { i == run.size - 1 }
   } by {
