@@ -199,69 +199,76 @@ A wrapper takes about 40 MB of the English text in a second, and 65 MB of the mi
 takes about 480 MB of the English, or 280 MB if its column trims.
 
 ## What's proved
-model/ has the definitions above in a plain form, and proved.stet has the claims that compare the
-real calls with them. They hold for any rules that compile, any text, and any way of cutting it into
-chunks.
+These hold for any rules that compile, any text, and any way of cutting it into chunks. They start
+from the rules as they were read, and are about calls that return. proved.stet has the claims, and
+model/ has the plain definitions that they use.
 
 Characters and words:
 - The characters that are reported, their widths and their word starts are what the classes and rules
-  say. Where two rules apply, or two lines list a code, the earlier wins. This covers the decoder,
-  the class table, the minimized and packed machine, and the tuned loop. It starts from the rules as
-  they were parsed.
+  say. Where two rules apply, or two lines list a code, the earlier wins.
 - So chunks make no difference, and what has been reported stands however the text goes on.
 - Each byte is in exactly one character, and no character is empty.
-- If `report` fails in `feed`, the next character begins where the last accepted one ended. Feeding
-  the bytes that weren't taken, or finishing again, gives each remaining character exactly once.
+- If `report` fails, the reports before it stand. Feeding the bytes that weren't taken, or finishing
+  again, gives each remaining character exactly once.
+
+Line rules:
+- The earliest line rule that applies decides whether a class is a blank or an end, and whether two
+  classes are joined or split.
 
 Truncation, by a ruler, a writer or `truncate`:
-- Text that fits is kept whole. Other text is cut at the end of a character, and keeps the longest
-  run that fits when it's segmented with its ellipsis. The outcome is `no_room` only if no run does.
+- Text that fits is kept whole. Other text keeps the longest run of whole characters that fits when
+  it's segmented with its ellipsis. The outcome is `no_room` only if no run does.
 - In a column that trims, that's the longest of the runs that don't end in a blank or an end, so the
   ellipsis never directly follows one. In any other column, the line rules make no difference.
 - The result, when it's segmented again, is exactly as wide as its `Fit` says, and never wider than
   the column.
-- What a ruler has settled never goes back, and is always kept. An overflow is final.
-- What a writer has flushed, followed by what's in its list after `finish`, is exactly the kept run
-  and its ellipsis. That holds whenever you flush, and if a `send` fails.
+- The first `ruler.settled()` bytes of the text are always kept, and that count never falls. Once
+  `has_overflowed()` is true, it stays true until `finish`.
+- Whenever you flush, what was sent, followed by what's in the list after `finish`, is exactly the
+  kept run and its ellipsis. A `send` that fails counts as having sent nothing, so the next flush
+  offers all of its bytes again.
 
-Wrapping, by a wrapper whose reports don't fail:
-- The tables give each class the role, and each pair of classes the verdict, of the earliest line rule
-  that applies.
-- Chunks make no difference to the lines, and a reported line stands however the text goes on. None
-  follows once `has_passed_limit` is true.
-- The lines are in order and never overlap. Each character that's neither a blank nor an end is whole
-  in one of them, unless the limit is reached and the last line is `truncated` or has `no_room`.
-- There are never more lines than the limit, and only a line that's a single character has a `width`
-  above the column's.
+Wrapping, as long as no report fails. This is proved of the lines that a wrapper works out. That each
+of them reaches your `report`, or is returned by `wrap`, is only tested.
+- Chunks make no difference to the lines, and a line stands however the text goes on. None follows
+  once `has_passed_limit()` is true.
+- The lines are in order and never overlap, and there are never more than the limit.
+- Each character that's neither a blank nor an end is whole in one line, unless the last line that
+  the limit allows is `truncated` or has `no_room`.
+- Only a line that's a single character has a `width` above the column's.
 
 Memory:
-- A ruler, and the segmenter in it, never allocate as they're fed or finished. Nor does a wrapper,
-  or making a writer.
-- A flushed list has none of a character that has ended with room for the ellipsis after it. It has
-  at most two bytes while the open character, even at the rules' greatest width, would leave room for
-  the ellipsis's own width. In a column that trims, both are only so of a character that's neither a
-  blank nor an end. It's empty after an overflow. Nothing limits the bytes of the characters in
-  between.
+- Feeding or finishing a ruler or a wrapper never allocates. Nor does the segmenter in either, or
+  making a writer.
+- A flush empties the list once the text has overflowed.
+- Before that, it sends each character that has ended and has room for the ellipsis after it. If the
+  latest character would have that room even at the rules' greatest width, and with an ellipsis that
+  doesn't join it, at most two bytes stay. In a column that trims, neither holds of a blank or an end.
+- Nothing limits the bytes of the characters that stay.
 
 The encoding:
 - Each code that `tercet.put` writes reads back. Damage never swallows the start of the next symbol,
   and a symbol that has been read reads the same once more bytes have arrived.
 
-The proofs are about calls that return. Indexes and sums outside tercet.stet are checked at run time,
-and so is that a writer's list still has as many bytes as it may take back. What's passed to `report`
-and `send` is proved for the closures in this package, which collect or count it, or fail.
+A proof can't see your own `report` or `send`, so the claims use stand-ins that collect their input
+or fail. Indexes and sums outside tercet.stet are checked at run time, and so is that a writer's list
+still has as many bytes as it may take back.
 
 ## What's only tested
 - Reading the rules from text.
+- Converting from and to Unicode, by `tercet.from_text` and `tercet.to_text_lossy`.
 - That `compile` and `Column` accept what they should, since the proofs would let them refuse
   anything. The limits on kinds, steps and explored states are tried at their edges.
 - That `compile` answers before it fills the memory. A script gives it large rules and 1 GiB.
 - That a column doesn't trim if `trims` is left out, and that wrapping gives the same lines whether
   its column trims or not.
 - That `words` puts characters together into words, and adds up their widths.
-- That lines begin and end just where the five rules of wrapping say, so that a limit only cuts text
-  that needs more lines, and that a line is as wide as its `width` when it's segmented again.
-- That a wrapper can go on after a failed `report`, with no line lost or repeated.
+- That lines begin and end just where the line rules and the five rules of wrapping say.
+- That a limit only cuts text that needs more lines, that the earlier lines then lose nothing, and
+  that the last keeps the longest run of whole characters that fits.
+- That a line is as wide as its `width` when it's segmented again.
+- That a wrapper passes each line to `report`, and can go on after a failed one, with no line lost or
+  repeated.
 - That `wrap` returns a wrapper's lines, with their bytes and any ellipsis.
 - Where the sample's rules let a line be wrapped.
 - That no call panics, and that each one ends.
