@@ -55,3 +55,51 @@ These follow README.md and NOTES.md, so they aren't bugs, but each could hurt a 
   "가나다라。「」" is left whole in a column of 9, and takes 14 cells.
 - **A skin tone that stands alone is lost at a wrap,** since the sample joins it to the space before
   it. "ab 🏻 cd" in 2 gives "ab" and "cd".
+
+## 2027-01-07, a second look, at 8fb60e6
+No new bug was found. The code hasn't changed since the review above, so its bug is still open.
+
+### What was tried
+This went where that review didn't, through separate programs that added the package.
+- **Which ellipses `Column` refuses.** 18,000 ellipses under 1,500 drawn sets of rules were compared
+  with a search through the characters that could come before them. All agreed, with 137 refused.
+- **Answers from other programs.** Unicode 14's real classes, up to 2087F, with its rules for
+  characters and its main rules for words, gave Perl's boundaries on 100,000 drawn texts. The sample
+  wrapped real prose as Python's `textwrap` does, in 4,985 pairs of a paragraph and a width.
+- **Calls in any order.** 100,000 drawn series of a wrapper's `feed` and `finish`, with failed reports
+  and other text after them, never panicked. In 217,000 texts, whole lines had their stated widths, and
+  only a limit lost anything. In 28,000 more, a call failed just after a symbol that was cut short, and
+  6,224 of those differed from the bytes read as one text. Such a symbol stays damaged, even if the
+  caller then feeds bytes that would complete it. README.md only offers going on with the same text.
+- **Being a caller.** A program that uses each part of the package can be released, and
+  `stet prove deps` passes. Copying a wrapper midway, sharing tables between tasks, Unicode's rules as
+  a constant, and 90 MB through a development build all worked. Under `must only panic explicitly`,
+  my caller had to test `out.size >= writer.unsettled()` itself before `flush`.
+- **One byte at a time,** with a flush after each, on up to 8 MB of words, blanks, newlines or accents,
+  in trimming columns from 0 to 2^40. The output and the count of lines were those of the whole text,
+  and each run took under a second.
+- **Large rules that someone might mean.** 100 widths of letter, or 200 abbreviations, compile in under
+  a second. 170 classes with a word rule each take 22 seconds. A word rule for each pair of 63 classes
+  takes 19 seconds, and 64 classes are `TooComplex`, both within what README.md says.
+
+### For the owner to decide
+None of these goes against README.md or NOTES.md, but each could hurt a user.
+- **UTF-8 is taken for Tercet without a warning.** README.md's example passes `"..."` straight to
+  `Column`. With `"…"` in its place it still compiles, and "Quarterly report" in 11 gives
+  "Quarterly ⢦", with a Braille sign. An emoji in such a text is read as two characters, and can be
+  cut in two.
+- **`tercet.from_text` refuses a whole text for one code past 2087F,** and has no lossy form. The
+  surname "𠮷田" and Scotland's flag both give none, at which README.md's example panics. Only the
+  function's comment says that this can happen.
+- **Control codes pass through a cell.** With the sample, "ab\ncd" is left whole in 4, and so is
+  "paid\rowed" in 8, which a terminal shows as "owed". Color codes are measured as letters, so
+  "\e[31mError\e[0m" in 8 gives "\e[31mErr…". That cuts a word that fits, and leaves the terminal red.
+- **A blank last paragraph costs visible text under a limit.** "Total 1250\n\n", wrapped in 10 with a
+  limit of 1, gives "Total 125…". With one newline it's whole.
+- **`wrap` doesn't say that the limit cut the text,** since its lines have no `outcome`. "ab cd ef" in
+  2, with a limit of 2 and the ellipsis "...", gives "ab" and an empty line, just as "ab\n\n" does.
+- **A line isn't reported until the next one begins.** Fed "hello\n", a wrapper reports nothing until
+  more text or `finish`, so a live log always lacks its latest line.
+- **The sample splits some joined pictures.** The black bird, 1F426 200D 2B1B, is two characters, so it
+  and "abc" in 3 give a plain bird and the ellipsis. 1F642 200D 2194 FE0F and 263A FE0E are split too.
+  ✅ and ⭐ have a width of 1, where terminals show 2, and 200B, 200C and FEFF have 1, and not 0.
