@@ -34,20 +34,21 @@ fn trimmed_by(rules: Tables, text: Str, width: Size, ellipsis: Str = "…") -> F
 fn trimmed(text: Str, width: Size) -> Fitted { trimmed_by(tables, text, width) }
 
 test trimmed {
-  "Quarterly report", 11 => ("Quarterly…", :truncated, 9, 10)
-  "Quarterly report", 12 => ("Quarterly r…", :truncated, 11, 12)
-  "ab   cd", 6           => ("ab…", :truncated, 2, 3)
-  "a b cde", 5           => ("a b…", :truncated, 3, 4)
-  "ab  ", 4              => ("ab  ", :whole, 4, 4)
-  "ab   ", 4             => ("ab…", :truncated, 2, 3)
-  "   abc", 4            => ("…", :truncated, 0, 1)
-  "   abc", 5            => ("   a…", :truncated, 4, 5)
-  "ab \u{301}cd", 4      => ("ab…", :truncated, 2, 3)
-  "ab \r\ncd", 4         => ("ab…", :truncated, 2, 3)
-  "日本 語だ", 7         => ("日本…", :truncated, 6, 5)
-  "\na\nbcd", 3          => ("\na\nb…", :truncated, 4, 3)
-  "ab \tcd", 4           => ("ab \t…", :truncated, 4, 4)
-  "", 0                  => ("", :whole, 0, 0)
+  "Quarterly report", 11  => ("Quarterly…", :truncated, 9, 10)
+  "Quarterly report", 12  => ("Quarterly r…", :truncated, 11, 12)
+  "ab   cd", 6            => ("ab…", :truncated, 2, 3)
+  "a b cde", 5            => ("a b…", :truncated, 3, 4)
+  "ab  ", 4               => ("ab  ", :whole, 4, 4)
+  "ab   ", 4              => ("ab…", :truncated, 2, 3)
+  "   abc", 4             => ("…", :truncated, 0, 1)
+  "   abc", 5             => ("   a…", :truncated, 4, 5)
+  "ab \u{301}cd", 4       => ("ab…", :truncated, 2, 3)
+  "ab \r\ncd", 4          => ("ab…", :truncated, 2, 3)
+  "日本 語だ", 7          => ("日本…", :truncated, 6, 5)
+  "日本\u{3000}語語語", 7 => ("日本…", :truncated, 6, 5)
+  "\na\nbcd", 3           => ("\na\nb…", :truncated, 4, 3)
+  "ab \tcd", 4            => ("ab \t…", :truncated, 4, 4)
+  "", 0                   => ("", :whole, 0, 0)
 }
 
 test "a column doesn't trim unless it's asked to" {

@@ -83,8 +83,9 @@ test "after a failed report, the text can be fed again from the wrapper's size" 
 }
 
 test "Japanese is wrapped between characters, with its punctuation kept in place" {
-  expect wrapped("日本語。「東京」へ", 5)
-    == ["日本 (0, 6, 4)", "語。 (6, 12, 3)", "「東 (12, 18, 3)", "京」へ (18, 27, 5)"]
+  expect wrapped("日本語。「東京」へ", 5) == [
+    "日本 (0, 6, 4)", "語。 (6, 12, 4)", "「東 (12, 18, 4)", "京」 (18, 24, 4)", "へ (24, 27, 2)",
+  ]
 }
 
 test "without a blank, the sample wraps just before a kana, ideograph, picture, flag or 「" {

@@ -127,6 +127,13 @@ fn streamed(
   (tercet.to_text_lossy(sent + buffer), fit.outcome, fit.kept, fit.width)
 }
 
+test "wide signs take two cells, and invisible ones take none" {
+  expect streamed(tables, "가나다라。「」", 9, "…") == ("가나다라…", :truncated, 12, 9)
+  expect streamed(tables, "✅⭐ab", 5, "…") == ("✅⭐…", :truncated, 6, 5)
+  expect streamed(tables, "a\u{200b}b\u{feff}", 2, "…") == ("a\u{200b}b\u{feff}", :whole, 8, 2)
+  expect streamed(tables, "日本\u{3000}語語語", 7, "…") == ("日本\u{3000}…", :truncated, 9, 7)
+}
+
 test "an ellipsis that joins a picture is measured as part of it" {
   text = "a👩\u{200d}bc"
   expect streamed(tables, text, 4, "✂") == ("a👩\u{200d}✂", :truncated, 7, 3)
