@@ -174,12 +174,8 @@ Each line is a class or a rule, with spaces between its parts. `#` begins a comm
 - A line may always be wrapped at blanks. Between two other characters, `join` forbids a wrap and
   `split` allows one. If neither applies, it's allowed just at a word boundary.
 
-In the sample, spaces are blanks, and returns and newlines are ends. Its only other places to wrap are
-before a kana, ideograph, picture, flag or `「`, unless that directly follows `(`, `[`, `“` or `「`.
-
 The tables hold 256 pairs of a class and a width, and 65,536 steps, which is a step for each pair and
-one more in each state. Line rules have a table of their own, and take no steps. The sample's tables
-have 27 states and take under 9 KB.
+one more in each state. Line rules have a table of their own, and take no steps.
 
 The compiler also gives up after exploring 65,536 states, or once those hold 2^24 partly matched
 rules in all, even if the finished machine would be small. By then it may have used about 700 MB.
@@ -187,6 +183,16 @@ Its time has no limit: 120 classes with a word rule each take 4 seconds, and one
 terms takes most of a minute. So compile rules that you can't trust in `tasks.isolated`, with a CPU
 limit. Large rules, such as 50 classes with a word rule each, are too slow for a constant, and have
 to be compiled when the program runs.
+
+## The sample
+`sample.rules` follows Unicode 14, up to 2087F. Its tables have 27 states and take under 24 KB.
+
+- **Widths.** Each code that Unicode assigns and calls wide or fullwidth is 2 wide, unless it's a mark.
+  So are flags, and all of 3041 to 30FF and 1F300 to 1FAFF. Control codes, 200B to 200F, 2060 and FEFF
+  have no width.
+- **Places to wrap.** The space and the ideographic space are blanks, and returns and newlines are
+  ends. The only other places to wrap are before a kana, ideograph, picture, flag or `「`, unless that
+  directly follows `(`, `[`, `“` or `「`.
 
 ## Speed
 bench/main.stet measured these on one core of a Xeon server. The process stayed under 4 MB.
@@ -274,6 +280,7 @@ still has as many bytes as it may take back.
 - That no call panics, and that each one ends.
 - That a writer needs no memory but the caller's list. A test streams text under a memory limit, and
   a script streams 4 GiB. slow/long_trim.stet does that in a column that trims, and is run by hand.
+- That the sample's widths are as above. Each code is tried.
 - That the sample's rules join accents to their letters. That's tried for each accent in Unicode's
   blocks from 0 to 4FF and from 3040 to 30FF. The sample lacks those of other scripts.
 - That each of Unicode's letters from 0 to 4FF is a letter of width 1 in the sample, and that no sign,

@@ -13,7 +13,9 @@ pub fn codes(listed: Str) -> Codes {
   }
 }
 
-fn code_of(hex: Str) -> Int { Int(hex.parse_digits(16) else panic("a code is hexadecimal")) }
+fn code_of(hex: Str) -> Int {
+  Int(hex.parse_digits(16) else panic("a code is hexadecimal"))
+}
 
 pub fn Codes.has(self, code: Int) -> Bool { @ranges.any(((first, last)) => first <= code <= last) }
 

@@ -15,6 +15,7 @@ fn words_of(text: Str) -> Text? {
 test words_of {
   ""                       => ""
   "one  two"               => "one|  |two"
+  "a \u{3000}b\u{200b}c"   => "a| \u{3000}|b|\u{200b}|c"
   "can't 'go'"             => "can't| |'|go|'"
   "a''b"                   => "a|'|'|b"
   "3.14, 2."               => "3.14|,| |2|."
@@ -70,5 +71,5 @@ test "the boundary before a quote waits for what follows the quote" {
 }
 
 test "the sample's tables are small" {
-  expect tables.state_count() == 27 and tables.size_in_bytes() < 9216
+  expect tables.state_count() == 27 and tables.size_in_bytes() <= 24_000
 }
