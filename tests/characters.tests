@@ -22,6 +22,7 @@ test shown {
   "ab"                       => "a1 b1"
   "e\u{301}\u{323}x"         => "e\u{301}\u{323}1 x1"
   "\u{301}a"                 => "\u{301}0 a1"
+  "\u{e19}\u{e49}\u{e33}"    => "\u{e19}\u{e49}\u{e33}2"
   "日本"                     => "日2 本2"
   "\r\n\n\u{301}"            => "\r\n0 \n0 \u{301}0"
   "🇫🇷🇯🇵🇺"                    => "🇫🇷2 🇯🇵2 🇺2"

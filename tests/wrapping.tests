@@ -67,6 +67,10 @@ test "a piece that's wider than the column is cut between characters" {
     == ["a (0, 1, 1)", "cafe\u{301} (2, 8, 4)", "teri (8, 12, 4)", "a is (12, 16, 4)"]
 }
 
+test "a Thai line doesn't begin with a tone mark" {
+  expect wrapped("กินข้าว", 2) == ["กิน (0, 9, 2)", "ข้า (9, 18, 2)", "ว (18, 21, 1)"]
+}
+
 data Refused {}
 
 test "after a failed report, the text can be fed again from the wrapper's size" {

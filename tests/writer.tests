@@ -134,6 +134,13 @@ test "wide signs take two cells, and invisible ones take none" {
   expect streamed(tables, "日本\u{3000}語語語", 7, "…") == ("日本\u{3000}…", :truncated, 9, 7)
 }
 
+test "Hindi and Hebrew letters are cut with their marks" {
+  expect streamed(tables, "काकाका", 4, "…") == ("का…", :truncated, 6, 3)
+
+  kept = "\u{5e9}\u{5b8}\u{5c1}\u{5dc}"
+  expect streamed(tables, "{kept}\u{5d5}\u{5b9}\u{5dd}", 3, "…") == ("{kept}…", :truncated, 8, 3)
+}
+
 test "an ellipsis that joins a picture is measured as part of it" {
   text = "a👩\u{200d}bc"
   expect streamed(tables, text, 4, "✂") == ("a👩\u{200d}✂", :truncated, 7, 3)
