@@ -1,6 +1,6 @@
 // What the sample makes of each code that Tercet can hold.
 
-import segmenter
+import segmenter { Column }
 import segmenter/sample
 import segmenter/tercet
 import ./unicode_14 { codes }
@@ -27,17 +27,53 @@ fn exceptions(is_right: fn(Int) -> Bool) -> List<Text> {
   found
 }
 
-const invisible = codes("0-1F 7F-9F 200B-200F 20D0-20FF 2060 FEFF")
+// The sample takes a few codes for accents that Unicode doesn't call marks.
+const extra_accents = codes("E33 EB3 20D0-20FF 1F3FB-1F3FF")
+const wide_accents = codes("E33 EB3 FE0F 1F3FB-1F3FF")
+const joiner = 0x200d
+
+fn is_accent(code: Int) -> Bool { unicode_14.marks.has(code) or extra_accents.has(code) }
+
+const invisible = codes("0-1F 7F-9F 200B-200F 2060 FEFF")
 
 // These blocks are wide all through, even where Unicode's codes are narrow or unassigned.
 const wide_blocks = codes("3041-30FF 1F1E6-1F1FF 1F300-1FAFF")
 
 fn right_width(code: Int) -> u8 {
-  if invisible.has(code) { return 0 }
+  if unicode_14.spacing_marks.has(code) or wide_accents.has(code) { return 2 }
+  if is_accent(code) or invisible.has(code) { return 0 }
   if unicode_14.wide.has(code) or wide_blocks.has(code) { 2 } else { 1 }
 }
 
-test "each code that isn't a mark has its width" {
-  expect exceptions(code => unicode_14.marks.has(code) or widths_of([code]) == [right_width(code)])
+test "each code has its width" {
+  expect exceptions(code => widths_of([code]) == [right_width(code)]) == []
+}
+
+test "just the accents and the joiner join a letter" {
+  expect exceptions(code => {
+    (widths_of(['a', code]).size == 1) == (is_accent(code) or code == joiner)
+  }) == []
+}
+
+// Whether three of these are only ever cut or wrapped between one and the next.
+fn stays_whole(symbols: [Int]) -> Bool {
+  one = text_of(symbols)
+  text = one + one + one
+  for width in 0..=6 {
+    column = Column(tables, width, "")
+    if segmenter.truncate(column, text).size % one.size != 0 { return false }
+    for limit in [1, 3] {
+      lines = segmenter.wrap(column, text, limit)
+      if lines.any(line => line.bytes.size % one.size != 0) { return false }
+    }
+  }
+
+  true
+}
+
+test "neither a cut nor a wrap separates a letter from any of Unicode's marks" {
+  // These are of the classes `letter`, `other` and `japanese`.
+  letter = Int(each('e', 'क', '가', 'か'))
+  expect exceptions(code => not unicode_14.marks.has(code) or stays_whole([letter, code, code]))
     == []
 }
