@@ -15,6 +15,8 @@ None.
    as its `Fit` says, and never wider than the column. If my column trims, a run only counts if it's
    empty or its last character is neither a blank nor an end.
 5. Truncation never separates a letter from its accents. An accent is whatever the rules join to it.
+   With the sample, neither a cut nor a wrap separates a letter from any of Unicode 14's marks that
+   Tercet can hold.
 6. A segmenter, a ruler and a writer use no more memory for a long text than for a short one. There's
    no limit in bytes: my list holds the undecided characters, however long or many.
 7. Once I've flushed, my list holds only the characters that would give way to the ellipsis, taking

@@ -190,6 +190,9 @@ to be compiled when the program runs.
 - **Widths.** Each code that Unicode assigns and calls wide or fullwidth is 2 wide, unless it's a mark.
   So are flags, and all of 3041 to 30FF and 1F300 to 1FAFF. Control codes, 200B to 200F, 2060 and FEFF
   have no width.
+- **Accents.** Each of Unicode's marks is one, and so are E33, EB3, the skin tones and all of 20D0 to
+  20FF. The spacing marks, E33, EB3, FE0F and the skin tones make their character 2 wide. The rest have
+  no width.
 - **Places to wrap.** The space and the ideographic space are blanks, and returns and newlines are
   ends. The only other places to wrap are before a kana, ideograph, picture, flag or `「`, unless that
   directly follows `(`, `[`, `“` or `「`.
@@ -280,9 +283,8 @@ still has as many bytes as it may take back.
 - That no call panics, and that each one ends.
 - That a writer needs no memory but the caller's list. A test streams text under a memory limit, and
   a script streams 4 GiB. slow/long_trim.stet does that in a column that trims, and is run by hand.
-- That the sample's widths are as above. Each code is tried.
-- That the sample's rules join accents to their letters. That's tried for each accent in Unicode's
-  blocks from 0 to 4FF and from 3040 to 30FF. The sample lacks those of other scripts.
+- That the sample's widths and accents are as above, and that neither a cut nor a wrap separates a
+  letter from a mark. Each code is tried.
 - That each of Unicode's letters from 0 to 4FF is a letter of width 1 in the sample, and that no sign,
   punctuation or accent there is. Each of those codes is tried.
 
