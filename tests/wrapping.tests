@@ -135,8 +135,26 @@ fn limited(text: Str, width: Size, limit: LineLimit, ellipsis: Str = "…") -> L
 
 test "a limit changes nothing for text that needs no more lines" {
   expect limited(title, 16, each(3, 4, Int.max_value())) == wrapped(title, 16)
-  expect limited("ab\n", 5, 1) == ["ab (0, 2, 2)"]
+  expect limited(each("ab\n", "ab\n\n", "ab\n "), 5, 1) == ["ab (0, 2, 2)"]
   expect limited("日  \r\n", 1, 1) == ["日 (0, 3, 2)"]
+}
+
+test "empty lines after the limit are dropped, and cost nothing" {
+  total = "Total 1250 (0, 10, 10)"
+  expect limited(each("Total 1250\n\n", "Total 1250\r\n  \n\n"), 10, 1) == [total]
+  expect limited("Total 1250\n\n\n\n", 10, 2) == [total, " (11, 11, 0)"]
+  expect limited("\n\n\n", 10, 2) == [" (0, 0, 0)", " (1, 1, 0)"]
+  expect wrapped("Total 1250\n\n", 10) == [total, " (11, 11, 0)"]
+}
+
+test "the limit is only passed once something visible comes after it" {
+  column = Column(tables, 10, encoded("…"))
+  var wrapper = Wrapper(column, limit: 1), lines = List<Line>()
+  wrapper.feed("Total 1250\r\n  \n\n", line => lines.push(line))
+  expect not wrapper.has_passed_limit()
+  wrapper.feed("xy", line => lines.push(line))
+  expect wrapper.has_passed_limit()
+  expect lines == [Line { start: 0, end: 9, outcome: :truncated, width: 10 }]
 }
 
 test "the last line allowed keeps the longest run that doesn't end in a blank" {
@@ -151,7 +169,9 @@ test "the last line allowed begins where it would have" {
 }
 
 test "the last line allowed gets the ellipsis even if only later paragraphs are lost" {
-  expect limited(each("ab  \ncd", "ab\n\n", "ab\n "), 5, 1) == ["ab… (0, 2, 3) truncated"]
+  expect limited(each("ab  \ncd", "ab\n\n\t", "ab\n c"), 5, 1) == ["ab… (0, 2, 3) truncated"]
+  expect limited("Total 1250\n\nx", 10, 1) == ["Total 125… (0, 9, 10) truncated"]
+  expect limited("Total 1250\n\nx", 10, 2) == ["Total 1250 (0, 10, 10)", "… (11, 11, 1) truncated"]
   expect limited(" \ncd", 5, 1) == ["… (0, 0, 1) truncated"]
 }
 
