@@ -18,7 +18,9 @@ import ./model/scan {
   characters_of, end_of, ended_in, place_after, span_of, text_ends, text_goes_on, without_states,
 }
 import ./model/symbols { leftover, whole_symbols }
-import ./model/wrapped { are_cut_short, are_in_order, fit_column, lose_nothing, page_is_safe }
+import ./model/wrapped {
+  are_cut_short, are_in_order, fit_column, lose_nothing, need_more_than, page_is_safe,
+}
 import ./scanner { Character, Segmenter }
 import ./segmenter { compile, truncate }
 import ./tally { Fit }
@@ -443,5 +445,23 @@ pub fn wrap_safely(column: Column, limit: LineLimit?, chunks: [List<u8>]) -> Wra
   claim if limit is some(count) { lines.size <= count }
 
   proof page_is_safe(column, limit, text)
+  wrap_chunks(column, limit, chunks)
+}
+
+pub fn wrap_to_limit(column: Column, limit: LineLimit, chunks: [List<u8>]) -> Wrapper {
+  from column
+  spec tables = column.tables_used()
+  spec text = whole_text(chunks)
+  spec lines = result.finished_rows()
+  spec unlimited = page_of(column, none, text).rows
+  proved require are_compiled(tables)
+
+  // A limit only changes its last line, and only if something visible would have come after it.
+  claim if need_more_than(unlimited, limit, tables, text) {
+    are_cut_short(lines, limit) and lines[..limit - 1] == unlimited[..limit - 1]
+  } else {
+    lines == unlimited.first_items(limit)
+  }
+
   wrap_chunks(column, limit, chunks)
 }

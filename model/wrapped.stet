@@ -39,6 +39,16 @@ pub spec fn are_cut_short(rows: [Row], limit: LineLimit?) -> Bool {
   limit is some(count) and rows.size == count and rows[count - 1].outcome != :whole
 }
 
+// A character that's neither a blank nor an end falls after the first `count` lines.
+pub spec fn need_more_than(rows: [Row], count: Int, tables: Tables, text: [u8]) -> Bool {
+  last = rows.get(count - 1) else return false
+  any character in characters_of(tables, text) {
+    character.start >= last.end
+      and code_at(text, character.start) is some(code)
+      and role_for(tables, code) == :content
+  }
+}
+
 spec fn holds(row: Row, character: Span) -> Bool {
   row.start <= character.start < character.end <= row.end
 }

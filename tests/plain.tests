@@ -96,8 +96,12 @@ pub fn PlainRules.lines(
 ) -> List<Line> {
   lines = @all_lines(text, column_width)
   count = limit else return lines
-  if lines.size <= count { return lines }
-  lines[..count - 1] + [@truncated_line(text, lines[count - 1].start, column_width, ellipsis)]
+  last = lines.get(count - 1) else return lines
+  if not @with_roles(text).any(each => each.role == "content" and each.start >= last.end) {
+    return copy lines[..count]
+  }
+
+  lines[..count - 1] + [@truncated_line(text, last.start, column_width, ellipsis)]
 }
 
 // Tries every run of the paragraph from `start`, from the longest down, and segments it with the

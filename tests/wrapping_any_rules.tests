@@ -38,6 +38,19 @@ test "any chunks give the plain lines" (seed: u64) {
   }
 }
 
+test "a limit that has room for all that's visible changes none of its lines" (seed: u64) {
+  var rng = random.new(seed)
+  tables = segmenter.compile(plain.draw_rules(edit rng).source())
+  for widths in column_widths {
+    (column, text) = (draw_column(edit rng, tables, widths), plain.draw_text(edit rng, 12))
+    lines = segmenter.wrap(column, text)
+    last_visible = lines.find_last_where(line => not line.bytes.is_empty()) else 0
+    for limit in last_visible + 1..=lines.size + 1 {
+      expect segmenter.wrap(column, text, limit) == lines.first_items(limit)
+    }
+  }
+}
+
 test "a column that trims gives the same lines" (seed: u64) {
   var rng = random.new(seed)
   tables = segmenter.compile(plain.draw_rules(edit rng).source())
