@@ -24,11 +24,13 @@ None.
    trims, the blanks and ends that my text so far ends in would give way too, however wide the column
    is. A `send` that fails loses nothing.
 8. Wrapping loses nothing. Unless my limit is passed, each character that's neither a blank nor an
-   end is whole in exactly one line, in order.
+   end is whole in exactly one line, in order. A limit is only passed if one of those would fall after
+   the last line allowed, so it never costs me a visible character if all of them fit within it.
 9. No line is wider than the column, unless it's a single character.
 10. I get the same lines however my text is cut into chunks, and a reported line never changes. If a
-    `report` fails and I go on, no line is lost or repeated.
-11. A wrapper uses constant memory, even for endless pieces, characters or blanks.
+    `report` fails and I go on, no line is lost or repeated. If I stop feeding as soon as I'm told that
+    my limit is passed, I still get the same lines.
+11. A wrapper uses constant memory, even for endless pieces, characters, blanks or empty paragraphs.
 12. In a column that trims, the ellipsis never directly follows a blank or an end.
 13. A column only trims if I ask. Trimming changes neither the answers nor the speed of one that
     doesn't, and wrapping gives the same lines either way.

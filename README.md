@@ -115,14 +115,18 @@ be wrapped. A piece is a run without blanks, from one place to wrap to the next.
 4. A piece wider than the column starts a line, which takes its longest run of whole characters that
    fits. The rest is a piece like any other. **A character wider than the column gets a line to
    itself, at its real width.** No other line is wider than the column.
-5. A limit of one or more lines changes nothing for text that needs no more. Otherwise the last line
-   allowed begins where it would have, and is `truncated`. It keeps the longest run of whole
-   characters of its paragraph that doesn't end in a blank and fits with the ellipsis, which it gets
-   even if only later paragraphs were lost. If no run fits, it's empty, with `no_room`.
+5. A limit of one or more lines is only passed if, without it, a character that's neither a blank nor
+   an end would fall after the last line allowed. Otherwise you get the lines that you'd get without
+   a limit, up to the limit, and the empty ones after it are dropped.
+6. If the limit is passed, the last line allowed begins where it would have, and is `truncated`. It
+   keeps the longest run of whole characters of its paragraph that doesn't end in a blank and fits
+   with the ellipsis, which it gets even if only later paragraphs were lost. If no run fits, it's
+   empty, with `no_room`.
 
 A wrapper holds no text, so keep the bytes from the end of the last line that it reported if you
 mean to show the next. You can stop feeding once `wrapper.has_passed_limit()`, which is true as soon
-as it has reported the line that the limit cut.
+as it has reported the line that the limit cut. The last line allowed waits for as long as only blanks
+and ends follow it, since later text decides whether it's cut.
 
 ```stet
 var wrapper = Wrapper(column, limit: 2), lines = List<Line>()
@@ -272,7 +276,7 @@ still has as many bytes as it may take back.
 - That a column doesn't trim if `trims` is left out, and that wrapping gives the same lines whether
   its column trims or not.
 - That `words` puts characters together into words, and adds up their widths.
-- That lines begin and end just where the line rules and the five rules of wrapping say.
+- That lines begin and end just where the line rules and the six rules of wrapping say.
 - That a limit only cuts text that needs more lines, that the earlier lines then lose nothing, and
   that the last keeps the longest run of whole characters that fits.
 - That a line is as wide as its `width` when it's segmented again.

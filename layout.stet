@@ -82,6 +82,9 @@ pub type Layout {
   line: Draft,
   piece: Draft,
   before_piece: Draft,
+  // The line is the last one allowed, and its paragraph has ended. It's only reported once the text
+  // ends too, or something visible follows and cuts it.
+  is_held: Bool = false,
   // What `report` has accepted. Claims can't name a closure's calls.
   reported: ProofOnly<List<Row>> = proof_only([]),
 }
@@ -100,6 +103,7 @@ pub spec fn Layout.page(self) -> Page {
     line: @line.stretch(),
     piece: @piece.stretch(),
     before_piece: @before_piece.stretch(),
+    is_held: @is_held,
   }
 }
 
@@ -127,24 +131,26 @@ pub fn Layout.add<E>(edit self, item: Item, report: fn(Line) fails E) fails E {
 
   if @has_passed_limit { return }
 
-  if item.role == :end or item.ends_text {
+  if item.ends_text or (item.role == :end and not @is_on_last_line()) {
     // This is a copy, so that a failed report leaves the item out.
     var ended = copy @line
     ended.add(item, @column_width)
-    @end_line(ended, needs_another: not item.ends_text, report)
+    @end_line(ended, needs_another: false, report)
     @start_line(Draft(item.end))
   } else {
     if @starts_piece(item) { (@before_piece, @piece) = (@line, Draft(item.start)) }
     @line.add(item, @column_width)
     @piece.add(item, @column_width)
+    if item.role == :end { @is_held = true }
   }
 }
 
+fn Layout.is_on_last_line(self) -> Bool { @limit == @lines_reported + 1 }
+
 // Blanks need no room until something follows them, and a line's first character always stays.
 fn Layout.overflows(self, item: Item) -> Bool {
-  item.role == :content
-    and @line.width_with_blanks + item.width > @column_width
-    and @line.start < item.start
+  if item.role != :content { return false }
+  @is_held or (@line.width_with_blanks + item.width > @column_width and @line.start < item.start)
 }
 
 fn Layout.starts_piece(self, item: Item) -> Bool {
@@ -165,7 +171,7 @@ fn Layout.wrap_before<E>(edit self, item: Item, report: fn(Line) fails E) fails 
   }
 
   // Blanks that begin a paragraph get no line of their own.
-  if ended.start < ended.end { @end_line(ended, needs_another: true, report) }
+  if @is_held or ended.start < ended.end { @end_line(ended, needs_another: true, report) }
   @start_line(rest)
 }
 
@@ -180,7 +186,7 @@ fn Layout.end_line<E>(edit self, ended: Draft, needs_another: Bool, report: fn(L
       (old self).page()
     }
 
-  passes_limit = needs_another and @limit == @lines_reported + 1
+  passes_limit = needs_another and @is_on_last_line()
   line = if passes_limit { @truncated_line() } else { ended.whole() }
   report(line)
   @reported = proof_only(@reported + [row_of(line)])
@@ -202,5 +208,5 @@ fn Layout.truncated_line(self) -> Line {
 fn Layout.start_line(edit self, piece: Draft) {
   proved require piece.is_measured(@column_width)
 
-  (@line, @piece) = (piece, piece)
+  (@line, @piece, @is_held) = (piece, piece, false)
 }

@@ -50,7 +50,8 @@ internal spec fn Wrapper.is_in_step(self) -> Bool {
     }
 }
 
-// A text that needs more than `limit` lines is truncated in the last of them.
+// If something visible would come after `limit` lines, the last of them is truncated. If only empty
+// lines would, they're dropped.
 pub fn Wrapper.new(column: Column, limit: LineLimit? = none) -> Wrapper {
   claim identical(result.column(), column) and result.limit() == limit
   claim result.is_in_step() and result.text() == [] and result.rows() == []

@@ -73,7 +73,11 @@ pub spec data Page {
   line: Stretch = Stretch { start: 0 },
   piece: Stretch = Stretch { start: 0 },
   before_piece: Stretch = Stretch { start: 0 },
+  // The line is the last one allowed, and its paragraph has ended.
+  is_held: Bool = false,
 }
+
+pub spec fn Page.is_on_last_line(self) -> Bool { @limit is some(limit) and limit == @rows.size + 1 }
 
 pub spec fn Page.after(self, cell: Cell) -> Page {
   opaque
@@ -90,8 +94,7 @@ pub spec fn Page.with_room_for(self, cell: Cell) -> Page { @wrapped_for(cell).wr
 pub spec fn Page.needs_wrap(self, cell: Cell) -> Bool {
   not @has_passed_limit
     and cell.role == :content
-    and width_of(@line.cells) + cell.width > @column
-    and @line.start < cell.start
+    and (@is_held or (width_of(@line.cells) + cell.width > @column and @line.start < cell.start))
 }
 
 pub spec fn Page.wrapped_for(self, cell: Cell) -> Page {
@@ -108,16 +111,17 @@ pub spec fn Page.wrapped_for(self, cell: Cell) -> Page {
     (@before_piece, @piece)
   }
 
-  page = if ended.start < ended.whole().end { @with_row(ended, needs_another: true) } else { self }
-  Page { ..page, line: rest, piece: rest }
+  has_row = @is_held or ended.start < ended.whole().end
+  page = if has_row { @with_row(ended, needs_another: true) } else { self }
+  Page { ..page, line: rest, piece: rest, is_held: false }
 }
 
 pub spec fn Page.with_cell(self, cell: Cell) -> Page {
   if @has_passed_limit { return self }
   line = @line.followed_by(cell)
-  if cell.role == :end or cell.ends_text {
+  if cell.ends_text or (cell.role == :end and not @is_on_last_line()) {
     empty = Stretch { start: cell.end }
-    Page { ..@with_row(line, needs_another: not cell.ends_text), line: empty, piece: empty }
+    Page { ..@with_row(line, needs_another: false), line: empty, piece: empty, is_held: false }
   } else if @starts_piece(cell) {
     Page {
       ..self,
@@ -126,7 +130,7 @@ pub spec fn Page.with_cell(self, cell: Cell) -> Page {
       before_piece: @line,
     }
   } else {
-    Page { ..self, line, piece: @piece.followed_by(cell) }
+    Page { ..self, line, piece: @piece.followed_by(cell), is_held: @is_held or cell.role == :end }
   }
 }
 
@@ -135,7 +139,7 @@ pub spec fn Page.starts_piece(self, cell: Cell) -> Bool {
 }
 
 pub spec fn Page.with_row(self, ended: Stretch, needs_another: Bool) -> Page {
-  is_cut = needs_another and @limit is some(limit) and limit == @rows.size + 1
+  is_cut = needs_another and @is_on_last_line()
   Page {
     ..self,
     rows: @rows + [if is_cut { @truncated_row() } else { ended.whole() }],

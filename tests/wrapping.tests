@@ -1,4 +1,4 @@
-import segmenter { Column, Line, LineLimit, Wrapper }
+import segmenter { Column, Line, LineLimit, Outcome, Wrapper }
 import tasks
 import segmenter/sample
 import segmenter/tercet
@@ -212,4 +212,19 @@ test "a wrapper needs no memory for an endless piece, character or run of blanks
   })
 
   expect found == line_count
+}
+
+test "a wrapper needs no memory for endless empty paragraphs after its last line" {
+  (last, outcome) = each(("", Outcome.whole), ("z", Outcome.truncated))
+  (chunk, column) = (encoded("\r\n \n".repeat(256)), Column(tables, 10, encoded("…")))
+  found = tasks.isolated(limits: tasks.Limits { memory: 64 << 10 }, () => {
+    var wrapper = Wrapper(column, limit: 1), lines = List<Line>()
+    wrapper.feed("a", line => lines.push(line))
+    for _ in 0..1024 { wrapper.feed(chunk, line => lines.push(line)) }
+    wrapper.feed(last, line => lines.push(line))
+    wrapper.finish(line => lines.push(line))
+    lines
+  })
+
+  expect found.map(line => (line.start, line.end, line.outcome)) == [(0, 1, outcome)]
 }
