@@ -248,6 +248,8 @@ of them reaches your `report`, or is returned by `wrap`, is only tested.
 - The lines are in order and never overlap, and there are never more than the limit.
 - Each character that's neither a blank nor an end is whole in one line, unless the last line that
   the limit allows is `truncated` or has `no_room`.
+- A limit cuts its last line just if, without it, such a character would fall after that line, and
+  the earlier lines are then unchanged. Otherwise the lines are those without a limit, up to the limit.
 - Only a line that's a single character has a `width` above the column's.
 
 Memory:
@@ -277,8 +279,8 @@ still has as many bytes as it may take back.
   its column trims or not.
 - That `words` puts characters together into words, and adds up their widths.
 - That lines begin and end just where the line rules and the six rules of wrapping say.
-- That a limit only cuts text that needs more lines, that the earlier lines then lose nothing, and
-  that the last keeps the longest run of whole characters that fits.
+- That the line that a limit cuts begins where it would have, and keeps the longest run of whole
+  characters that fits.
 - That a line is as wide as its `width` when it's segmented again.
 - That a wrapper passes each line to `report`, and can go on after a failed one, with no line lost or
   repeated.

@@ -19,7 +19,8 @@ import ./model/scan {
 }
 import ./model/symbols { leftover, whole_symbols }
 import ./model/wrapped {
-  are_cut_short, are_in_order, fit_column, lose_nothing, need_more_than, page_is_safe,
+  are_cut_short, are_in_order, fit_column, limit_is_fair, lose_nothing, need_more_than,
+  page_is_safe,
 }
 import ./scanner { Character, Segmenter }
 import ./segmenter { compile, truncate }
@@ -463,5 +464,6 @@ pub fn wrap_to_limit(column: Column, limit: LineLimit, chunks: [List<u8>]) -> Wr
     lines == unlimited.first_items(limit)
   }
 
+  proof limit_is_fair(column, limit, text)
   wrap_chunks(column, limit, chunks)
 }

@@ -1,7 +1,7 @@
 // What must never go wrong with a text's lines, and why it doesn't on a page. The definitions know
 // only of characters and lines, and nothing of pieces or of how a page is filled.
 
-part proofs/wrapped
+part proofs/limited, proofs/wrapped
 
 import ../column { Column }
 import ../compiler/tables { Tables, are_compiled, role_for }
@@ -81,4 +81,26 @@ pub proof fn page_is_safe(column: Column, limit: LineLimit?, text: [u8]) {
   characters_cover_text(tables, text)
   codes_are_the_texts(tables, text)
   page_is_sound(column, limit, head_of(text).code, characters, characters.size)
+}
+
+pub proof fn limit_is_fair(column: Column, limit: LineLimit, text: [u8]) {
+  spec tables = column.tables_used()
+  spec characters = characters_of(tables, text)
+  spec rows = page_of(column, limit, text).rows
+  spec unlimited = page_of(column, none, text).rows
+
+  require are_compiled(tables)
+
+  claim if need_more_than(unlimited, limit, tables, text) {
+    are_cut_short(rows, limit) and rows[..limit - 1] == unlimited[..limit - 1]
+  } else {
+    rows == unlimited.first_items(limit)
+  }
+
+  characters_cover_text(tables, text)
+  codes_are_the_texts(tables, text)
+  page_is_sound(column, limit, head_of(text).code, characters, characters.size)
+  page_follows(column, limit, head_of(text).code, characters, characters.size)
+  prove need_more_than(unlimited, limit, tables, text)
+    == page_of(column, limit, text).has_passed_limit
 }

@@ -7,6 +7,7 @@ spec fn is_sound(page: Page, at: Int, characters: [Span]) -> Bool {
   are_in_order(page.rows)
     and fit_column(page.rows, page.column, characters)
     and page.rows.size <= (page.limit else page.rows.size)
+    and (not page.is_held or page.is_on_last_line())
     and if page.has_passed_limit {
       are_cut_short(page.rows, page.limit)
     } else {
