@@ -32,6 +32,13 @@ test shown {
   "❤❤\u{fe0f}"               => "❤1 ❤\u{fe0f}2"
 }
 
+test "a joiner joins signs such as arrows and squares to pictures, but not to letters" {
+  nodding = "\u{1f642}\u{200d}\u{2194}\u{fe0f}"
+  expect shown(nodding) == "{nodding}2"
+  expect shown("\u{263a}\u{fe0e}") == "\u{263a}\u{fe0e}1"
+  expect shown("a\u{200d}\u{2b1b}") == "a\u{200d}1 \u{2b1b}2"
+}
+
 test "in the sample's scripts, each accent joins its letter and takes no room" {
   // These are Unicode's blocks from Latin to Cyrillic, and those of the kana.
   (letter, first, last) = each(("e", 0, 0x4ff), ("か", 0x3040, 0x30ff))

@@ -55,6 +55,7 @@ test wrapped {
   "a日b", 1       => ["a (0, 1, 1)", "日 (1, 4, 2)", "b (4, 5, 1)"]
   "\tＡ\t", 1     => ["\t (0, 1, 0)", "Ａ (1, 4, 2)", "\t (4, 5, 0)"]
   "a\u{3000}b", 3 => ["a (0, 1, 1)", "b (4, 5, 1)"]
+  "an Acme™", 7   => ["an (0, 2, 2)", "Acme™ (3, 10, 5)"]
   " a b ", 0      => ["a (1, 2, 1)", "b (3, 4, 1)"]
   "a \u{301}b", 2 => ["a (0, 1, 1)", "b (4, 5, 1)"]
   "a  b", 1 << 56 => ["a  b (0, 4, 4)"]

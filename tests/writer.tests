@@ -141,6 +141,11 @@ test "Hindi and Hebrew letters are cut with their marks" {
   expect streamed(tables, "{kept}\u{5d5}\u{5b9}\u{5dd}", 3, "…") == ("{kept}…", :truncated, 8, 3)
 }
 
+test "the black bird is kept whole" {
+  bird = "\u{1f426}\u{200d}\u{2b1b}"
+  expect streamed(tables, "{bird}abc", 3, "…") == ("{bird}…", :truncated, 9, 3)
+}
+
 test "an ellipsis that joins a picture is measured as part of it" {
   text = "a👩\u{200d}bc"
   expect streamed(tables, text, 4, "✂") == ("a👩\u{200d}✂", :truncated, 7, 3)
