@@ -77,3 +77,35 @@ test "neither a cut nor a wrap separates a letter from any of Unicode's marks" {
   expect exceptions(code => not unicode_14.marks.has(code) or stays_whole([letter, code, code]))
     == []
 }
+
+// These are pictures whatever Unicode says. The gap is the skin tones.
+const pictures = codes("2600-27BF 1F300-1F3FA 1F400-1FAFF")
+
+fn is_joinable(code: Int) -> Bool { pictures.has(code) or unicode_14.pictographic.has(code) }
+
+fn are_joined(first: Int, accents: [Int], second: Int) -> Bool {
+  widths_of([first][..] + accents + [joiner, second]).size == 1
+}
+
+test "a joiner joins just the pictures and Unicode's pictographic codes, after any accents" {
+  other = each(0x1f426, 0x2194)
+  accents = [0xfe0f, 0x93e, 0x1f3fb].first_items(each(0, 3))
+  expect exceptions(code => are_joined(code, accents, other) == is_joinable(code)) == []
+  expect exceptions(code => {
+    are_joined(other, accents, code) == (is_joinable(code) or is_accent(code) or code == joiner)
+  }) == []
+}
+
+// Kana but for their two accents, ideographs, flags and 「.
+const other_starters = codes("3041-3098 309B-30FF 4E00-9FFF 1F1E6-1F1FF 300C")
+const blanks_and_ends = codes("A D 20 3000")
+
+test "a line may be wrapped between a letter and just the codes that start one" {
+  // The line has room for all but the last letter, so it ends at its last place to wrap.
+  expect exceptions(code => {
+    column = Column(tables, widths_of(['a', ' ', 'b', code]).sum(width => Int(width)), "")
+    first_line = segmenter.wrap(column, text_of(['a', ' ', 'b', code, 'c']))[0].bytes
+    may_wrap = pictures.has(code) or other_starters.has(code) or blanks_and_ends.has(code)
+    first_line == (if may_wrap { "a b" } else { "a" }).bytes
+  }) == []
+}
