@@ -49,6 +49,6 @@ None.
 - The sample counts 3A2 as a letter. Unicode leaves that code unassigned, among the Greek capitals.
 - The sample's kana and ideographs are 3041 to 30FF and 4E00 to 9FFF, but for two accents. So a line
   may begin with a sign from those blocks, such as `ー` or `・`.
-- In the sample, those codes and `(`, `[`, `“` and `「` have classes of their own, so a rule that I add
-  about `other` doesn't cover them.
+- In the sample, those codes, the pictographic signs such as `©`, and `(`, `[`, `“` and `「` have classes
+  of their own, so a rule that I add about `other` doesn't cover them.
 - A blank that's left out of a line takes any accents that are joined to it along.

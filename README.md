@@ -197,9 +197,23 @@ to be compiled when the program runs.
 - **Accents.** Each of Unicode's marks is one, and so are E33, EB3, the skin tones and all of 20D0 to
   20FF. The spacing marks, E33, EB3, FE0F and the skin tones make their character 2 wide. The rest have
   no width.
+- **Pictures** are 2600 to 27BF and 1F300 to 1FAFF, but for the skin tones. The other codes that Unicode
+  calls Extended_Pictographic, such as `™` and `⬛`, are signs. A joiner joins any two pictures or
+  signs, with any accents before it. Flags are joined in pairs.
+- **Words.** Letters are those of Latin, Greek and Cyrillic up to 4FF, and the fullwidth A to Z.
 - **Places to wrap.** The space and the ideographic space are blanks, and returns and newlines are
   ends. The only other places to wrap are before a kana, ideograph, picture, flag or `「`, unless that
   directly follows `(`, `[`, `“` or `「`.
+
+It still lacks these:
+- Words in other scripts. Each character of Hindi, Thai or Korean is a word, and "Việt" is three.
+- Places to wrap in Thai or Korean, or before the rarer ideographs, so a long run of those is cut at
+  the column's edge. A tab, 200B or a sign isn't a place to wrap either.
+- Characters of several letters, such as Indic conjuncts, or Hangul that's spelled in jamo. Each jamo
+  for a vowel or a final consonant adds a cell.
+- Invisible codes other than those above. The soft hyphen and 202A to 202E, for example, are 1 wide.
+  200C is a character of its own, so an accent that follows it joins it, and not the letter before.
+- Anything that's new since Unicode 14, or past 2087F.
 
 ## Speed
 bench/main.stet measured these on one core of a Xeon server. The process stayed under 4 MB.
@@ -285,12 +299,11 @@ still has as many bytes as it may take back.
 - That a wrapper passes each line to `report`, and can go on after a failed one, with no line lost or
   repeated.
 - That `wrap` returns a wrapper's lines, with their bytes and any ellipsis.
-- Where the sample's rules let a line be wrapped.
 - That no call panics, and that each one ends.
 - That a writer needs no memory but the caller's list. A test streams text under a memory limit, and
   a script streams 4 GiB. slow/long_trim.stet does that in a column that trims, and is run by hand.
-- That the sample's widths and accents are as above, and that neither a cut nor a wrap separates a
-  letter from a mark. Each code is tried.
+- That the sample's widths, accents, joined pictures and places to wrap are as above, and that neither
+  a cut nor a wrap separates a letter from a mark. Each code is tried.
 - That each of Unicode's letters from 0 to 4FF is a letter of width 1 in the sample, and that no sign,
   punctuation or accent there is. Each of those codes is tried.
 

@@ -88,25 +88,34 @@ pub const rules = """
   class picture   2 27B0 27BF
   class picture   1 2600-27BF  # The rest of these blocks
   class picture   2 1F300-1FAFF
+
+  # The other pictographic codes. They're joined like pictures, but aren't places to wrap.
+  class sign      2 231A-231B 23E9-23EC 23F0 23F3 25FD-25FE 2B1B-2B1C 2B50 2B55 3030 303D 3297 3299
+  class sign      2 1F004 1F0CF 1F18E 1F191-1F19A 1F201-1F202 1F21A 1F22F 1F232-1F23A 1F250-1F251
+  class sign      2 1F260-1F265
+  class sign      1 A9 AE 203C 2049 2122 2139 2194-2199 21A9-21AA 2328 2388 23CF 23ED-23EF 23F1-23F2
+  class sign      1 23F8-23FA 24C2 25AA-25AB 25B6 25C0 25FB-25FC 2934-2935 2B05-2B07 1F000-1F003
+  class sign      1 1F005-1F0CE 1F0D0-1F0FF 1F10D-1F10F 1F12F 1F16C-1F171 1F17E-1F17F 1F1AD-1F1E5
+  class sign      1 1F203-1F20F 1F23C-1F23F 1F249-1F24F 1F252-1F25F 1F266-1F2FF 1FC00-1FFFD
+
   class japanese  2 3041-30FF 4E00-9FFF  # Kana and ideographs
   class opener    1 28 5B 201C  # ( [ “
   class corner    2 300C  # 「
   class other     0 200B-200C 200E-200F 2060 FEFF
 
   # The rest of the wide and fullwidth codes
-  class other     2 1100-115F 231A-231B 2329-232A 23E9-23EC 23F0 23F3 25FD-25FE 2B1B-2B1C 2B50 2B55
-  class other     2 2E80-2E99 2E9B-2EF3 2F00-2FD5 2FF0-2FFB 3001-300B 300D-3029 3030-303E 3105-312F
-  class other     2 3131-318E 3190-31E3 31F0-321E 3220-3247 3250-4DBF A000-A48C A490-A4C6 A960-A97C
-  class other     2 AC00-D7A3 F900-FA6D FA70-FAD9 FE10-FE19 FE30-FE52 FE54-FE66 FE68-FE6B FF01-FF20
-  class other     2 FF3B-FF40 FF5B-FF60 FFE0-FFE6 16FE0-16FE3 17000-187F7 18800-18CD5 18D00-18D08
-  class other     2 1AFF0-1AFF3 1AFF5-1AFFB 1AFFD-1AFFE 1B000-1B122 1B150-1B152 1B164-1B167
-  class other     2 1B170-1B2FB 1F004 1F0CF 1F18E 1F191-1F19A 1F200-1F202 1F210-1F23B 1F240-1F248
-  class other     2 1F250-1F251 1F260-1F265 20000-2087F
+  class other     2 1100-115F 2329-232A 2E80-2E99 2E9B-2EF3 2F00-2FD5 2FF0-2FFB 3001-300B 300D-3029
+  class other     2 3031-303C 303E 3105-312F 3131-318E 3190-31E3 31F0-321E 3220-3247 3250-3296 3298
+  class other     2 329A-4DBF A000-A48C A490-A4C6 A960-A97C AC00-D7A3 F900-FA6D FA70-FAD9 FE10-FE19
+  class other     2 FE30-FE52 FE54-FE66 FE68-FE6B FF01-FF20 FF3B-FF40 FF5B-FF60 FFE0-FFE6
+  class other     2 16FE0-16FE3 17000-187F7 18800-18CD5 18D00-18D08 1AFF0-1AFF3 1AFF5-1AFFB
+  class other     2 1AFFD-1AFFE 1B000-1B122 1B150-1B152 1B164-1B167 1B170-1B2FB 1F200 1F210-1F219
+  class other     2 1F21B-1F22E 1F230-1F231 1F23B 1F240-1F248 20000-2087F
 
   character join  return | newline
   character split return,newline,control | any
   character join  any | accent,joiner
-  character join  picture accent* joiner | picture
+  character join  picture,sign accent* joiner | picture,sign
   character join  ^ flag | flag
 
   word join letter,digit | letter,digit
