@@ -4,7 +4,8 @@
 import segmenter
 import tasks
 
-const memory_limit = 1 << 30
+// This is README.md's figure.
+const memory_limit = 700_000_000
 
 // `states` is none for rules that are too complex.
 data Case { name: Text, source: Text, states: Size? }
@@ -47,6 +48,13 @@ fn cases(unit: Str) -> List<Case> {
   ]
 }
 
+// A few kilobytes of rules, whose states each hold two matches for each of the last lines.
+fn small_file(lines: Size) -> Case {
+  source = "class a 1 61\ncharacter split a {"any ".repeat(20)}| a\n"
+    + "character join any* | any\n".repeat(lines)
+  Case { name: "{lines} lines that always match", source, states: none }
+}
+
 // A rule for each pair of classes, as in a table of line breaks.
 fn pair_table(count: Size) -> Case {
   rules = List.filled_by(count * count, pair => {
@@ -73,7 +81,8 @@ fn state_count(source: Str) -> Size? {
 
 fn main() -> u8 {
   var code: u8 = 0
-  for case in cases("character") + cases("word") + [pair_table(40), line_table()] {
+  small_files = [100, 130, 200, 400].map(small_file)
+  for case in cases("character") + cases("word") + small_files + [pair_table(40), line_table()] {
     states = state_count(case.source) catch e {
       Console.print("{case.name}: {e}")
       code = 1
