@@ -1,14 +1,16 @@
 // Compiles rules that are large in each way that rules can be, to show that `compile` answers
-// before it fills the memory, and that it still accepts large rules that the tables can hold.
+// within README.md's memory, and that it still accepts large rules that the tables can hold.
 
+import random { Rng }
 import segmenter
 import tasks
 
-// This is README.md's figure.
+// These are README.md's figures.
 const memory_limit = 700_000_000
+const largest_source = 2 << 20
 
 // `states` is none for rules that are too complex.
-data Case { name: Text, source: Text, states: Size? }
+pub data Case { name: Text, source: Text, states: Size? }
 
 fn classes(count: Size) -> Text {
   List.filled_by(count, i => "class c{i} 1 {i.hex(1)}\n").join("")
@@ -72,6 +74,51 @@ fn line_table() -> Case {
   Case { name: "a table of line rules", source: classes(count) + rules.join(""), states: 2 }
 }
 
+// Two classes, and as many kinds as can be, so each state has the longest row of moves.
+pub fn most_kinds() -> Text {
+  "class a 1 61\n" + List.filled_by(253, i => "class b {i + 1} {(0x100 + i).hex(1)}\n").join("")
+}
+
+// The machine has to remember which of the last `window` were an `a`, and each of its states holds
+// about `matches` more.
+pub fn remembering(unit: Str, window: Size, matches: Size) -> Text {
+  "{unit} split a {"any ".repeat(window - 1)}| a\n{unit} join {"any* ".repeat(matches)}| any\n"
+}
+
+// Fills the file with a rule that never applies, whose terms are as short as can be.
+pub fn filled(source: Str) -> Text {
+  start = "{source}word join ^ damaged other "
+  "{start}{"a ".repeat((largest_source - start.size - 3) / 2)}| a"
+}
+
+// The character machine's states come near the limit on matches, and then the word machine's pass
+// it. Each has states of any size, so no size is lucky in how its lists grow.
+fn draw_case(edit rng: Rng) -> Case {
+  window = 7 + rng.below(7)
+  matches = (1 << (23 - window)) + rng.below(3 << (21 - window))
+  word_matches = 200 + rng.below(1 << (8 + rng.below(10)))
+  source = "class a 1 61\n"
+    + remembering("character", window, matches)
+    + remembering("word", 21, word_matches)
+  Case { name: "{window}, {matches} and {word_matches}", source: filled(source), states: none }
+}
+
+// The first is just within the limit on matches. The second has three machines of long rows.
+fn largest_machines() -> List<Case> {
+  [
+    Case {
+      name: "the most matches",
+      source: filled("class a 1 61\n" + remembering("character", 10, 16_300)),
+      states: 1025,
+    },
+    Case {
+      name: "many moves",
+      source: filled(most_kinds() + remembering("character", 8, 1) + remembering("word", 13, 1)),
+      states: none,
+    },
+  ]
+}
+
 fn state_count(source: Str) -> Size? {
   tasks.isolated(limits: tasks.Limits { memory: memory_limit }, () => {
     tables = segmenter.compile(source) catch segmenter.TooComplex(_) { return none }
@@ -79,21 +126,27 @@ fn state_count(source: Str) -> Size? {
   })
 }
 
-fn main() -> u8 {
-  var code: u8 = 0
-  small_files = [100, 130, 200, 400].map(small_file)
-  for case in cases("character") + cases("word") + small_files + [pair_table(40), line_table()] {
-    states = state_count(case.source) catch e {
-      Console.print("{case.name}: {e}")
-      code = 1
-      continue
-    }
-
-    if states != case.states {
-      Console.print("{case.name}: {states.map(count => "{count} states") else "too complex"}")
-      code = 1
-    }
+// Prints what's wrong if it isn't.
+pub fn is_answered(case: Case) -> Bool {
+  states = state_count(case.source) catch e {
+    Console.print("{case.name}: {e}")
+    return false
   }
 
-  code
+  if states != case.states {
+    Console.print("{case.name}: {states.map(count => "{count} states") else "too complex"}")
+  }
+
+  states == case.states
+}
+
+fn main() -> u8 {
+  var rng = random.new(1)
+  all = cases("character")
+    + cases("word")
+    + [100, 130, 200, 400].map(small_file)
+    + [pair_table(40), line_table()]
+    + largest_machines()
+    + List.filled_by(6, _ => draw_case(edit rng))
+  if all.count(case => not is_answered(case)) == 0 { 0 } else { 1 }
 }
