@@ -34,6 +34,8 @@ None.
 12. In a column that trims, the ellipsis never directly follows a blank or an end.
 13. A column only trims if I ask. Trimming changes neither the answers nor the speed of one that
     doesn't, and wrapping gives the same lines either way.
+14. Compiling any rules of up to 2 MB answers within the memory that README.md states, which is under
+    1 GiB.
 
 ## Other rules that a user would notice
 - Only wrapping and trimming read the `line` rules. A ruler or a writer doesn't stop at a line break,

@@ -182,9 +182,11 @@ The tables hold 256 pairs of a class and a width, and 65,536 steps, which is a s
 one more in each state. Line rules have a table of their own, and take no steps.
 
 The compiler also gives up after exploring 65,536 states, or once those hold 2^24 partly matched
-rules in all, even if the finished machine would be small. By then it may have used about 700 MB.
-Its time has no limit: 120 classes with a word rule each take 4 seconds, and one rule of 20,000
-terms takes most of a minute. So compile rules that you can't trust in `tasks.isolated`, with a CPU
+rules in all, even if the finished machine would be small. So for any rules of up to 2 MB, it answers
+**within 800 MB.** The costliest that were tried took about 600 MB.
+
+Its time has no limit: 120 classes with a word rule each take 4 seconds, and rules that are made to be
+costly take minutes or more. So compile rules that you can't trust in `tasks.isolated`, with a CPU
 limit. Large rules, such as 50 classes with a word rule each, are too slow for a constant, and have
 to be compiled when the program runs.
 
@@ -288,7 +290,8 @@ still has as many bytes as it may take back.
 - Converting from and to Unicode, by `tercet.from_text` and `tercet.to_text_lossy`.
 - That `compile` and `Column` accept what they should, since the proofs would let them refuse
   anything. The limits on kinds, steps and explored states are tried at their edges.
-- That `compile` answers before it fills the memory. A script gives it large rules and 1 GiB.
+- That `compile` answers within 800 MB. A script gives it large rules of many shapes, and 700 MB.
+  slow/costliest_rules.stet is large in every way at once, and is run by hand.
 - That a column doesn't trim if `trims` is left out, and that wrapping gives the same lines whether
   its column trims or not.
 - That `words` puts characters together into words, and adds up their widths.

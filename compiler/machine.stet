@@ -2,10 +2,15 @@
 
 // A few rules can ask for exponentially many states, and many rules make each state large. So the
 // search gives up at this many states, or at this size in all, before it fills the memory.
+//
+// README.md's figure rests on these. The states take up to 270 MB, a machine's moves 70 MB and 2 MB
+// of rules 90 MB. The most that's held at once is the rules, the states, the character machine, and
+// three copies of the word machine's moves as they're minimized.
 const max_explored_states = 1 << 16
 const max_explored_size = 1 << 24
 
-pub data Move<Output: Plain> { next: Size, output: Output }
+// `next` is no wider than the limit on states needs, since a machine can have 17 million moves.
+pub data Move<Output: Plain> { next: u16, output: Output }
 
 // There's a row of moves for each state, with a column for each input. State 0 is the first.
 pub type Machine<State: Owned, Output: Plain> {
@@ -64,42 +69,44 @@ pub fn build<State: Key + Owned + Copy, Output: Plain + Key>(
     }
   }
 
-  var states: List<State> = [start], numbers = Map.of_pairs([(start, Size(0))])
+  // Each state is only kept here, as a copy that has no room to spare.
+  var numbers = Map.of_pairs([(start, Size(0))])
   var rows = List<List<Move<Output>>>(), explored_size = size_of(start)
-  while rows.size < states.size {
+  while rows.size < numbers.size {
+    spec states = numbers.keys()
+
     invariant rows.size <= states.size and states.size > 0 and states[0] == start
-    invariant is_numbered(numbers) and numbers.keys() == states
-    invariant is_closed(rows, columns, states.size)
+    invariant is_numbered(numbers) and is_closed(rows, columns, states.size)
     invariant every i, row in rows {
       every column, move in row { step(states[i], column) == (states[move.next], move.output) }
     }
 
-    if states.size > max_explored_states { return none }
     var row = List<Move<Output>>()
-    spec known = states
+    row.reserve_exact(columns)
     for column in 0..columns {
-      invariant known.is_prefix_of(states) and row.size == column
-      invariant is_numbered(numbers) and numbers.keys() == states
+      spec found = numbers.keys()
+
+      invariant states.is_prefix_of(found) and row.size == column and is_numbered(numbers)
       invariant every done, move in row {
-        move.next < states.size and step(known[rows.size], done) == (states[move.next], move.output)
+        move.next < found.size and step(states[rows.size], done) == (found[move.next], move.output)
       }
 
-      (state, output) = step(states[rows.size], column)
+      (state, output) = step(numbers.key_at(rows.size), column)
+      count = numbers.size
       next = number_of(edit numbers, state)
-      if next == states.size {
+      if next == count {
         explored_size += size_of(state)
-        if explored_size > max_explored_size { return none }
-        states.push(state)
+        if numbers.size > max_explored_states or explored_size > max_explored_size { return none }
       }
 
-      row.push(Move { next, output })
+      row.push(Move { next: u16(next), output })
     }
 
     rows.push(row)
   }
 
   (smallest, groups) = minimized(rows)
-  Machine { rows: smallest, explored: proof_only(states), groups: proof_only(groups) }
+  Machine { rows: smallest, explored: proof_only(numbers.keys()), groups: proof_only(groups) }
 }
 
 spec fn is_numbered<K: Key + Owned + Copy>(numbers: Map<K, Size>) -> Bool {
@@ -144,7 +151,7 @@ fn minimized<Output: Plain + Key>(
 
       finer.push(number_of(edit distinct, row.map(move => Move {
         ..move,
-        next: groups[move.next],
+        next: u16(groups[move.next]),
       })))
     }
 

@@ -5,7 +5,7 @@ import random { Rng }
 import segmenter
 import tasks
 
-// These are README.md's figures.
+// README.md says 800 MB, which leaves room for the gaps that this limit doesn't count.
 const memory_limit = 700_000_000
 const largest_source = 2 << 20
 
