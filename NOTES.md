@@ -1,7 +1,9 @@
 # Notes
 
 ## Open questions about the spec
-None.
+- Should 200C, the non-joiner, be an accent in the sample, as it is in Unicode's characters? It was only
+  asked to have no width, and words were to stay as they are, so it's still a character of its own. A
+  mark that follows it joins it, and so can be cut from the letter before the two.
 
 ## Rules that must always hold
 1. A boundary that I've been told of is never withdrawn, whatever text comes next, and even if a
