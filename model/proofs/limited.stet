@@ -49,10 +49,10 @@ proof fn step_follows(page: Page, free: Page, limit: LineLimit, cell: Cell, char
   }
 
   wrap_follows(page, free, limit, cell)
+
+  // A piece that has moved to a new line may be wrapped again.
   wrap_follows(page.wrapped_for(cell), free.wrapped_for(cell), limit, cell)
   cell_follows(page.with_room_for(cell), free.with_room_for(cell), limit, cell)
-  wrap_is_sound(free, cell, characters)
-  wrap_is_sound(free.wrapped_for(cell), cell, characters)
 }
 
 proof fn page_follows(
