@@ -290,7 +290,7 @@ still has as many bytes as it may take back.
 - Converting from and to Unicode, by `tercet.from_text` and `tercet.to_text_lossy`.
 - That `compile` and `Column` accept what they should, since the proofs would let them refuse
   anything. The limits on kinds, steps and explored states are tried at their edges.
-- That `compile` answers within 800 MB. A script gives it large rules of many shapes, and 700 MB.
+- That `compile` answers within 800 MB. Scripts give it large rules of many shapes, and 700 MB.
   slow/costliest_rules.stet is large in every way at once, and is run by hand.
 - That a column doesn't trim if `trims` is left out, and that wrapping gives the same lines whether
   its column trims or not.

@@ -1,7 +1,6 @@
 // Compiles rules that are large in each way that rules can be, to show that `compile` answers
 // within README.md's memory, and that it still accepts large rules that the tables can hold.
 
-import random { Rng }
 import segmenter
 import tasks
 
@@ -91,34 +90,6 @@ pub fn filled(source: Str) -> Text {
   "{start}{"a ".repeat((largest_source - start.size - 3) / 2)}| a"
 }
 
-// The character machine's states come near the limit on matches, and then the word machine's pass
-// it. Each has states of any size, so no size is lucky in how its lists grow.
-fn draw_case(edit rng: Rng) -> Case {
-  window = 7 + rng.below(7)
-  matches = (1 << (23 - window)) + rng.below(3 << (21 - window))
-  word_matches = 200 + rng.below(1 << (8 + rng.below(10)))
-  source = "class a 1 61\n"
-    + remembering("character", window, matches)
-    + remembering("word", 21, word_matches)
-  Case { name: "{window}, {matches} and {word_matches}", source: filled(source), states: none }
-}
-
-// The first is just within the limit on matches. The second has three machines of long rows.
-fn largest_machines() -> List<Case> {
-  [
-    Case {
-      name: "the most matches",
-      source: filled("class a 1 61\n" + remembering("character", 10, 16_300)),
-      states: 1025,
-    },
-    Case {
-      name: "many moves",
-      source: filled(most_kinds() + remembering("character", 8, 1) + remembering("word", 13, 1)),
-      states: none,
-    },
-  ]
-}
-
 fn state_count(source: Str) -> Size? {
   tasks.isolated(limits: tasks.Limits { memory: memory_limit }, () => {
     tables = segmenter.compile(source) catch segmenter.TooComplex(_) { return none }
@@ -141,12 +112,9 @@ pub fn is_answered(case: Case) -> Bool {
 }
 
 fn main() -> u8 {
-  var rng = random.new(1)
   all = cases("character")
     + cases("word")
     + [100, 130, 200, 400].map(small_file)
     + [pair_table(40), line_table()]
-    + largest_machines()
-    + List.filled_by(6, _ => draw_case(edit rng))
   if all.count(case => not is_answered(case)) == 0 { 0 } else { 1 }
 }
