@@ -1,43 +1,33 @@
 # Notes
 
-## Open questions about the spec
-- Should 200C, the non-joiner, be an accent in the sample, as it is in Unicode's characters? It was only
-  asked to have no width, and words were to stay as they are, so it's still a character of its own. A
-  mark that follows it joins it, and so can be cut from the letter before the two.
-
 ## Rules that must always hold
-1. A boundary that I've been told of is never withdrawn, whatever text comes next, and even if a
-   later `report` fails.
-2. I get the same characters, words and widths however my text is cut into chunks, and each byte
+1. A boundary or a line that I've been told of never changes, whatever text comes next, and even if a
+   later `report` fails. If a `report` or a `send` fails and I go on, nothing is lost or repeated.
+2. I get the same characters, words, widths, cuts and lines however my text is cut into chunks,
+   whenever I flush, and even if I stop feeding as soon as I'm told that my limit is passed. Each byte
    is in exactly one character, even if the text is damaged.
 3. The tables do what my classes and rules say, and where two rules conflict, the earlier one wins.
 4. Truncation leaves text that fits my column alone. Other text keeps the longest run of whole
-   characters that fits when it's segmented with the ellipsis as one text, however I cut it into
-   chunks and whenever I flush. Nothing is written if no run fits. What's written is exactly as wide
-   as its `Fit` says, and never wider than the column. If my column trims, a run only counts if it's
-   empty or its last character is neither a blank nor an end.
+   characters that fits when it's segmented with the ellipsis as one text, and nothing is written if no
+   run fits. What's written is exactly as wide as its `Fit` says, and never wider than the column. A
+   column only trims if I ask, and then a run only counts if it's empty or its last character is neither
+   a blank nor an end, so the ellipsis never directly follows one.
 5. Truncation never separates a letter from its accents. An accent is whatever the rules join to it.
-   With the sample, neither a cut nor a wrap separates a letter from any of Unicode 14's marks that
-   Tercet can hold.
-6. A segmenter, a ruler and a writer use no more memory for a long text than for a short one. There's
-   no limit in bytes: my list holds the undecided characters, however long or many.
-7. Once I've flushed, my list holds only the characters that would give way to the ellipsis, taking
-   the open one at the rules' greatest width, and the start of an unfinished symbol. If my column
-   trims, the blanks and ends that my text so far ends in would give way too, however wide the column
-   is. A `send` that fails loses nothing.
-8. Wrapping loses nothing. Unless my limit is passed, each character that's neither a blank nor an
-   end is whole in exactly one line, in order. A limit is only passed if one of those would fall after
-   the last line allowed, so it never costs me a visible character if all of them fit within it.
-9. No line is wider than the column, unless it's a single character.
-10. I get the same lines however my text is cut into chunks, and a reported line never changes. If a
-    `report` fails and I go on, no line is lost or repeated. If I stop feeding as soon as I'm told that
-    my limit is passed, I still get the same lines.
-11. A wrapper uses constant memory, even for endless pieces, characters, blanks or empty paragraphs.
-12. In a column that trims, the ellipsis never directly follows a blank or an end.
-13. A column only trims if I ask. Trimming changes neither the answers nor the speed of one that
-    doesn't, and wrapping gives the same lines either way.
-14. Compiling any rules of up to 2 MB answers within the memory that README.md states, which is under
-    1 GiB.
+   With the sample, neither a cut nor a wrap separates a letter from a mark that directly follows it or
+   its other accents. That goes for each of Unicode 14's marks that Tercet can hold.
+6. A segmenter, a ruler, a writer and a wrapper use no more memory for a long text than for a short one,
+   even for endless pieces, characters, blanks or empty paragraphs. My list holds a writer's undecided
+   characters, with no limit in bytes. Once I've flushed, it holds only those that would give way to the
+   ellipsis, taking the open one at the rules' greatest width, and the start of an unfinished symbol. If
+   my column trims, the blanks and ends that my text so far ends in would give way too, however wide the
+   column is.
+7. Wrapping loses nothing, and gives the same lines whether my column trims or not. Unless my limit is
+   passed, each character that's neither a blank nor an end is whole in exactly one line, in order. A
+   limit is only passed if one of those would fall after the last line allowed, so it never costs me a
+   visible character if all of them fit within it.
+8. No line is wider than the column, unless it's a single character.
+9. Compiling any rules of up to 2 MB answers within the memory that README.md states, which is under
+   1 GiB.
 
 ## Other rules that a user would notice
 - Only wrapping and trimming read the `line` rules. A ruler or a writer doesn't stop at a line break,
