@@ -1,7 +1,8 @@
 // What has to hold under any rules, tried on rules and texts that are drawn at random.
 
-import random { Rng }
+import random
 import segmenter { Character, Column, Ruler, Segmenter, Writer }
+import ./helpers { Refused, accept_some }
 import ./plain
 
 test "any chunks give the plain segmenter's answers" (seed: u64) {
@@ -46,14 +47,6 @@ test "what has been reported stands, however the text goes on" (seed: u64) {
   }
 }
 
-data Refused {}
-
-// Refuses one report in three.
-fn accept_some(edit found: List<Character>, character: Character, edit rng: Rng) {
-  if rng.below(3) == 0 { fail Refused {} }
-  found.push(character)
-}
-
 test "whichever reports fail, trying again gives each character once" (seed: u64) {
   var rng = random.new(seed)
   rules = plain.draw_rules(edit rng)
@@ -64,11 +57,14 @@ test "whichever reports fail, trying again gives each character once" (seed: u64
     var found = List<Character>()
     while stream.size < text.size {
       chunk = text[stream.size..].first_items(rng.below(9))
-      stream.feed(chunk, character => accept_some(edit found, character, edit rng)) catch _ {}
+      stream.feed(
+        chunk,
+        character => accept_some(edit found, character, edit rng, odds: 3),
+      ) catch _ {}
     }
 
     while stream.size > 0 {
-      stream.finish(character => accept_some(edit found, character, edit rng)) catch _ {}
+      stream.finish(character => accept_some(edit found, character, edit rng, odds: 3)) catch _ {}
     }
 
     expect found == rules.characters(text)
@@ -81,7 +77,10 @@ test "an accepted report stands, whatever is fed after a failure" (seed: u64) {
   var stream = Segmenter(tables), found = List<Character>()
   for _ in 0..20 {
     chunk = plain.draw_text(edit rng, 6)
-    stream.feed(chunk, character => accept_some(edit found, character, edit rng)) catch _ {}
+    stream.feed(
+      chunk,
+      character => accept_some(edit found, character, edit rng, odds: 3),
+    ) catch _ {}
   }
 
   size = stream.size
@@ -126,8 +125,6 @@ test "a ruler finds the plain fit, and the result is never wider than the column
   }
 }
 
-data Unsent {}
-
 test "a writer writes the plain fit, and never takes back what it has flushed" (seed: u64) {
   trims = each(false, true)
   var rng = random.new(seed)
@@ -145,7 +142,7 @@ test "a writer writes the plain fit, and never takes back what it has flushed" (
       for chunk in plain.draw_chunks(edit rng, text) {
         writer.write(chunk, edit buffer)
         if rng.chance(0.25) {
-          writer.flush(edit buffer, _ => fail Unsent {}) catch _ {}
+          writer.flush(edit buffer, _ => fail Refused {}) catch _ {}
         }
 
         if rng.chance(0.5) { writer.flush(edit buffer, bytes => sent.extend(bytes)) }

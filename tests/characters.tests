@@ -1,13 +1,7 @@
 import segmenter { Character, Column, Segmenter, TooComplex }
 import unicode
-import segmenter/sample
 import segmenter/tercet
-
-const tables = segmenter.compile(sample.rules)
-
-fn encoded(text: Str) -> List<u8> {
-  tercet.from_text(text) else panic("a test's text fits Tercet")
-}
+import ./helpers { Refused, encoded, tables }
 
 // Each character, with its width.
 fn shown(text: Str) -> Text {
@@ -83,8 +77,6 @@ test "a segmenter starts afresh after it finishes" {
   stream.finish(character => found.push(character))
   expect found == segmenter.characters(tables, encoded("🇫🇷"))
 }
-
-data Refused {}
 
 test "a character that was reported stands, even if the next report fails" {
   var stream = Segmenter(tables), found = List<Character>()

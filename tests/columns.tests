@@ -1,12 +1,5 @@
 import segmenter { Column, Fit, Ruler, UnstableEllipsis }
-import segmenter/sample
-import segmenter/tercet
-
-const tables = segmenter.compile(sample.rules)
-
-fn encoded(text: Str) -> List<u8> {
-  tercet.from_text(text) else panic("a test's text fits Tercet")
-}
+import ./helpers { encoded, tables }
 
 test "a ruler knows of an overflow before the character that causes it has ended" {
   column = Column(tables, 3, ".")

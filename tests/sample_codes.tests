@@ -1,11 +1,9 @@
 // What the sample makes of each code that Tercet can hold.
 
 import segmenter { Column }
-import segmenter/sample
 import segmenter/tercet
+import ./helpers { tables }
 import ./unicode_14 { codes }
-
-const tables = segmenter.compile(sample.rules)
 
 fn text_of(symbols: [Int]) -> List<u8> {
   var text = List<u8>()

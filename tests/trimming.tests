@@ -1,34 +1,9 @@
-import segmenter { Column, Outcome, Ruler, Tables, Writer }
-import segmenter/sample
+import segmenter { Column, Tables, Writer }
 import segmenter/tercet
-
-const tables = segmenter.compile(sample.rules)
-
-fn encoded(text: Str) -> List<u8> {
-  tercet.from_text(text) else panic("a test's text fits Tercet")
-}
-
-// What's shown, and the parts of its Fit.
-type Fitted = (Text, Outcome, Size, Size)
-
-// Writes a byte at a time, with a flush after each. A ruler and `truncate` have to agree.
-fn fitted(column: Column, text: [u8]) -> Fitted {
-  var writer = Writer(column), buffer = List<u8>(), sent = List<u8>()
-  for byte in text {
-    writer.write([byte], edit buffer)
-    writer.flush(edit buffer, ready => sent.extend(ready))
-  }
-
-  fit = writer.finish(edit buffer)
-  var ruler = Ruler(column)
-  ruler.feed(text)
-  expect ruler.finish() == fit
-  expect segmenter.truncate(column, text) == sent + buffer
-  (tercet.to_text_lossy(sent + buffer), fit.outcome, fit.kept, fit.width)
-}
+import ./helpers { Fitted, encoded, fitted_in, tables }
 
 fn trimmed_by(rules: Tables, text: Str, width: Size, ellipsis: Str = "…") -> Fitted {
-  fitted(Column(rules, width, encoded(ellipsis), trims: true), encoded(text))
+  fitted_in(Column(rules, width, encoded(ellipsis), trims: true), encoded(text))
 }
 
 fn trimmed(text: Str, width: Size) -> Fitted { trimmed_by(tables, text, width) }
@@ -53,8 +28,8 @@ test trimmed {
 
 test "a column doesn't trim unless it's asked to" {
   (text, ellipsis) = (encoded("Quarterly report"), encoded("…"))
-  expect fitted(Column(tables, 11, ellipsis), text) == ("Quarterly …", :truncated, 10, 11)
-  expect fitted(Column(tables, 12, ellipsis), text) == ("Quarterly r…", :truncated, 11, 12)
+  expect fitted_in(Column(tables, 11, ellipsis), text) == ("Quarterly …", :truncated, 10, 11)
+  expect fitted_in(Column(tables, 12, ellipsis), text) == ("Quarterly r…", :truncated, 11, 12)
 }
 
 test "the line rules say what's trimmed" {
@@ -74,7 +49,7 @@ test "there's no room if no run fits, or only one that ends in a blank" {
     character join space dot* | dot
     line blank space
     """)
-  expect fitted(Column(dotted, 2, "..."), "a bc") == ("a ...", :truncated, 2, 2)
+  expect fitted_in(Column(dotted, 2, "..."), "a bc") == ("a ...", :truncated, 2, 2)
   expect trimmed_by(dotted, "a bc", 2, "...") == ("", :no_room, 0, 0)
 }
 
@@ -86,8 +61,8 @@ test "a text's first blank is trimmed even if it arrives in parts" {
 test "a symbol is only trimmed as damaged if it turns out to be" {
   rules = segmenter.compile("line blank damaged")
   column = Column(rules, 2, ".", trims: true)
-  expect fitted(column, encoded("日ab")) == ("日.", :truncated, 3, 2)
-  expect fitted(column, [0xe0, 0x80, 'a', 'b']) == (".", :truncated, 0, 1)
+  expect fitted_in(column, encoded("日ab")) == ("日.", :truncated, 3, 2)
+  expect fitted_in(column, [0xe0, 0x80, 'a', 'b']) == (".", :truncated, 0, 1)
 }
 
 test "a flushed list holds blanks and ends just until something that's kept follows them" {

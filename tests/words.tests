@@ -1,9 +1,7 @@
 import segmenter { Segmenter, Word }
 import unicode
-import segmenter/sample
 import segmenter/tercet
-
-const tables = segmenter.compile(sample.rules)
+import ./helpers { tables }
 
 fn words_of(text: Str) -> Text? {
   bytes = try tercet.from_text(text)

@@ -2,12 +2,7 @@ import segmenter { Column, Line, LineLimit, Outcome, Wrapper }
 import tasks
 import segmenter/sample
 import segmenter/tercet
-
-const tables = segmenter.compile(sample.rules)
-
-fn encoded(text: Str) -> List<u8> {
-  tercet.from_text(text) else panic("a test's text fits Tercet")
-}
+import ./helpers { Refused, encoded, tables }
 
 // Each line's text from `wrap`, with what a wrapper reports of it when it's fed a byte at a time.
 fn lines_in(column: Column, text: Str, limit: LineLimit? = none) -> List<Text> {
@@ -71,8 +66,6 @@ test "a piece that's wider than the column is cut between characters" {
 test "a Thai line doesn't begin with a tone mark" {
   expect wrapped("กินข้าว", 2) == ["กิน (0, 9, 2)", "ข้า (9, 18, 2)", "ว (18, 21, 1)"]
 }
-
-data Refused {}
 
 test "after a failed report, the text can be fed again from the wrapper's size" {
   (column, text) = (Column(tables, 4, encoded("…")), encoded(cafeteria))

@@ -2,6 +2,7 @@
 
 import random { Rng }
 import segmenter { Column, Line, LineLimit, Tables, Wrapper }
+import ./helpers { accept_some }
 import ./plain
 
 const column_widths = [2, 4, 8, 16, 60, 1000]
@@ -94,14 +95,6 @@ test "a reported line stands however the text goes on, and none follows the limi
   }
 }
 
-data Refused {}
-
-// Refuses every other report, on average.
-fn accept_some(edit found: List<Line>, line: Line, edit rng: Rng) {
-  if rng.chance(0.5) { fail Refused {} }
-  found.push(line)
-}
-
 test "whichever reports fail, going on gives each line once" (seed: u64) {
   var rng = random.new(seed)
   rules = plain.draw_rules(edit rng)
@@ -114,12 +107,12 @@ test "whichever reports fail, going on gives each line once" (seed: u64) {
       var found = List<Line>()
       while wrapper.size < text.size {
         chunk = text[wrapper.size..].first_items(rng.below(9))
-        wrapper.feed(chunk, line => accept_some(edit found, line, edit rng)) catch _ {}
+        wrapper.feed(chunk, line => accept_some(edit found, line, edit rng, odds: 2)) catch _ {}
       }
 
       while wrapper.size > 0 {
         expect wrapper.size == text.size
-        wrapper.finish(line => accept_some(edit found, line, edit rng)) catch _ {}
+        wrapper.finish(line => accept_some(edit found, line, edit rng, odds: 2)) catch _ {}
       }
 
       expect found == rules.lines(text, column.width, column.ellipsis, limit)
@@ -136,7 +129,7 @@ test "nothing is lost or repeated, whatever is fed after a failure" (seed: u64) 
     var wrapper = Wrapper(column), found = List<Line>(), text = List<u8>(), failed_at = List<Size>()
     for _ in 0..12 {
       chunk = plain.draw_text(edit rng, 4)
-      wrapper.feed(chunk, line => accept_some(edit found, line, edit rng)) catch _ {
+      wrapper.feed(chunk, line => accept_some(edit found, line, edit rng, odds: 2)) catch _ {
         failed_at.push(wrapper.size)
       }
 

@@ -1,13 +1,7 @@
-import segmenter { Column, Outcome, Ruler, Tables, Writer }
+import segmenter { Column, Writer }
 import tasks
-import segmenter/sample
 import segmenter/tercet
-
-const tables = segmenter.compile(sample.rules)
-
-fn encoded(text: Str) -> List<u8> {
-  tercet.from_text(text) else panic("a test's text fits Tercet")
-}
+import ./helpers { Refused, encoded, fitted, tables }
 
 fn truncated(text: Str, width: Size, ellipsis: Str) -> Text {
   tercet.to_text_lossy(segmenter.truncate(Column(tables, width, encoded(ellipsis)), encoded(text)))
@@ -105,54 +99,32 @@ test "nor could it pass on short characters that have no width, however many the
   expect buffer.size == 1001
 }
 
-// What's written a byte at a time, with a flush after each, and the parts of its Fit.
-fn streamed(
-  compiled: Tables,
-  text: Str,
-  width: Size,
-  ellipsis: Str,
-) -> (Text, Outcome, Size, Size) {
-  (column, bytes) = (Column(compiled, width, encoded(ellipsis)), encoded(text))
-  var writer = Writer(column), buffer = List<u8>(), sent = List<u8>()
-  for byte in bytes {
-    writer.write([byte], edit buffer)
-    writer.flush(edit buffer, ready => sent.extend(ready))
-  }
-
-  fit = writer.finish(edit buffer)
-  var ruler = Ruler(column)
-  ruler.feed(bytes)
-  expect ruler.finish() == fit
-  expect segmenter.truncate(column, bytes) == sent + buffer
-  (tercet.to_text_lossy(sent + buffer), fit.outcome, fit.kept, fit.width)
-}
-
 test "wide signs take two cells, and invisible ones take none" {
-  expect streamed(tables, "가나다라。「」", 9, "…") == ("가나다라…", :truncated, 12, 9)
-  expect streamed(tables, "✅⭐ab", 5, "…") == ("✅⭐…", :truncated, 6, 5)
-  expect streamed(tables, "a\u{200b}b\u{feff}", 2, "…") == ("a\u{200b}b\u{feff}", :whole, 8, 2)
-  expect streamed(tables, "日本\u{3000}語語語", 7, "…") == ("日本\u{3000}…", :truncated, 9, 7)
+  expect fitted(tables, "가나다라。「」", 9, "…") == ("가나다라…", :truncated, 12, 9)
+  expect fitted(tables, "✅⭐ab", 5, "…") == ("✅⭐…", :truncated, 6, 5)
+  expect fitted(tables, "a\u{200b}b\u{feff}", 2, "…") == ("a\u{200b}b\u{feff}", :whole, 8, 2)
+  expect fitted(tables, "日本\u{3000}語語語", 7, "…") == ("日本\u{3000}…", :truncated, 9, 7)
 }
 
 test "Hindi and Hebrew letters are cut with their marks" {
-  expect streamed(tables, "काकाका", 4, "…") == ("का…", :truncated, 6, 3)
+  expect fitted(tables, "काकाका", 4, "…") == ("का…", :truncated, 6, 3)
 
   kept = "\u{5e9}\u{5b8}\u{5c1}\u{5dc}"
-  expect streamed(tables, "{kept}\u{5d5}\u{5b9}\u{5dd}", 3, "…") == ("{kept}…", :truncated, 8, 3)
+  expect fitted(tables, "{kept}\u{5d5}\u{5b9}\u{5dd}", 3, "…") == ("{kept}…", :truncated, 8, 3)
 }
 
 test "the black bird is kept whole" {
   bird = "\u{1f426}\u{200d}\u{2b1b}"
-  expect streamed(tables, "{bird}abc", 3, "…") == ("{bird}…", :truncated, 9, 3)
+  expect fitted(tables, "{bird}abc", 3, "…") == ("{bird}…", :truncated, 9, 3)
 }
 
 test "an ellipsis that joins a picture is measured as part of it" {
   text = "a👩\u{200d}bc"
-  expect streamed(tables, text, 4, "✂") == ("a👩\u{200d}✂", :truncated, 7, 3)
-  expect streamed(tables, text, 3, "✂") == ("a👩\u{200d}✂", :truncated, 7, 3)
-  expect streamed(tables, text, 2, "✂") == ("a✂", :truncated, 1, 2)
-  expect streamed(tables, text, 3, "…") == ("a…", :truncated, 1, 2)
-  expect streamed(tables, text, 4, "…") == ("a👩\u{200d}…", :truncated, 7, 4)
+  expect fitted(tables, text, 4, "✂") == ("a👩\u{200d}✂", :truncated, 7, 3)
+  expect fitted(tables, text, 3, "✂") == ("a👩\u{200d}✂", :truncated, 7, 3)
+  expect fitted(tables, text, 2, "✂") == ("a✂", :truncated, 1, 2)
+  expect fitted(tables, text, 3, "…") == ("a…", :truncated, 1, 2)
+  expect fitted(tables, text, 4, "…") == ("a👩\u{200d}…", :truncated, 7, 4)
 }
 
 const dotted = segmenter.compile("""
@@ -162,13 +134,13 @@ const dotted = segmenter.compile("""
   """)
 
 test "the longest run that fits is kept, even if a shorter one doesn't fit" {
-  expect streamed(dotted, "babb", 3, "...") == ("ba...", :truncated, 2, 2)
+  expect fitted(dotted, "babb", 3, "...") == ("ba...", :truncated, 2, 2)
 }
 
 test "there's no room only if no run fits, however wide the ellipsis is alone" {
-  expect streamed(dotted, "aaa", 2, "...") == ("aa...", :truncated, 2, 2)
-  expect streamed(dotted, "bbb", 2, "...") == ("", :no_room, 0, 0)
-  expect streamed(dotted, "bb", 2, "...") == ("bb", :whole, 2, 2)
+  expect fitted(dotted, "aaa", 2, "...") == ("aa...", :truncated, 2, 2)
+  expect fitted(dotted, "bbb", 2, "...") == ("", :no_room, 0, 0)
+  expect fitted(dotted, "bb", 2, "...") == ("bb", :whole, 2, 2)
 }
 
 test "a character is flushed once it has ended, if the ellipsis fits by joining it" {
@@ -219,13 +191,11 @@ test "a character isn't flushed while an accent could make it too wide" {
   expect sent == "a".bytes and buffer == ".".bytes
 }
 
-data Unsent {}
-
 test "bytes that couldn't be sent stay in the list, for the next flush" {
   column = Column(tables, 8, ".")
   var writer = Writer(column), buffer = List<u8>(), sent = List<u8>()
   writer.write("one two", edit buffer)
-  expect writer.flush(edit buffer, _ => fail Unsent {}) fails Unsent {}
+  expect writer.flush(edit buffer, _ => fail Refused {}) fails Refused {}
   expect buffer == "one two".bytes
 
   writer.write(" three", edit buffer)
