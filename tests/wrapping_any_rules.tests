@@ -2,8 +2,8 @@
 
 import random { Rng }
 import segmenter { Column, Line, LineLimit, Tables, Wrapper }
+import ./drawn { draw_chunks, draw_rules, draw_text }
 import ./helpers { accept_some }
-import ./plain
 
 const column_widths = [2, 4, 8, 16, 60, 1000]
 
@@ -11,7 +11,7 @@ fn draw_column(edit rng: Rng, tables: Tables, widths: Size) -> Column {
   from tables
 
   width = rng.below(widths)
-  Column(tables, width, plain.draw_text(edit rng, 3)) catch _ { Column(tables, width, [0x7f]) }
+  Column(tables, width, draw_text(edit rng, 3)) catch _ { Column(tables, width, [0x7f]) }
 }
 
 fn draw_limit(edit rng: Rng) -> LineLimit? {
@@ -20,17 +20,15 @@ fn draw_limit(edit rng: Rng) -> LineLimit? {
 
 test "any chunks give the plain lines" (seed: u64) {
   var rng = random.new(seed)
-  rules = plain.draw_rules(edit rng)
+  rules = draw_rules(edit rng)
   tables = segmenter.compile(rules.source())
   for widths in column_widths {
     (column, limit) = (draw_column(edit rng, tables, widths), draw_limit(edit rng))
     var wrapper = Wrapper(column, limit)
     for _ in 0..4 {
-      text = plain.draw_text(edit rng, 24)
+      text = draw_text(edit rng, 24)
       var found = List<Line>()
-      for chunk in plain.draw_chunks(edit rng, text) {
-        wrapper.feed(chunk, line => found.push(line))
-      }
+      for chunk in draw_chunks(edit rng, text) { wrapper.feed(chunk, line => found.push(line)) }
 
       expect wrapper.size == text.size
       wrapper.finish(line => found.push(line))
@@ -41,9 +39,9 @@ test "any chunks give the plain lines" (seed: u64) {
 
 test "a limit that has room for all that's visible changes none of its lines" (seed: u64) {
   var rng = random.new(seed)
-  tables = segmenter.compile(plain.draw_rules(edit rng).source())
+  tables = segmenter.compile(draw_rules(edit rng).source())
   for widths in column_widths {
-    (column, text) = (draw_column(edit rng, tables, widths), plain.draw_text(edit rng, 12))
+    (column, text) = (draw_column(edit rng, tables, widths), draw_text(edit rng, 12))
     lines = segmenter.wrap(column, text)
     last_visible = lines.find_last_where(line => not line.bytes.is_empty()) else 0
     for limit in last_visible + 1..=lines.size + 1 {
@@ -54,22 +52,22 @@ test "a limit that has room for all that's visible changes none of its lines" (s
 
 test "a column that trims gives the same lines" (seed: u64) {
   var rng = random.new(seed)
-  tables = segmenter.compile(plain.draw_rules(edit rng).source())
+  tables = segmenter.compile(draw_rules(edit rng).source())
   for widths in column_widths {
     (column, limit) = (draw_column(edit rng, tables, widths), draw_limit(edit rng))
     trimming = Column(tables, column.width, column.ellipsis, trims: true)
-    text = plain.draw_text(edit rng, 24)
+    text = draw_text(edit rng, 24)
     expect segmenter.wrap(trimming, text, limit) == segmenter.wrap(column, text, limit)
   }
 }
 
 test "a line that's shown is as wide as it says, and only a lone character overflows" (seed: u64) {
   var rng = random.new(seed)
-  rules = plain.draw_rules(edit rng)
+  rules = draw_rules(edit rng)
   tables = segmenter.compile(rules.source())
   for widths in column_widths {
     column = draw_column(edit rng, tables, widths)
-    for line in segmenter.wrap(column, plain.draw_text(edit rng, 24), draw_limit(edit rng)) {
+    for line in segmenter.wrap(column, draw_text(edit rng, 24), draw_limit(edit rng)) {
       expect rules.width(line.bytes) == line.width
       expect line.width <= column.width or rules.characters(line.bytes).size == 1
     }
@@ -78,15 +76,15 @@ test "a line that's shown is as wide as it says, and only a lone character overf
 
 test "a reported line stands however the text goes on, and none follows the limit" (seed: u64) {
   var rng = random.new(seed)
-  rules = plain.draw_rules(edit rng)
+  rules = draw_rules(edit rng)
   tables = segmenter.compile(rules.source())
   for widths in column_widths {
     (column, limit) = (draw_column(edit rng, tables, widths), draw_limit(edit rng))
-    text = plain.draw_text(edit rng, 10)
+    text = draw_text(edit rng, 10)
     var wrapper = Wrapper(column, limit), reported = List<Line>()
     for at, byte in text {
       wrapper.feed([byte], line => reported.push(line))
-      other = text[..at + 1] + plain.draw_text(edit rng, 2)
+      other = text[..at + 1] + draw_text(edit rng, 2)
       in_the_end = rules.lines(other, column.width, column.ellipsis, limit)
       expect in_the_end.first_items(reported.size) == reported
       expect wrapper.has_passed_limit() == reported.any(line => line.outcome != :whole)
@@ -97,13 +95,13 @@ test "a reported line stands however the text goes on, and none follows the limi
 
 test "whichever reports fail, going on gives each line once" (seed: u64) {
   var rng = random.new(seed)
-  rules = plain.draw_rules(edit rng)
+  rules = draw_rules(edit rng)
   tables = segmenter.compile(rules.source())
   for widths in column_widths {
     (column, limit) = (draw_column(edit rng, tables, widths), draw_limit(edit rng))
     var wrapper = Wrapper(column, limit)
     for _ in 0..4 {
-      text = plain.draw_text(edit rng, 24)
+      text = draw_text(edit rng, 24)
       var found = List<Line>()
       while wrapper.size < text.size {
         chunk = text[wrapper.size..].first_items(rng.below(9))
@@ -122,13 +120,13 @@ test "whichever reports fail, going on gives each line once" (seed: u64) {
 
 test "nothing is lost or repeated, whatever is fed after a failure" (seed: u64) {
   var rng = random.new(seed)
-  rules = plain.draw_rules(edit rng)
+  rules = draw_rules(edit rng)
   tables = segmenter.compile(rules.source())
   for widths in column_widths {
     column = draw_column(edit rng, tables, widths)
     var wrapper = Wrapper(column), found = List<Line>(), text = List<u8>(), failed_at = List<Size>()
     for _ in 0..12 {
-      chunk = plain.draw_text(edit rng, 4)
+      chunk = draw_text(edit rng, 4)
       wrapper.feed(chunk, line => accept_some(edit found, line, edit rng, odds: 2)) catch _ {
         failed_at.push(wrapper.size)
       }
