@@ -1,3 +1,5 @@
+// Which ellipses a column accepts, and what a ruler knows before its text ends.
+
 import segmenter { Column, Fit, Ruler, UnstableEllipsis }
 import ./helpers { encoded, tables }
 

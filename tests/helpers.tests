@@ -1,7 +1,7 @@
 // What several files of tests share.
 
 import random { Rng }
-import segmenter { Column, Outcome, Ruler, Tables, Writer }
+import segmenter { Column, Line, LineLimit, Outcome, Ruler, Tables, Wrapper, Writer }
 import segmenter/sample
 import segmenter/tercet
 
@@ -9,6 +9,14 @@ pub const tables = segmenter.compile(sample.rules)
 
 pub fn encoded(text: Str) -> List<u8> {
   tercet.from_text(text) else panic("a test's text fits Tercet")
+}
+
+// Each character under the sample's rules, with its width.
+pub fn characters_in(text: Str) -> Text {
+  bytes = encoded(text)
+  segmenter.characters(tables, bytes)
+    .map(each => "{tercet.to_text_lossy(bytes[each.start..each.end])}{each.width}")
+    .join(" ")
 }
 
 // What a test's `report` or `send` fails with.
@@ -41,4 +49,23 @@ pub fn fitted_in(column: Column, text: [u8]) -> Fitted {
 
 pub fn fitted(rules: Tables, text: Str, width: Size, ellipsis: Str) -> Fitted {
   fitted_in(Column(rules, width, encoded(ellipsis)), encoded(text))
+}
+
+// Each line's text from `wrap`, with what a wrapper reports of it when it's fed a byte at a time.
+pub fn lines_in(column: Column, text: Str, limit: LineLimit? = none) -> List<Text> {
+  var wrapper = Wrapper(column, limit), lines = List<Line>()
+  for byte in encoded(text) { wrapper.feed([byte], line => lines.push(line)) }
+  wrapper.finish(line => lines.push(line))
+
+  shown = segmenter.wrap(column, encoded(text), limit)
+  expect shown.map(line => line.width) == lines.map(line => line.width)
+  List.filled_by(lines.size, i => {
+    Line { start, end, outcome, width } = lines[i]
+    mark: Text = if outcome == :whole { "" } else { " {outcome.name}" }
+    "{tercet.to_text_lossy(shown[i].bytes)} ({start}, {end}, {width}){mark}"
+  })
+}
+
+pub fn wrapped(text: Str, width: Size) -> List<Text> {
+  lines_in(Column(tables, width, encoded("…")), text)
 }

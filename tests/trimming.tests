@@ -1,3 +1,5 @@
+// Truncation in a column that trims.
+
 import segmenter { Column, Tables, Writer }
 import segmenter/tercet
 import ./helpers { Fitted, encoded, fitted_in, tables }

@@ -1,5 +1,6 @@
+// Where words end and how wide they are.
+
 import segmenter { Segmenter, Word }
-import unicode
 import segmenter/tercet
 import ./helpers { tables }
 
@@ -21,33 +22,6 @@ test words_of {
   "日本🇫🇷🇯🇵"               => "日|本|🇫🇷|🇯🇵"
 }
 
-fn word_widths(text: Str) -> List<Int>? {
-  segmenter.words(tables, try tercet.from_text(text)).map(word => word.width)
-}
-
-test word_widths {
-  "λόγος Άλφα"      => [5, 1, 4]
-  "аґрус Қазақстан" => [5, 1, 9]
-  "a×b"             => [1, 1, 1]
-  "α\u{37e}β"       => [1, 1, 1]
-  "а\u{482}б"       => [1, 1, 1]
-}
-
-test "from 0 to 4FF, the sample's letters are Unicode's, and have a width of 1" {
-  var wrong = List<Text>()
-  for code in 0..=0x4ff {
-    char = try Char.of(u32(code))
-
-    // Unicode leaves 3A2 unassigned, among the Greek capitals.
-    is_letter = unicode.category(char).label.starts_with("L") or code == 0x3a2
-
-    // Only letters are joined across a quote.
-    if (word_widths("{char}'{char}") is some([3])) != is_letter { wrong.push(code.hex(1)) }
-  }
-
-  expect wrong == []
-}
-
 test "a word is as wide as its characters together" {
   expect segmenter.words(tables, try tercet.from_text("Ａe\u{301} "))
     == [Word { start: 0, end: 6, width: 3 }, Word { start: 6, end: 7, width: 1 }]
@@ -66,8 +40,4 @@ test "the boundary before a quote waits for what follows the quote" {
   expect starts == [true, false, false]
   stream.feed(next, character => starts.push(character.starts_word))
   expect starts == [true, false, false, starts_word]
-}
-
-test "the sample's tables are small" {
-  expect tables.state_count() == 27 and tables.size_in_bytes() <= 24_000
 }

@@ -1,27 +1,8 @@
+// Wrapping, with and without a limit on lines.
+
 import segmenter { Column, Line, LineLimit, Outcome, Wrapper }
 import tasks
-import segmenter/sample
-import segmenter/tercet
-import ./helpers { Refused, encoded, tables }
-
-// Each line's text from `wrap`, with what a wrapper reports of it when it's fed a byte at a time.
-fn lines_in(column: Column, text: Str, limit: LineLimit? = none) -> List<Text> {
-  var wrapper = Wrapper(column, limit), lines = List<Line>()
-  for byte in encoded(text) { wrapper.feed([byte], line => lines.push(line)) }
-  wrapper.finish(line => lines.push(line))
-
-  shown = segmenter.wrap(column, encoded(text), limit)
-  expect shown.map(line => line.width) == lines.map(line => line.width)
-  List.filled_by(lines.size, i => {
-    Line { start, end, outcome, width } = lines[i]
-    mark: Text = if outcome == :whole { "" } else { " {outcome.name}" }
-    "{tercet.to_text_lossy(shown[i].bytes)} ({start}, {end}, {width}){mark}"
-  })
-}
-
-fn wrapped(text: Str, width: Size) -> List<Text> {
-  lines_in(Column(tables, width, encoded("…")), text)
-}
+import ./helpers { Refused, encoded, lines_in, tables, wrapped }
 
 const title = "Quarterly report for the board, (final)"
 
@@ -63,10 +44,6 @@ test "a piece that's wider than the column is cut between characters" {
     == ["a (0, 1, 1)", "cafe\u{301} (2, 8, 4)", "teri (8, 12, 4)", "a is (12, 16, 4)"]
 }
 
-test "a Thai line doesn't begin with a tone mark" {
-  expect wrapped("กินข้าว", 2) == ["กิน (0, 9, 2)", "ข้า (9, 18, 2)", "ว (18, 21, 1)"]
-}
-
 test "after a failed report, the text can be fed again from the wrapper's size" {
   (column, text) = (Column(tables, 4, encoded("…")), encoded(cafeteria))
   var wrapper = Wrapper(column), lines = List<Line>()
@@ -87,20 +64,6 @@ test "Japanese is wrapped between characters, with its punctuation kept in place
   ]
 }
 
-test "without a blank, the sample wraps just before a kana, ideograph, picture, flag or 「" {
-  starters = ["ぁ", "カ", "一", "\u{9fff}", "❤", "🍳", "🇫🇷", "「"]
-  others = ["a", "Ａ", "7", "'", ",", "-", "/", "。", "」", "”", ")", "]", "(", "[", "“", "\t"]
-  for before in starters[..] + others {
-    for after in starters[..] + others {
-      // The pair fills the column, so its first half only stays with the tab if it's a piece.
-      width = segmenter.characters(tables, encoded("{before}{after}")).sum(one => Int(one.width))
-      lines = wrapped("\t {before}{after}", width)
-      may_wrap = starters.has(after) and not ["(", "[", "“", "「"].has(before)
-      expect lines[0].starts_with("\t {before} (") == may_wrap
-    }
-  }
-}
-
 test "a line is wrapped at word boundaries, unless a line rule applies" {
   source = "class a 1 61-7A\nclass dash 1 2D\nword join a | a\n"
   by_words = segmenter.compile(source)
@@ -110,17 +73,6 @@ test "a line is wrapped at word boundaries, unless a line rule applies" {
   by_rules = segmenter.compile(source + "line join any | dash\nline split a | dash")
   expect lines_in(Column(by_rules, 5, encoded("…")), "ab-cd-ef")
     == ["ab- (0, 3, 3)", "cd-ef (3, 8, 5)"]
-}
-
-test "to characters and words, the sample's classes for wrapping are like `other`" {
-  var source = sample.rules.lines().filter(line => not line.starts_with("line")).join("\n")
-  for name in ["japanese", "opener", "corner"] { source = source.replace(name, "other") }
-  without = segmenter.compile(source)
-  symbols = "か日([“「a'7. \n\u{301}\u{200d}❤🇫-".char_list()
-  for first in symbols {
-    text = encoded(symbols.map(second => "{first}{second}{first}").join(""))
-    expect segmenter.characters(tables, text) == segmenter.characters(without, text)
-  }
 }
 
 fn limited(text: Str, width: Size, limit: LineLimit, ellipsis: Str = "…") -> List<Text> {

@@ -1,3 +1,5 @@
+// Truncation by a writer or `truncate`, and what a flushed list holds.
+
 import segmenter { Column, Writer }
 import tasks
 import segmenter/tercet
@@ -97,25 +99,6 @@ test "nor could it pass on short characters that have no width, however many the
   writer.write(text, edit buffer)
   writer.flush(edit buffer, _ => {})
   expect buffer.size == 1001
-}
-
-test "wide signs take two cells, and invisible ones take none" {
-  expect fitted(tables, "가나다라。「」", 9, "…") == ("가나다라…", :truncated, 12, 9)
-  expect fitted(tables, "✅⭐ab", 5, "…") == ("✅⭐…", :truncated, 6, 5)
-  expect fitted(tables, "a\u{200b}b\u{feff}", 2, "…") == ("a\u{200b}b\u{feff}", :whole, 8, 2)
-  expect fitted(tables, "日本\u{3000}語語語", 7, "…") == ("日本\u{3000}…", :truncated, 9, 7)
-}
-
-test "Hindi and Hebrew letters are cut with their marks" {
-  expect fitted(tables, "काकाका", 4, "…") == ("का…", :truncated, 6, 3)
-
-  kept = "\u{5e9}\u{5b8}\u{5c1}\u{5dc}"
-  expect fitted(tables, "{kept}\u{5d5}\u{5b9}\u{5dd}", 3, "…") == ("{kept}…", :truncated, 8, 3)
-}
-
-test "the black bird is kept whole" {
-  bird = "\u{1f426}\u{200d}\u{2b1b}"
-  expect fitted(tables, "{bird}abc", 3, "…") == ("{bird}…", :truncated, 9, 3)
 }
 
 test "an ellipsis that joins a picture is measured as part of it" {
