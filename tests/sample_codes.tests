@@ -112,6 +112,22 @@ test "a Thai line doesn't begin with a tone mark" {
   expect wrapped("กินข้าว", 2) == ["กิน (0, 9, 2)", "ข้า (9, 18, 2)", "ว (18, 21, 1)"]
 }
 
+test "a mark that follows the non-joiner joins it, and not the letter before" {
+  expect fitted(tables, "\u{995}\u{200c}\u{9be}bc", 2, "…") == ("\u{995}…", :truncated, 3, 2)
+
+  kept = "\u{995}\u{200c}\u{9c1}"
+  expect fitted(tables, "{kept}bc", 2, "…") == ("{kept}…", :truncated, 9, 2)
+}
+
+test "a keycap is kept whole" {
+  keycap = "1\u{fe0f}\u{20e3}"
+  expect fitted(tables, "{keycap}ab", 3, "…") == ("{keycap}…", :truncated, 7, 3)
+}
+
+test "each jamo is a character of its own" {
+  expect characters_in("\u{1100}\u{1161}\u{11a8}") == "\u{1100}2 \u{1161}1 \u{11a8}1"
+}
+
 // These are pictures whatever Unicode says. The gap is the skin tones.
 const pictures = codes("2600-27BF 1F300-1F3FA 1F400-1FAFF")
 
@@ -169,6 +185,11 @@ test "from 0 to 4FF, the sample's letters are Unicode's, and have a width of 1" 
   expect wrong == []
 }
 
+test "a letter past 4FF is a word of its own" {
+  words = segmenter.words(tables, encoded("Vi\u{1ec7}t"))
+  expect words.map(word => (word.start, word.end, word.width)) == [(0, 2, 2), (2, 5, 1), (5, 6, 1)]
+}
+
 // Kana but for their two accents, ideographs, flags and 「.
 const other_starters = codes("3041-3098 309B-30FF 4E00-9FFF 1F1E6-1F1FF 300C")
 const blanks_and_ends = codes("A D 20 3000")
@@ -195,6 +216,14 @@ test "without a blank, the sample wraps just before a kana, ideograph, picture, 
       expect lines[0].starts_with("\t {before} (") == may_wrap
     }
   }
+}
+
+test "a tab has no width, and isn't a place to wrap" {
+  expect wrapped("one\ttwo\tthree", 8) == ["one\ttwo\tth (0, 10, 8)", "ree (10, 13, 3)"]
+}
+
+test "a lone skin tone joins the blank before it, and is left out with it at a wrap" {
+  expect wrapped("ab \u{1f3fb} cd", 2) == ["ab (0, 2, 2)", "cd (7, 9, 2)"]
 }
 
 test "to characters and words, the sample's classes for wrapping are like `other`" {

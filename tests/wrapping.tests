@@ -44,6 +44,18 @@ test "a piece that's wider than the column is cut between characters" {
     == ["a (0, 1, 1)", "cafe\u{301} (2, 8, 4)", "teri (8, 12, 4)", "a is (12, 16, 4)"]
 }
 
+test "a line isn't reported until the next begins, or the text is finished" {
+  column = Column(tables, 10, encoded("…"))
+  hello = Line { start: 0, end: 5, outcome: :whole, width: 5 }
+  var wrapper = Wrapper(column), lines = List<Line>()
+  wrapper.feed("hello\n", line => lines.push(line))
+  expect lines == []
+  wrapper.feed("w", line => lines.push(line))
+  expect lines == [hello]
+  wrapper.finish(line => lines.push(line))
+  expect lines == [hello, Line { start: 6, end: 7, outcome: :whole, width: 1 }]
+}
+
 test "after a failed report, the text can be fed again from the wrapper's size" {
   (column, text) = (Column(tables, 4, encoded("…")), encoded(cafeteria))
   var wrapper = Wrapper(column), lines = List<Line>()
@@ -123,6 +135,14 @@ test "the last line allowed gets the ellipsis even if only later paragraphs are 
 
 test "the last line allowed is empty if no run fits with the ellipsis" {
   expect limited("ab cd", 2, 1, "...") == [" (0, 0, 0) no_room"]
+}
+
+test "a wrapper tells a line with no room from an empty one, and `wrap` doesn't" {
+  expect limited("ab cd ef", 2, 2, "...") == ["ab (0, 2, 2)", " (3, 3, 0) no_room"]
+  expect limited("ab\n\n", 2, 2, "...") == ["ab (0, 2, 2)", " (3, 3, 0)"]
+
+  column = Column(tables, 2, "...")
+  expect segmenter.wrap(column, "ab cd ef", limit: 2) == segmenter.wrap(column, "ab\n\n", limit: 2)
 }
 
 test "an ellipsis that joins the last line's picture is measured as part of it" {

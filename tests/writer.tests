@@ -3,7 +3,7 @@
 import segmenter { Column, Writer }
 import tasks
 import segmenter/tercet
-import ./helpers { Refused, encoded, fitted, tables }
+import ./helpers { Refused, encoded, fitted, fitted_in, tables }
 
 fn truncated(text: Str, width: Size, ellipsis: Str) -> Text {
   tercet.to_text_lossy(segmenter.truncate(Column(tables, width, encoded(ellipsis)), encoded(text)))
@@ -99,6 +99,18 @@ test "nor could it pass on short characters that have no width, however many the
   writer.write(text, edit buffer)
   writer.flush(edit buffer, _ => {})
   expect buffer.size == 1001
+}
+
+test "an ellipsis in UTF-8 is read as Tercet, with no error" {
+  in_utf8: List<u8> = [0xe2, 0x80, 0xa6]
+  column = Column(tables, 11, in_utf8)
+  expect segmenter.truncate(column, "Quarterly report") == concat(["Quarterly ", in_utf8])
+  expect fitted_in(column, "Quarterly report") == ("Quarterly \u{28a6}", :truncated, 10, 11)
+}
+
+test "control codes pass through a cell, and a color code can be cut" {
+  expect fitted(tables, "\u{1b}[31mError\u{1b}[0m", 8, "…") == ("\u{1b}[31mErr…", :truncated, 8, 8)
+  expect fitted(tables, "paid\rowed", 8, "…") == ("paid\rowed", :whole, 9, 8)
 }
 
 test "an ellipsis that joins a picture is measured as part of it" {
