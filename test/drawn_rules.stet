@@ -2,7 +2,7 @@
 // memory.
 
 import random { Rng }
-import ./costly_rules { Case, filled, is_answered, remembering }
+import ./shared/rule_cases { Case, are_answered, filled, remembering }
 
 // The character machine's states come near the limit on matches, and then the word machine's pass
 // it. Each has states of any size, so no size is lucky in how its lists grow.
@@ -19,5 +19,5 @@ fn draw_case(edit rng: Rng) -> Case {
 fn main() -> u8 {
   var rng = random.new(1)
   cases = List.filled_by(6, _ => draw_case(edit rng))
-  if cases.count(case => not is_answered(case)) == 0 { 0 } else { 1 }
+  if are_answered(cases) { 0 } else { 1 }
 }

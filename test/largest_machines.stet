@@ -1,6 +1,6 @@
 // Compiles full files of rules whose machines are near the limits, within README.md's memory.
 
-import ./costly_rules { Case, filled, is_answered, most_kinds, remembering }
+import ./shared/rule_cases { Case, are_answered, filled, most_kinds, remembering }
 
 // The first is just within the limit on matches. The second has three machines of long rows.
 fn largest_machines() -> List<Case> {
@@ -19,5 +19,5 @@ fn largest_machines() -> List<Case> {
 }
 
 fn main() -> u8 {
-  if largest_machines().count(case => not is_answered(case)) == 0 { 0 } else { 1 }
+  if are_answered(largest_machines()) { 0 } else { 1 }
 }
