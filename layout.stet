@@ -3,7 +3,7 @@
 
 import ./compiler/syntax { Role }
 import ./model/page { Cell, Page, Row, Stretch, cell_of, row_of, width_of }
-import ./tally { Outcome }
+import ./outcome { Outcome }
 
 // `start` and `end` count bytes from the start of the text, and `width` includes any ellipsis.
 pub data Line { start: Size, end: Size, outcome: Outcome, width: Size }

@@ -1,7 +1,7 @@
 // Laws about several calls. Each is a function that makes those calls, and is only here to be
 // proved.
 
-import ./column { Column, Ruler }
+import ./column { Column }
 import ./compiler/syntax
 import ./compiler/tables { Tables, are_compiled, widest }
 import ./layout { Item, Layout, Line, LineLimit }
@@ -22,6 +22,7 @@ import ./model/wrapped {
   are_cut_short, are_in_order, fit_column, limit_is_fair, lose_nothing, need_more_than,
   page_is_safe,
 }
+import ./ruler { Ruler }
 import ./scanner { Character, Segmenter }
 import ./segmenter { compile, truncate }
 import ./tally { Fit }

@@ -8,6 +8,8 @@ import ./compiler/syntax
 import ./compiler/tables
 import ./layout
 import ./model/scan { characters_of, span_of, text_ends, without_states }
+import ./outcome
+import ./ruler
 import ./scanner
 import ./tally
 import ./wrapper
@@ -21,10 +23,10 @@ pub type Segmenter = scanner.Segmenter
 pub type Character = scanner.Character
 pub type Column = column.Column
 pub type UnstableEllipsis = column.UnstableEllipsis
-pub type Ruler = column.Ruler
+pub type Ruler = ruler.Ruler
 pub type Writer = writer.Writer
 pub type Fit = tally.Fit
-pub type Outcome = tally.Outcome
+pub type Outcome = outcome.Outcome
 pub type Wrapper = wrapper.Wrapper
 pub type Line = layout.Line
 pub type LineLimit = layout.LineLimit

@@ -4,13 +4,9 @@ import ./compiler/tables { Tables }
 import ./ellipsis_widths { EllipsisWidths }
 import ./model/cut { Room, width_of }
 import ./model/scan { Span, end_of }
+import ./outcome { Outcome }
 import ./scanner { Character }
 import ./tercet { CodeOrDamaged }
-
-pub type Outcome =
-  | whole      // The text fits, and needs no ellipsis.
-  | truncated  // Some characters are kept, or none, and the ellipsis follows them.
-  | no_room    // The text doesn't fit, nor does any run with the ellipsis, so nothing is shown.
 
 // `kept` counts the text's bytes that are kept, and `width` is that of what's shown, with any
 // ellipsis.

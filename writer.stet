@@ -4,9 +4,10 @@
 // and they may be of any length. So the writer doesn't hold them: it writes them, and takes them
 // back if it has to.
 
-import ./column { Column, Ruler }
+import ./column { Column }
 import ./compiler/tables { Tables, are_compiled }
 import ./model/cut { Room, cut_in, settled_is_kept, settled_stays }
+import ./ruler { Ruler }
 import ./tally { Fit }
 
 // Until a text is finished, each call has to get the same list, with its end as the writer left it.

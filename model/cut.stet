@@ -4,9 +4,10 @@ import ../compiler/tables {
   Tables, are_compiled, last_step_for, role_for, step_for, step_is_sound, widest,
 }
 import ../ellipsis_widths { EllipsisWidths }
-import ../tally { Fit, Outcome }
+import ../outcome { Outcome }
+import ../tally { Fit }
 import ../tercet { CodeOrDamaged, Symbol }
-import ./boundaries { chain_rises, is_chain, is_sound, is_sound_in, stays_sound }
+import ./boundaries { chain_rises, is_sound, is_sound_in, stays_sound }
 import ./codes { code_after, first_code, first_code_stays, last_code }
 import ./scan {
   Place, Span, characters_of, end_of, ended_in, place_after, place_in, reports, text_ends,

@@ -3,7 +3,7 @@
 
 import ../compiler/syntax { Role }
 import ../layout { Item, Line, LineLimit }
-import ../tally { Outcome }
+import ../outcome { Outcome }
 
 // An Item and a Line whose numbers have no limit.
 pub spec data Cell {

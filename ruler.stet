@@ -1,0 +1,188 @@
+// Works out how much of a text fits in a column, without keeping any of the text.
+
+import ./column { Column }
+import ./compiler/tables { Tables, are_compiled, start_is_sound, widest }
+import ./model/codes { code_after, first_code, first_code_stays }
+import ./model/cut { Room, cut_in, settled_is_kept, settled_stays }
+import ./model/scan { characters_of, ended_in, text_ends, text_goes_on }
+import ./scanner { Segmenter }
+import ./tally { Fit, Tally }
+
+// A ruler looks for an overflow after each piece, so it reads at most this far beyond one.
+const piece_size = 64
+
+// Measures one text after another against a column.
+pub type Ruler {
+  column: read Column,
+  segmenter: Segmenter,
+  tally: Tally,
+  widest: u8,
+  // Whether the open character is a gap.
+  is_in_gap: Bool = false,
+  // The bytes of this text that the segmenter has read, and those that came after an overflow.
+  taken: ProofOnly<List<u8>> = proof_only([]),
+  skipped: ProofOnly<List<u8>> = proof_only([]),
+}
+  claim identical(@segmenter.tables_used(), @column.tables) and @widest == widest(@column.tables)
+  claim @segmenter.has_read(@taken)
+    and @tally.has_counted(
+      @room(),
+      @column.tables,
+      first_code(@taken),
+      ended_in(@column.tables, @taken),
+    )
+  claim if not @taken.is_empty() or not @column.trims {
+    @is_in_gap == @room()
+      .is_gap(@column.tables, code_after(first_code(@taken), ended_in(@column.tables, @taken)))
+  }
+  claim @skipped.is_empty() or @room().overflows(@column.tables, @taken)
+  claim every method {
+    identical(@tables_used(), (old self).tables_used()) and @room() == (old self).room()
+  }
+
+internal spec fn Ruler.tables_used(self) -> Tables { @segmenter.tables_used() }
+
+internal spec fn Ruler.room(self) -> Room { @column.room() }
+
+// All that has been fed since the last `finish`.
+internal spec fn Ruler.text(self) -> [u8] { @taken + @skipped }
+
+pub fn Ruler.new(column: Column) -> Ruler {
+  claim identical(result.tables_used(), column.tables_used())
+    and result.room() == column.room()
+    and result.text() == []
+
+  Ruler {
+    column,
+    segmenter: Segmenter(column.tables),
+    tally: Tally(column.width, column.ellipsis_widths),
+    widest: widest(column.tables),
+  }
+}
+
+pub fn Ruler.feed(edit self, chunk: [u8]) {
+  claim never allocates
+  claim @text() == (old self).text() + chunk
+
+  var rest = chunk
+  while not rest.is_empty() and not @has_overflowed() {
+    // No byte is passed over until the text has overflowed.
+    invariant @text() + rest == (old self).text() + chunk
+
+    piece = rest.first_items(piece_size)
+    @take_piece(piece)
+    rest = rest[piece.size..]
+  }
+
+  @skipped = proof_only(@skipped + rest)
+}
+
+fn Ruler.take_piece(edit self, piece: [u8]) {
+  proved require @skipped.is_empty()
+  claim @taken == old @taken + piece and @skipped.is_empty()
+
+  spec ended = ended_in(@tables_used(), @taken)
+  spec (room, tables, first) = (@room(), @tables_used(), first_code(@taken + piece))
+  proof text_goes_on(tables, @taken, piece)
+  proof first_code_stays(tables, @taken, piece)
+
+  // Most ellipses never join, and run up to a tenth faster without the lookup.
+  if @tally.ellipsis.is_fixed() and not @column.trims {
+    @segmenter.feed(piece, character => {
+      invariant @tally.has_counted(room, tables, first, ended + @segmenter.latest_reports())
+
+      @tally.add(character, @tally.ellipsis.alone)
+    })
+  } else if @column.trims {
+    // Asking this first, or writing its loop here, slows short untrimmed texts by a twentieth.
+    @take_piece_with_gaps(piece)
+    return
+  } else {
+    @segmenter.feed_with_states(piece, (character, state, _) => {
+      invariant @tally.has_counted(room, tables, first, ended + @segmenter.latest_reports())
+
+      @tally.add(character, @tally.ellipsis.after(state))
+    })
+  }
+
+  @taken = proof_only(@taken + piece)
+}
+
+fn Ruler.take_piece_with_gaps(edit self, piece: [u8]) {
+  proved require @skipped.is_empty()
+  claim @taken == old @taken + piece and @skipped.is_empty()
+
+  spec ended = ended_in(@tables_used(), @taken)
+  spec (room, tables, first) = (@room(), @tables_used(), first_code(@taken + piece))
+  proof text_goes_on(tables, @taken, piece)
+  proof first_code_stays(tables, @taken, piece)
+
+  // Each character's first code comes with the character before it, but for the text's first.
+  if @segmenter.open_end() == 0 { @is_in_gap = @column.is_gap(@segmenter.next_code(piece)) }
+  @segmenter.feed_with_states(piece, (character, state, next) => {
+    invariant @tally.has_counted(room, tables, first, ended + @segmenter.latest_reports())
+    invariant @is_in_gap
+      == room.is_gap(tables, code_after(first, ended + @segmenter.latest_reports()))
+
+    @tally.add(character, @tally.ellipsis.after(state), @is_in_gap)
+    @is_in_gap = next is some(code) and @column.is_gap(code)
+  })
+
+  @taken = proof_only(@taken + piece)
+}
+
+// Once this is true the rest of the text makes no difference, so there's no need to feed it.
+pub fn Ruler.has_overflowed(self) -> Bool {
+  claim if are_compiled(@tables_used()) {
+    result == @room().overflows(@tables_used(), @text())
+  } by {
+    settled_stays(@room(), @tables_used(), @taken, @skipped)
+  }
+
+  // A character never gets narrower, so there's no need to wait for the open one to end.
+  @tally.seen.width + @segmenter.open_width() > @tally.column_width
+}
+
+// How many of the text's first bytes will be kept, however it goes on. After an overflow, that's
+// all that will be.
+pub fn Ruler.settled(self) -> Size {
+  claim if are_compiled(@tables_used()) { result == @room().settled(@tables_used(), @text()) } by {
+    settled_stays(@room(), @tables_used(), @taken, @skipped)
+  }
+
+  // The open character counts if it fits however wide it grows, as it may go on for ever.
+  keeps_open = @tally.has_room_for(@widest) and not @is_in_gap
+  if keeps_open { @segmenter.open_end() } else { @tally.short.size }
+}
+
+// Ends the text, and makes the ruler ready for another.
+pub fn Ruler.finish(edit self) -> Fit {
+  spec tables = (old self).tables_used()
+  spec room = (old self).room()
+  claim never allocates
+  claim @text() == []
+  claim if are_compiled(tables) { cut_in(result) == room.cut(tables, (old self).text()) }
+
+  proof text_ends(tables, @taken)
+  proof first_code_stays(tables, @taken, @skipped)
+  proof if are_compiled(tables) {
+    start_is_sound(tables)
+    settled_stays(room, tables, @taken, @skipped)
+    settled_is_kept(room, tables, @taken)
+    settled_is_kept(room, tables, @text())
+  }
+
+  @segmenter.finish_with_states((character, state, next) => {
+    @tally.add(character, @tally.ellipsis.after(state), @is_in_gap)
+    @is_in_gap = next is some(code) and @column.is_gap(code)
+  })
+
+  prove if are_compiled(tables) {
+    @tally.has_counted(room, tables, first_code(@taken), characters_of(tables, @taken))
+  }
+
+  fit = @tally.fit()
+  @tally = Tally(@tally.column_width, @tally.ellipsis)
+  (@taken, @skipped) = (proof_only([]), proof_only([]))
+  fit
+}
