@@ -6,6 +6,7 @@ pub module
 import ./column
 import ./compiler/syntax
 import ./compiler/tables
+import ./ellipsis_widths
 import ./layout
 import ./model/scan { characters_of, span_of, text_ends, without_states }
 import ./outcome
@@ -22,7 +23,7 @@ pub type TooComplex = tables.TooComplex
 pub type Segmenter = scanner.Segmenter
 pub type Character = scanner.Character
 pub type Column = column.Column
-pub type UnstableEllipsis = column.UnstableEllipsis
+pub type UnstableEllipsis = ellipsis_widths.UnstableEllipsis
 pub type Ruler = ruler.Ruler
 pub type Writer = writer.Writer
 pub type Fit = tally.Fit
