@@ -85,7 +85,7 @@ add up in the same way, so ten letters and a million newlines leave 1,000,001. I
 the text, set your own limit on `writer.unsettled()`, and not on the size of a character.
 
 ### Trimming
-A column that's made with `trims: true` leaves no gap before its ellipsis. With the sample's rules,
+A column that's made with `trims: true` leaves no blank before its ellipsis. With the sample's rules,
 "Quarterly report" in 11 gives "Quarterly…", and not "Quarterly …".
 
 - Text that fits is still left whole, with any blanks at its end, and those count towards its width.

@@ -41,7 +41,7 @@ pub fn Column.new(tables: Tables, width: Size, ellipsis: [u8], trims: Bool = fal
   Column { tables, width, ellipsis, trims, ellipsis_widths: measure(tables, ellipsis) }
 }
 
-// Whether a character that begins with this code is a gap, which the ellipsis can't follow.
-internal fn Column.is_gap(self, code: CodeOrDamaged) -> Bool {
+// Whether a character that begins with this code is one that the ellipsis can't follow.
+internal fn Column.is_trimmable(self, code: CodeOrDamaged) -> Bool {
   @trims and role_of(@tables, code) != :content
 }

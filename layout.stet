@@ -15,8 +15,8 @@ pub data Item {
   start: Size,
   end: Size,
   width: u8,
-  // What the ellipsis would add after it.
-  ellipsis_width: Size,
+  // The width that the ellipsis would add after it.
+  ellipsis_adds: Size,
   role: Role,
   // Whether the rules allow a wrap before it. After a blank, one is allowed whatever this says.
   may_wrap: Bool,
@@ -63,7 +63,7 @@ fn Draft.add(edit self, item: Item, column_width: Size) {
   if item.role != :content { return }
 
   (@end, @width) = (item.end, @width_with_blanks)
-  cut_here = Shortened { end: @end, width: @width + item.ellipsis_width }
+  cut_here = Shortened { end: @end, width: @width + item.ellipsis_adds }
   if cut_here.width <= column_width { @short = cut_here }
 }
 
@@ -73,8 +73,8 @@ fn Draft.whole(self) -> Line {
 
 pub type Layout {
   column_width: Size,
-  // The ellipsis's width when it's alone.
-  ellipsis_width: Size,
+  // The ellipsis's width on a line that has nothing else.
+  ellipsis_alone: Size,
   pub readonly limit: LineLimit?,
   lines_reported: Size = 0,
   pub readonly has_passed_limit: Bool = false,
@@ -96,7 +96,7 @@ pub type Layout {
 pub spec fn Layout.page(self) -> Page {
   Page {
     column: @column_width,
-    ellipsis_width: @ellipsis_width,
+    ellipsis_alone: @ellipsis_alone,
     limit: @limit,
     rows: @reported,
     has_passed_limit: @has_passed_limit,
@@ -107,11 +107,11 @@ pub spec fn Layout.page(self) -> Page {
   }
 }
 
-pub fn Layout.new(column_width: Size, ellipsis_width: Size, limit: LineLimit?) -> Layout {
-  claim result.page() == Page { column: column_width, ellipsis_width, limit }
+pub fn Layout.new(column_width: Size, ellipsis_alone: Size, limit: LineLimit?) -> Layout {
+  claim result.page() == Page { column: column_width, ellipsis_alone, limit }
 
   empty = Draft(0)
-  Layout { column_width, ellipsis_width, limit, line: empty, piece: empty, before_piece: empty }
+  Layout { column_width, ellipsis_alone, limit, line: empty, piece: empty, before_piece: empty }
 }
 
 // Reports each line that the item brings to an end. If `report` fails, adding the item again
@@ -197,7 +197,7 @@ fn Layout.end_line<E>(edit self, ended: Draft, needs_another: Bool, report: fn(L
 // The open line has reached the end of its paragraph or of the column, so no longer run could fit.
 fn Layout.truncated_line(self) -> Line {
   start = @line.start
-  short = @line.short else Shortened { end: start, width: @ellipsis_width }
+  short = @line.short else Shortened { end: start, width: @ellipsis_alone }
   if short.width > @column_width {
     return Line { start, end: start, outcome: :no_room, width: 0 }
   }

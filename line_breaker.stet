@@ -64,7 +64,7 @@ pub fn LineBreaker.add<E>(
     start: character.start,
     end: character.end,
     width: character.width,
-    ellipsis_width: @column.ellipsis_widths.after(state),
+    ellipsis_adds: @column.ellipsis_widths.after(state),
     role: role_of(@column.tables, @code),
     may_wrap: if verdict is none { character.starts_word } else { verdict == :split },
     ends_text: next is none,

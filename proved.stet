@@ -10,7 +10,7 @@ import ./model/characters { characters_by_rules, characters_follow_rules }
 import ./model/codes { code_after, first_code }
 import ./model/cut { Cut, cut_in, most_is_settled, settled_stays, width_of }
 import ./model/fitted {
-  cut_is_right, is_right_cut, leaves_gap, shown, text_width, trimming_leaves_no_gap,
+  cut_is_right, cuts_after_blank_or_end, ellipsis_follows_content, is_right_cut, shown, text_width,
 }
 import ./model/lines { lines_stand, page_of }
 import ./model/page { row_of }
@@ -265,7 +265,7 @@ pub fn flush_stream(column: Column, actions: [Action]) -> Stream {
   // If the open character would leave room for the ellipsis at any width, and wouldn't be trimmed,
   // the list has at most the start of one symbol.
   claim if width_of(ended) + widest(tables) + room.ellipsis.alone <= room.column
-      and not room.is_gap(tables, code_after(first_code(text), ended)) {
+      and not room.is_trimmable(tables, code_after(first_code(text), ended)) {
     result.list.size <= 2
   }
 
@@ -304,12 +304,14 @@ pub fn measure_to_width(
   // The next column is never pushed out of line.
   claim if succeeds { result.width <= width }
 
-  // A column that trims never shows a gap before its ellipsis.
-  claim if succeeds and trims { not leaves_gap(cut_in(result), tables, whole_text(chunks)) }
+  // A column that trims never shows a blank or an end just before its ellipsis.
+  claim if succeeds and trims {
+    not cuts_after_blank_or_end(cut_in(result), tables, whole_text(chunks))
+  }
 
   column = Column(tables, width, ellipsis, trims)
   proof cut_is_right(column.room(), tables, whole_text(chunks), ellipsis)
-  proof trimming_leaves_no_gap(column.room(), tables, whole_text(chunks))
+  proof ellipsis_follows_content(column.room(), tables, whole_text(chunks))
   measure_chunks(column, chunks)
 }
 
@@ -334,11 +336,11 @@ pub fn write_to_width(
     text_width(tables, result.1.sent + result.1.list) == result.0.width <= width
   }
 
-  claim if succeeds and trims { not leaves_gap(cut_in(result.0), tables, text) }
+  claim if succeeds and trims { not cuts_after_blank_or_end(cut_in(result.0), tables, text) }
 
   column = Column(tables, width, ellipsis, trims)
   proof cut_is_right(column.room(), tables, text, ellipsis)
-  proof trimming_leaves_no_gap(column.room(), tables, text)
+  proof ellipsis_follows_content(column.room(), tables, text)
   write_stream(column, actions)
 }
 
@@ -360,13 +362,13 @@ pub fn truncate_to_width(
     any cut: Cut {
       is_right_cut(cut, tables, text, width, ellipsis, trims)
         and result == shown(cut, text, ellipsis)
-        and if trims { not leaves_gap(cut, tables, text) }
+        and if trims { not cuts_after_blank_or_end(cut, tables, text) }
     }
   }
 
   column = Column(tables, width, ellipsis, trims)
   proof cut_is_right(column.room(), tables, text, ellipsis)
-  proof trimming_leaves_no_gap(column.room(), tables, text)
+  proof ellipsis_follows_content(column.room(), tables, text)
   truncate(column, text)
 }
 

@@ -8,8 +8,8 @@ import ./model/scan { characters_of, ended_in, text_ends, text_goes_on }
 import ./scanner { Segmenter }
 import ./tally { Fit, Tally }
 
-// A ruler looks for an overflow after each piece, so it reads at most this far beyond one.
-const piece_size = 64
+// A ruler looks for an overflow after each portion of a chunk, so it reads little beyond one.
+const portion_size = 64
 
 // Measures one text after another against a column.
 pub type Ruler {
@@ -17,8 +17,8 @@ pub type Ruler {
   segmenter: Segmenter,
   tally: Tally,
   widest: u8,
-  // Whether the open character is a gap.
-  is_in_gap: Bool = false,
+  // Whether the open character would be trimmed.
+  open_is_trimmable: Bool = false,
   // The bytes of this text that the segmenter has read, and those that came after an overflow.
   taken: ProofOnly<List<u8>> = proof_only([]),
   skipped: ProofOnly<List<u8>> = proof_only([]),
@@ -32,8 +32,10 @@ pub type Ruler {
       ended_in(@column.tables, @taken),
     )
   claim if not @taken.is_empty() or not @column.trims {
-    @is_in_gap == @room()
-      .is_gap(@column.tables, code_after(first_code(@taken), ended_in(@column.tables, @taken)))
+    @open_is_trimmable == @room().is_trimmable(
+      @column.tables,
+      code_after(first_code(@taken), ended_in(@column.tables, @taken)),
+    )
   }
   claim @skipped.is_empty() or @room().overflows(@column.tables, @taken)
   claim every method {
@@ -69,66 +71,69 @@ pub fn Ruler.feed(edit self, chunk: [u8]) {
     // No byte is passed over until the text has overflowed.
     invariant @text() + rest == (old self).text() + chunk
 
-    piece = rest.first_items(piece_size)
-    @take_piece(piece)
-    rest = rest[piece.size..]
+    portion = rest.first_items(portion_size)
+    @take_portion(portion)
+    rest = rest[portion.size..]
   }
 
   @skipped = proof_only(@skipped + rest)
 }
 
-fn Ruler.take_piece(edit self, piece: [u8]) {
+fn Ruler.take_portion(edit self, portion: [u8]) {
   proved require @skipped.is_empty()
-  claim @taken == old @taken + piece and @skipped.is_empty()
+  claim @taken == old @taken + portion and @skipped.is_empty()
 
   spec ended = ended_in(@tables_used(), @taken)
-  spec (room, tables, first) = (@room(), @tables_used(), first_code(@taken + piece))
-  proof text_goes_on(tables, @taken, piece)
-  proof first_code_stays(tables, @taken, piece)
+  spec (room, tables, first) = (@room(), @tables_used(), first_code(@taken + portion))
+  proof text_goes_on(tables, @taken, portion)
+  proof first_code_stays(tables, @taken, portion)
 
   // Most ellipses never join, and run up to a tenth faster without the lookup.
   if @tally.ellipsis.is_fixed() and not @column.trims {
-    @segmenter.feed(piece, character => {
+    @segmenter.feed(portion, character => {
       invariant @tally.has_counted(room, tables, first, ended + @segmenter.latest_reports())
 
       @tally.add(character, @tally.ellipsis.alone)
     })
   } else if @column.trims {
     // Asking this first, or writing its loop here, slows short untrimmed texts by a twentieth.
-    @take_piece_with_gaps(piece)
+    @take_portion_to_trim(portion)
     return
   } else {
-    @segmenter.feed_with_states(piece, (character, state, _) => {
+    @segmenter.feed_in_detail(portion, (character, state, _) => {
       invariant @tally.has_counted(room, tables, first, ended + @segmenter.latest_reports())
 
       @tally.add(character, @tally.ellipsis.after(state))
     })
   }
 
-  @taken = proof_only(@taken + piece)
+  @taken = proof_only(@taken + portion)
 }
 
-fn Ruler.take_piece_with_gaps(edit self, piece: [u8]) {
+fn Ruler.take_portion_to_trim(edit self, portion: [u8]) {
   proved require @skipped.is_empty()
-  claim @taken == old @taken + piece and @skipped.is_empty()
+  claim @taken == old @taken + portion and @skipped.is_empty()
 
   spec ended = ended_in(@tables_used(), @taken)
-  spec (room, tables, first) = (@room(), @tables_used(), first_code(@taken + piece))
-  proof text_goes_on(tables, @taken, piece)
-  proof first_code_stays(tables, @taken, piece)
+  spec (room, tables, first) = (@room(), @tables_used(), first_code(@taken + portion))
+  proof text_goes_on(tables, @taken, portion)
+  proof first_code_stays(tables, @taken, portion)
 
   // Each character's first code comes with the character before it, but for the text's first.
-  if @segmenter.open_end() == 0 { @is_in_gap = @column.is_gap(@segmenter.next_code(piece)) }
-  @segmenter.feed_with_states(piece, (character, state, next) => {
-    invariant @tally.has_counted(room, tables, first, ended + @segmenter.latest_reports())
-    invariant @is_in_gap
-      == room.is_gap(tables, code_after(first, ended + @segmenter.latest_reports()))
+  if @segmenter.open_end() == 0 {
+    @open_is_trimmable = @column.is_trimmable(@segmenter.next_code(portion))
+  }
 
-    @tally.add(character, @tally.ellipsis.after(state), @is_in_gap)
-    @is_in_gap = next is some(code) and @column.is_gap(code)
+  @segmenter.feed_in_detail(portion, (character, state, next) => {
+    invariant @tally.has_counted(room, tables, first, ended + @segmenter.latest_reports())
+    invariant @open_is_trimmable
+      == room.is_trimmable(tables, code_after(first, ended + @segmenter.latest_reports()))
+
+    @tally.add(character, @tally.ellipsis.after(state), @open_is_trimmable)
+    @open_is_trimmable = next is some(code) and @column.is_trimmable(code)
   })
 
-  @taken = proof_only(@taken + piece)
+  @taken = proof_only(@taken + portion)
 }
 
 // Once this is true the rest of the text makes no difference, so there's no need to feed it.
@@ -151,7 +156,7 @@ pub fn Ruler.settled(self) -> Size {
   }
 
   // The open character counts if it fits however wide it grows, as it may go on for ever.
-  keeps_open = @tally.has_room_for(@widest) and not @is_in_gap
+  keeps_open = @tally.has_room_for(@widest) and not @open_is_trimmable
   if keeps_open { @segmenter.open_end() } else { @tally.short.size }
 }
 
@@ -172,9 +177,9 @@ pub fn Ruler.finish(edit self) -> Fit {
     settled_is_kept(room, tables, @text())
   }
 
-  @segmenter.finish_with_states((character, state, next) => {
-    @tally.add(character, @tally.ellipsis.after(state), @is_in_gap)
-    @is_in_gap = next is some(code) and @column.is_gap(code)
+  @segmenter.finish_in_detail((character, state, next) => {
+    @tally.add(character, @tally.ellipsis.after(state), @open_is_trimmable)
+    @open_is_trimmable = next is some(code) and @column.is_trimmable(code)
   })
 
   prove if are_compiled(tables) {

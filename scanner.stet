@@ -80,12 +80,12 @@ internal spec fn Segmenter.due_at_end(self) -> [Span] {
 // the next has arrived. If `report` fails, the reports before it stand, and the chunk is only taken
 // up to the symbol that brought the failed one. To go on, feed the text from `size`.
 pub fn Segmenter.feed<E>(edit self, chunk: [u8], report: fn(Character) fails E) fails E {
-  @feed_with_states(chunk, (character, _, _) => report(character))
+  @feed_in_detail(chunk, (character, _, _) => report(character))
 }
 
 // The same, but this also reports the state that each character ends in, and the code that the next
 // one begins with. Keeping a character's own first code would slow the loop by a tenth.
-internal fn Segmenter.feed_with_states<E>(
+internal fn Segmenter.feed_in_detail<E>(
   edit self,
   chunk: [u8],
   report: fn(Character, State, CodeOrDamaged?) fails E,
@@ -186,10 +186,10 @@ internal fn Segmenter.feed_with_states<E>(
 // Reports what's left of the text, and makes the segmenter ready for another. If `report` fails,
 // calling this again reports what's still left.
 pub fn Segmenter.finish<E>(edit self, report: fn(Character) fails E) fails E {
-  @finish_with_states((character, _, _) => report(character))
+  @finish_in_detail((character, _, _) => report(character))
 }
 
-internal fn Segmenter.finish_with_states<E>(
+internal fn Segmenter.finish_in_detail<E>(
   edit self,
   report: fn(Character, State, CodeOrDamaged?) fails E,
 ) fails E {

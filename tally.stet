@@ -19,8 +19,8 @@ pub data Tally {
   column_width: Size,
   ellipsis: read EllipsisWidths,
   seen: Run = Run {},
-  // The longest run that fits with the ellipsis and doesn't end in a gap, or else the empty one.
-  // Its width includes the ellipsis.
+  // The longest run that fits with the ellipsis and doesn't end in a trimmable character, or else
+  // the empty one. Its width includes the ellipsis.
   short: Run,
 }
 
@@ -45,12 +45,12 @@ pub spec fn Tally.has_counted(
     and @short.width == room.width_with_ellipsis(short)
 }
 
-// `ellipsis_width` is what the ellipsis would add after this character. A gap takes room like any
-// other character, but the ellipsis can't follow it.
-pub fn Tally.add(edit self, character: Character, ellipsis_width: Size, is_gap: Bool = false) {
+// `ellipsis_adds` is the width that the ellipsis would add after this character. A trimmable one
+// takes room like any other, but the ellipsis can't follow it.
+pub fn Tally.add(edit self, character: Character, ellipsis_adds: Size, is_trimmable: Bool = false) {
   @seen = Run { size: character.end, width: @seen.width + character.width }
-  width = @seen.width + ellipsis_width
-  if width <= @column_width and not is_gap { @short = Run { size: @seen.size, width } }
+  width = @seen.width + ellipsis_adds
+  if width <= @column_width and not is_trimmable { @short = Run { size: @seen.size, width } }
 }
 
 // Whether a further character of this width would leave room for the ellipsis, joined or not.

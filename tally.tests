@@ -1,11 +1,11 @@
 // Each character takes ten bytes, and the ellipsis joins none of them.
-fn fit_of(widths: [u8], column_width: Size, ellipsis_width: Size) -> (Outcome, Size, Size) {
-  ellipsis = EllipsisWidths(ellipsis_width)
+fn fit_of(widths: [u8], column_width: Size, ellipsis_alone: Size) -> (Outcome, Size, Size) {
+  ellipsis = EllipsisWidths(ellipsis_alone)
   var tally = Tally(column_width, ellipsis)
   for i, width in widths {
     tally.add(
       Character { start: 10 * i, end: 10 * i + 10, width, starts_word: true },
-      ellipsis_width,
+      ellipsis_alone,
     )
   }
 

@@ -98,7 +98,7 @@ fn Wrapper.take_portion<E>(edit self, portion: [u8], report: fn(Line) fails E) f
   }
 
   spec primed = @breaker
-  @segmenter.feed_with_states(portion, (character, state, next) => {
+  @segmenter.feed_in_detail(portion, (character, state, next) => {
     invariant @breaker.added == ended + @segmenter.latest_reports()
     invariant if primed.is_in_step() { @breaker.is_in_step() }
     invariant @breaker.first_code == primed.first_code
@@ -128,7 +128,7 @@ pub fn Wrapper.finish<E>(edit self, report: fn(Line) fails E) fails E {
 
   proof text_ends(@column().tables, @fed)
   proof lines_stand(@column(), @limit(), @fed, [])
-  @segmenter.finish_with_states(
+  @segmenter.finish_in_detail(
     (character, state, next) => @breaker.add(character, state, next, report)
   )
   prove @breaker.added == old @breaker.added + @segmenter.latest_reports()

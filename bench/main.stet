@@ -9,9 +9,10 @@ import segmenter/tercet
 const mebibyte = 1 << 20
 const chunk_size = 1 << 16
 
-// Pieces in a random order, so that the processor can't learn where the boundaries are.
-fn shuffled(pieces: Str) -> List<u8> {
-  choices = pieces.split('/').map(piece => tercet.from_text(piece) else panic("it fits Tercet"))
+// Snippets in a random order, so that the processor can't learn where the boundaries are.
+fn shuffled(snippets: Str) -> List<u8> {
+  choices =
+    snippets.split('/').map(snippet => tercet.from_text(snippet) else panic("it fits Tercet"))
   var rng = random.new(1), text = List<u8>()
   while text.size < mebibyte { text.extend(choices[rng.below(choices.size)]) }
   text

@@ -1,4 +1,4 @@
-// Shows a line's characters and words, fits it to narrower and narrower columns, trims the gap
+// Shows a line's characters and words, fits it to narrower and narrower columns, trims the blank
 // before its ellipsis, and then wraps it.
 
 import segmenter { Character, Column, LineLimit, Segmenter, Writer }

@@ -33,15 +33,15 @@ pub spec fn Room.width_with_ellipsis(self, run: [Span]) -> Int {
 }
 
 // Whether the ellipsis can't follow a character that begins with this code.
-pub spec fn Room.is_gap(self, tables: Tables, code: CodeOrDamaged) -> Bool {
+pub spec fn Room.is_trimmable(self, tables: Tables, code: CodeOrDamaged) -> Bool {
   @trims and role_for(tables, code) != :content
 }
 
-// Whether a run fits with the ellipsis, and doesn't end in a gap. Here and below, `first` is the
-// code that the text begins with.
+// Whether a run fits with the ellipsis, and doesn't end in a trimmable character. Here and below,
+// `first` is the code that the text begins with.
 pub spec fn Room.may_keep(self, tables: Tables, first: CodeOrDamaged, run: [Span]) -> Bool {
   @width_with_ellipsis(run) <= @column
-    and (run.is_empty() or not @is_gap(tables, last_code(first, run)))
+    and (run.is_empty() or not @is_trimmable(tables, last_code(first, run)))
 }
 
 // The longest run of the first characters that may be kept, or else none of them.
@@ -80,7 +80,7 @@ spec fn width_so_far(tables: Tables, place: Place, ended: [Span]) -> Int {
 
 spec fn Room.keeps_open(self, tables: Tables, first: CodeOrDamaged, ended: [Span]) -> Bool {
   width_of(ended) + widest(tables) + @ellipsis.alone <= @column
-    and not @is_gap(tables, code_after(first, ended))
+    and not @is_trimmable(tables, code_after(first, ended))
 }
 
 spec fn Room.settled_at(
@@ -108,8 +108,8 @@ pub spec fn Room.overflows(self, tables: Tables, text: [u8]) -> Bool {
 }
 
 // How many of its bytes are sure to be kept. Those are the characters that have ended with room
-// for the ellipsis, and the open one if it would have room at any width, but for any gap that they
-// end in.
+// for the ellipsis, and the open one if it would have room at any width, but for any trimmable
+// ones at their end.
 pub spec fn Room.settled(self, tables: Tables, text: [u8]) -> Int {
   @settled_at(tables, first_code(text), place_in(tables, text), ended_in(tables, text))
 }

@@ -24,7 +24,7 @@ pub spec fn is_run(tables: Tables, text: [u8], trims: Bool, size: Int) -> Bool {
 }
 
 // The ellipsis directly follows a blank or an end.
-pub spec fn leaves_gap(cut: Cut, tables: Tables, text: [u8]) -> Bool {
+pub spec fn cuts_after_blank_or_end(cut: Cut, tables: Tables, text: [u8]) -> Bool {
   cut.outcome == :truncated and any character in characters_of(tables, text) {
     character.start < cut.kept <= character.end and is_blank_or_end(tables, text, character)
   }
@@ -105,12 +105,14 @@ pub proof fn cut_is_right(room: Room, tables: Tables, text: [u8], ellipsis: [u8]
   unfold is_right_cut(cut, tables, text, room.column, ellipsis, room.trims)
 }
 
-pub proof fn trimming_leaves_no_gap(room: Room, tables: Tables, text: [u8]) {
+pub proof fn ellipsis_follows_content(room: Room, tables: Tables, text: [u8]) {
   spec characters = characters_of(tables, text)
 
   require are_compiled(tables)
 
-  claim if room.trims { not leaves_gap(room.cut(tables, text), tables, text) }
+  claim if room.trims {
+    not cuts_after_blank_or_end(room.cut(tables, text), tables, text)
+  }
 
   run = room.longest_run(tables, first_code(text), characters)
   characters_cover_text(tables, text)

@@ -21,7 +21,7 @@ pub spec fn cell_for(
     start: span.start,
     end: span.end,
     width: span.width,
-    ellipsis_width: column.room().ellipsis.after(span.state),
+    ellipsis_adds: column.room().ellipsis.after(span.state),
     role: role_for(column.tables_used(), code),
     may_wrap: verdict == :split or (verdict is none and span.starts_word),
     ends_text: span.next is none,
@@ -35,7 +35,7 @@ pub spec fn page_after(
   spans: [Span],
 ) -> Page {
   last = spans.last()
-    else return Page { column: column.width, ellipsis_width: column.room().ellipsis.alone, limit }
+    else return Page { column: column.width, ellipsis_alone: column.room().ellipsis.alone, limit }
   before = spans[..spans.size - 1]
   cell = cell_for(column, last_code(first, before), code_after(first, before), last)
   page_after(column, limit, first, before).after(cell)

@@ -10,7 +10,7 @@ pub spec data Cell {
   start: Int,
   end: Int,
   width: u8,
-  ellipsis_width: Size,
+  ellipsis_adds: Size,
   role: Role,
   may_wrap: Bool,
   ends_text: Bool,
@@ -19,8 +19,8 @@ pub spec data Cell {
 pub spec data Row { start: Int, end: Int, outcome: Outcome, width: Int }
 
 pub spec fn cell_of(item: Item) -> Cell {
-  Item { start, end, width, ellipsis_width, role, may_wrap, ends_text } = item
-  Cell { start, end, width, ellipsis_width, role, may_wrap, ends_text }
+  Item { start, end, width, ellipsis_adds, role, may_wrap, ends_text } = item
+  Cell { start, end, width, ellipsis_adds, role, may_wrap, ends_text }
 }
 
 pub spec fn row_of(line: Line) -> Row {
@@ -56,7 +56,7 @@ spec fn short_row(start: Int, cells: [Cell], column: Int) -> Row? {
   }
 
   last = try cells.last()
-  width = width_of(cells) + last.ellipsis_width
+  width = width_of(cells) + last.ellipsis_adds
   if last.role != :content or width > column {
     return short_row(start, cells[..cells.size - 1], column)
   }
@@ -66,7 +66,7 @@ spec fn short_row(start: Int, cells: [Cell], column: Int) -> Row? {
 
 pub spec data Page {
   column: Size,
-  ellipsis_width: Size,
+  ellipsis_alone: Size,
   limit: LineLimit?,
   rows: List<Row> = [],
   has_passed_limit: Bool = false,
@@ -150,9 +150,9 @@ pub spec fn Page.with_row(self, ended: Stretch, needs_another: Bool) -> Page {
 pub spec fn Page.truncated_row(self) -> Row {
   if @line.shortened(@column) is some(row) { return row }
   empty = Row { start: @line.start, end: @line.start, outcome: :no_room, width: 0 }
-  if @ellipsis_width > @column {
+  if @ellipsis_alone > @column {
     empty
   } else {
-    Row { ..empty, outcome: :truncated, width: @ellipsis_width }
+    Row { ..empty, outcome: :truncated, width: @ellipsis_alone }
   }
 }

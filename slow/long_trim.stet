@@ -1,5 +1,5 @@
 // Streams more than 4 GiB through a column that trims. A writer's buffer stays small while words
-// follow the blanks, and a ruler goes back over a gap that's itself longer than that.
+// follow the blanks, and a ruler goes back over a run of blanks that's itself longer than that.
 
 import segmenter { Column, Fit, Ruler, Tables }
 import segmenter/sample
@@ -13,7 +13,7 @@ fn trims_long_text(tables: Tables) -> Bool {
   fit == expected and size == expected.kept + 1 and most_held == 7
 }
 
-fn trims_long_gap(tables: Tables) -> Bool {
+fn trims_long_blanks(tables: Tables) -> Bool {
   // A unit is one blank, and only the last of them overflows the column.
   chunk = chunk_of(" " + "\u{20d0}".repeat(5))
   column = Column(tables, units + 1, ".", trims: true)
@@ -27,5 +27,5 @@ fn trims_long_gap(tables: Tables) -> Bool {
 
 fn main() -> u8 {
   tables = segmenter.compile(sample.rules)
-  if trims_long_text(tables) and trims_long_gap(tables) { 0 } else { 1 }
+  if trims_long_text(tables) and trims_long_blanks(tables) { 0 } else { 1 }
 }

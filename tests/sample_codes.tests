@@ -128,7 +128,7 @@ test "each jamo is a character of its own" {
   expect characters_in("\u{1100}\u{1161}\u{11a8}") == "\u{1100}2 \u{1161}1 \u{11a8}1"
 }
 
-// These are pictures whatever Unicode says. The gap is the skin tones.
+// These are pictures whatever Unicode says. The skin tones are left out.
 const pictures = codes("2600-27BF 1F300-1F3FA 1F400-1FAFF")
 
 fn is_joinable(code: Int) -> Bool { pictures.has(code) or unicode_14.pictographic.has(code) }

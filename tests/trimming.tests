@@ -68,8 +68,9 @@ test "a symbol is only trimmed as damaged if it turns out to be" {
 }
 
 test "a flushed list holds blanks and ends just until something that's kept follows them" {
-  gap = " \u{301}\n".repeat(100)
-  (text, held) = each(("a" + gap, 400), (gap, 400), ("a" + gap + "b\u{301}", 0), (gap + gap, 0))
+  blanks = " \u{301}\n".repeat(100)
+  (text, held) =
+    each(("a" + blanks, 400), (blanks, 400), ("a" + blanks + "b\u{301}", 0), (blanks + blanks, 0))
   column = Column(tables, 150, ".", trims: true)
   var writer = Writer(column), buffer = List<u8>()
   writer.write(encoded(text), edit buffer)

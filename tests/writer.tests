@@ -33,12 +33,12 @@ test "a letter is kept with all of its accents, or not at all" (
   letters: List<(Letter, u8)>,
   width: u8,
 ) {
-  pieces = letters.map(((letter, accents)) => {
+  accented = letters.map(((letter, accents)) => {
     (if letter == :wide { "Ａ" } else { "e" }) + "\u{301}".repeat(accents)
   })
 
-  shown = truncated(pieces.join(""), width % 16, "…").trim_suffix("…")
-  expect List.filled_by(pieces.size + 1, count => pieces[..count].join("")).has(shown)
+  shown = truncated(accented.join(""), width % 16, "…").trim_suffix("…")
+  expect List.filled_by(accented.size + 1, count => accented[..count].join("")).has(shown)
 }
 
 test "accents of no width stay with their letter, even under rules that don't join them" {
@@ -152,12 +152,12 @@ test "the widest column takes any text" { expect truncated("日本語", 1 << 56,
 test "a writer and its list need less memory than the text that passes through" {
   // Each text is about 1 MB. The second overflows, and the third is a single character.
   ellipsis = encoded(each(".", "✂"))
-  (piece, width, expected) = each(
+  (unit, width, expected) = each(
     ("日a", 1 << 20, 1 << 20),
     ("日a", 3001, 4000 + ellipsis.size),
     ("\u{301}\u{301}", 10, 1 << 20),
   )
-  (chunk, column) = (encoded(piece.repeat(256)), Column(tables, width, ellipsis))
+  (chunk, column) = (encoded(unit.repeat(256)), Column(tables, width, ellipsis))
   size = tasks.isolated(limits: tasks.Limits { memory: 64 << 10 }, () => {
     var writer = Writer(column), buffer = List<u8>(), sent = 0
     for _ in 0..1024 {

@@ -4,7 +4,7 @@
 import segmenter
 import tasks
 
-// README.md says 800 MB, which leaves room for the gaps that this limit doesn't count.
+// README.md says 800 MB, which leaves room for the unused space that this limit doesn't count.
 const memory_limit = 700_000_000
 const largest_source = 2 << 20
 
