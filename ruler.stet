@@ -1,5 +1,6 @@
 // Works out how much of a text fits in a column, without keeping any of the text.
 
+import ./code_tracker { CodeTracker, CodedCharacter }
 import ./column { Column }
 import ./compiler/tables { Tables, are_compiled, start_is_sound, widest }
 import ./model/codes { code_after, first_code, first_code_stays }
@@ -17,7 +18,9 @@ pub type Ruler {
   segmenter: Segmenter,
   tally: Tally,
   widest: u8,
-  // Whether the open character would be trimmed.
+  // This is only kept up to date in a column that trims.
+  codes: CodeTracker = CodeTracker(),
+  // This follows from `codes`. It's kept for speed, since each write and flush asks for it.
   open_is_trimmable: Bool = false,
   // The bytes of this text that the segmenter has read, and those that came after an overflow.
   taken: ProofOnly<List<u8>> = proof_only([]),
@@ -31,11 +34,11 @@ pub type Ruler {
       first_code(@taken),
       ended_in(@column.tables, @taken),
     )
+  claim if @column.trims {
+    @codes.open_code == code_after(first_code(@taken), ended_in(@column.tables, @taken))
+  }
   claim if not @taken.is_empty() or not @column.trims {
-    @open_is_trimmable == @room().is_trimmable(
-      @column.tables,
-      code_after(first_code(@taken), ended_in(@column.tables, @taken)),
-    )
+    @open_is_trimmable == @room().is_trimmable(@column.tables, @codes.open_code)
   }
   claim @skipped.is_empty() or @room().overflows(@column.tables, @taken)
   claim every method {
@@ -79,7 +82,8 @@ pub fn Ruler.feed(edit self, chunk: [u8]) {
   @skipped = proof_only(@skipped + rest)
 }
 
-fn Ruler.take_portion(edit self, portion: [u8]) {
+// Without `inline`, a column that trims is a fifth slower.
+inline fn Ruler.take_portion(edit self, portion: [u8]) {
   proved require @skipped.is_empty()
   claim @taken == old @taken + portion and @skipped.is_empty()
 
@@ -88,52 +92,37 @@ fn Ruler.take_portion(edit self, portion: [u8]) {
   proof text_goes_on(tables, @taken, portion)
   proof first_code_stays(tables, @taken, portion)
 
-  // Most ellipses never join, and run up to a tenth faster without the lookup.
+  // The last of these loops would do for any column. The others are copies that stay for speed: one
+  // skips the codes, and the first also skips looking up the ellipsis's width.
   if @tally.ellipsis.is_fixed() and not @column.trims {
     @segmenter.feed(portion, character => {
       invariant @tally.has_counted(room, tables, first, ended + @segmenter.latest_reports())
 
       @tally.add(character, @tally.ellipsis.alone)
     })
-  } else if @column.trims {
-    // Asking this first, or writing its loop here, slows short untrimmed texts by a twentieth.
-    @take_portion_to_trim(portion)
-    return
-  } else {
+  } else if not @column.trims {
     @segmenter.feed_in_detail(portion, (character, state, _) => {
       invariant @tally.has_counted(room, tables, first, ended + @segmenter.latest_reports())
 
       @tally.add(character, @tally.ellipsis.after(state))
     })
+  } else {
+    @codes.feed(edit @segmenter, portion, coded => {
+      invariant @tally.has_counted(room, tables, first, ended + @segmenter.latest_reports())
+      invariant @codes.open_code == code_after(first, ended + @segmenter.latest_reports())
+
+      count(edit @tally, @column, coded)
+    })
+
+    @open_is_trimmable = @column.is_trimmable(@codes.open_code)
   }
 
   @taken = proof_only(@taken + portion)
 }
 
-fn Ruler.take_portion_to_trim(edit self, portion: [u8]) {
-  proved require @skipped.is_empty()
-  claim @taken == old @taken + portion and @skipped.is_empty()
-
-  spec ended = ended_in(@tables_used(), @taken)
-  spec (room, tables, first) = (@room(), @tables_used(), first_code(@taken + portion))
-  proof text_goes_on(tables, @taken, portion)
-  proof first_code_stays(tables, @taken, portion)
-
-  // Each character's first code comes with the character before it, but for the text's first.
-  if @segmenter.open_end() == 0 {
-    @open_is_trimmable = @column.is_trimmable(@segmenter.next_code(portion))
-  }
-
-  @segmenter.feed_in_detail(portion, (character, state, next) => {
-    invariant @tally.has_counted(room, tables, first, ended + @segmenter.latest_reports())
-    invariant @open_is_trimmable
-      == room.is_trimmable(tables, code_after(first, ended + @segmenter.latest_reports()))
-
-    @tally.add(character, @tally.ellipsis.after(state), @open_is_trimmable)
-    @open_is_trimmable = next is some(code) and @column.is_trimmable(code)
-  })
-
-  @taken = proof_only(@taken + portion)
+// Tallies a character in any column.
+fn count(edit tally: Tally, column: Column, coded: CodedCharacter) {
+  tally.add(coded.character, tally.ellipsis.after(coded.state), column.is_trimmable(coded.code))
 }
 
 // Once this is true the rest of the text makes no difference, so there's no need to feed it.
@@ -177,11 +166,7 @@ pub fn Ruler.finish(edit self) -> Fit {
     settled_is_kept(room, tables, @text())
   }
 
-  @segmenter.finish_in_detail((character, state, next) => {
-    @tally.add(character, @tally.ellipsis.after(state), @open_is_trimmable)
-    @open_is_trimmable = next is some(code) and @column.is_trimmable(code)
-  })
-
+  @codes.finish(edit @segmenter, coded => count(edit @tally, @column, coded))
   prove if are_compiled(tables) {
     @tally.has_counted(room, tables, first_code(@taken), characters_of(tables, @taken))
   }

@@ -2,10 +2,8 @@
 
 import ./compiler/tables { State, Step, Tables, first_state, step, step_at_end }
 import ./model/scan { Place, Span, final_reports, place_after, place_in, reports, span_of }
-import ./model/symbols {
-  cut_short, first_symbol, first_symbol_stays, head_of, leftover, whole_symbols,
-}
-import ./tercet { CodeOrDamaged }
+import ./model/symbols { cut_short, first_symbol, first_symbol_stays, leftover, whole_symbols }
+import ./tercet { CodeOrDamaged, Symbol }
 
 // A visible character. `start` and `end` count bytes from the start of the text, and `starts_word`
 // says whether there's a word boundary at `start`.
@@ -41,15 +39,26 @@ internal fn Segmenter.open_width(self) -> u8 { step_at_end(@tables, @open.state)
 // Where the last whole symbol ends.
 internal fn Segmenter.open_end(self) -> Size { @size - @partial_size }
 
-// The code of the symbol at `open_end`, if the text went on with this chunk and no more.
-internal fn Segmenter.next_code(self, chunk: [u8]) -> CodeOrDamaged {
-  require not chunk.is_empty()
-  claim result == head_of(@pending() + chunk).code
+// The symbol at `open_end`, if the text goes on with this chunk. Returns none if the chunk ends
+// before that symbol does.
+internal fn Segmenter.next_symbol(self, chunk: [u8]) -> Symbol? {
+  require @partial_size + chunk.size > 0
+  claim result == first_symbol(@pending() + chunk)
+
+  (joined, size) = @partial_with(chunk)
+  tercet.symbol_at(joined[..size], 0)
+}
+
+// The unfinished symbol's bytes, with as many of the chunk's as it could need, and their count.
+inline fn Segmenter.partial_with(self, chunk: [u8]) -> ([u8; 3], Size) {
+  spec bytes = @pending() + chunk
 
   var joined = @partial
   size = min(@partial_size + chunk.size, 3)
   joined[@partial_size..size].copy_from(chunk[..size - @partial_size])
-  tercet.symbol_at(joined[..size], 0)?.code else tercet.damaged
+  prove joined[..size] + bytes[size..] == bytes
+  proof first_symbol_stays(joined[..size], bytes[size..])
+  (joined, size)
 }
 
 internal spec fn Segmenter.tables_used(self) -> Tables { @tables }
@@ -84,7 +93,7 @@ pub fn Segmenter.feed<E>(edit self, chunk: [u8], report: fn(Character) fails E) 
 }
 
 // The same, but this also reports the state that each character ends in, and the code that the next
-// one begins with. Keeping a character's own first code would slow the loop by a tenth.
+// one begins with. code_tracker.stet gives each character its own.
 internal fn Segmenter.feed_in_detail<E>(
   edit self,
   chunk: [u8],
@@ -115,11 +124,7 @@ internal fn Segmenter.feed_in_detail<E>(
   @reported = proof_only([])
   var open = @open, at: Size = 0
   if @partial_size > 0 {
-    var joined = @partial
-    joined_size = min(@partial_size + chunk.size, 3)
-    joined[@partial_size..joined_size].copy_from(chunk[..joined_size - @partial_size])
-    prove joined[..joined_size] + bytes[joined_size..] == bytes
-    proof first_symbol_stays(joined[..joined_size], bytes[joined_size..])
+    (joined, joined_size) = @partial_with(chunk)
     symbol = tercet.symbol_at(joined[..joined_size], 0) else {
       (@partial, @partial_size) = (joined, joined_size)
       @size += chunk.size
@@ -180,7 +185,7 @@ internal fn Segmenter.feed_in_detail<E>(
   @open = open
   @size = size
   @partial_size = chunk.size - at
-  @partial[..@partial_size].copy_from(chunk[at..])
+  if @partial_size > 0 { @partial[..@partial_size].copy_from(chunk[at..]) }
 }
 
 // Reports what's left of the text, and makes the segmenter ready for another. If `report` fails,

@@ -1,12 +1,13 @@
 // Wraps text that arrives in chunks, without keeping any of the text.
 
+import ./code_tracker { CodeTracker }
 import ./column { Column }
 import ./layout { Line, LineLimit }
 import ./line_breaker { LineBreaker }
+import ./model/codes { code_after, first_code, first_code_stays }
 import ./model/lines { lines_stand, page_in, page_of }
 import ./model/page { Row }
 import ./model/scan { ended_in, text_ends, text_goes_on }
-import ./model/symbols { first_symbol, first_symbol_stays, head_of }
 import ./scanner { Segmenter }
 
 // A wrapper looks at its limit after each portion of a chunk, so it reads little beyond it.
@@ -15,6 +16,7 @@ const portion_size = 256
 // Wraps one text after another to a column.
 pub type Wrapper {
   segmenter: Segmenter,
+  codes: CodeTracker = CodeTracker(),
   breaker: LineBreaker,
   // How many bytes of this text have been taken.
   pub readonly size: Size = 0,
@@ -43,10 +45,10 @@ internal spec fn Wrapper.is_set_up_as(self, other: Wrapper) -> Bool {
 internal spec fn Wrapper.is_in_step(self) -> Bool {
   @breaker.layout.page() == page_in(@column(), @limit(), @fed)
     and if not @breaker.layout.has_passed_limit {
+      (first, ended) = (first_code(@fed), ended_in(@column().tables, @fed))
       @segmenter.has_read(@fed)
-        and @breaker.is_in_step()
-        and @breaker.first_code == head_of(@fed).code
-        and @breaker.added == ended_in(@column().tables, @fed)
+        and @codes.open_code == code_after(first, ended)
+        and @breaker.has_added(first, ended)
     }
 }
 
@@ -88,29 +90,20 @@ fn Wrapper.take_portion<E>(edit self, portion: [u8], report: fn(Line) fails E) f
   claim if succeeds { @fed == old @fed + portion }
   claim if succeeds and was_in_step { @is_in_step() }
 
-  spec ended = @breaker.added
+  spec (first, ended) = (first_code(@fed + portion), ended_in(@column().tables, @fed))
   proof text_goes_on(@column().tables, @fed, portion)
-  proof first_symbol_stays(@fed, portion)
-  prove if was_in_step { (@segmenter.open_end() == 0) == (first_symbol(@fed) is none) }
-  if @segmenter.open_end() == 0 { @breaker.begin_with(@segmenter.next_code(portion)) }
-  prove if was_in_step {
-    @breaker.is_in_step() and @breaker.first_code == head_of(@fed + portion).code
-  }
-
-  spec primed = @breaker
-  @segmenter.feed_in_detail(portion, (character, state, next) => {
-    invariant @breaker.added == ended + @segmenter.latest_reports()
-    invariant if primed.is_in_step() { @breaker.is_in_step() }
-    invariant @breaker.first_code == primed.first_code
+  proof first_code_stays(@column().tables, @fed, portion)
+  @codes.feed(edit @segmenter, portion, coded => {
+    invariant if was_in_step {
+      @breaker.has_added(first, ended + @segmenter.latest_reports())
+    }
 
     invariant identical(@breaker.column, old @breaker.column)
       and @breaker.layout.limit == old @breaker.layout.limit
 
-    @breaker.add(character, state, next, report)
+    @breaker.add(coded, report)
   })
 
-  prove if was_in_step { @segmenter.has_read(@fed + portion) }
-  prove if was_in_step { @breaker.added == ended_in(@column().tables, @fed + portion) }
   @fed = proof_only(@fed + portion)
 }
 
@@ -128,10 +121,7 @@ pub fn Wrapper.finish<E>(edit self, report: fn(Line) fails E) fails E {
 
   proof text_ends(@column().tables, @fed)
   proof lines_stand(@column(), @limit(), @fed, [])
-  @segmenter.finish_in_detail(
-    (character, state, next) => @breaker.add(character, state, next, report)
-  )
-  prove @breaker.added == old @breaker.added + @segmenter.latest_reports()
+  @codes.finish(edit @segmenter, coded => @breaker.add(coded, report))
   self = Wrapper {
     ..Wrapper(@breaker.column, @breaker.layout.limit),
     finished: proof_only(@rows()),

@@ -1,25 +1,25 @@
 // The code that each character begins with, which says whether it's a blank or an end.
 
 import ../compiler/tables { Tables, are_compiled }
-import ../tercet { CodeOrDamaged }
+import ../tercet { CodeOrDamaged, damaged }
 import ./boundaries { chain_rises, characters_cover_text }
 import ./ellipsis { first_report }
 import ./scan { Place, Span, characters_of, ended_in, final_reports, place_in }
-import ./symbols { first_symbol, head_comes_first, head_of, leftover, symbols_of }
+import ./symbols { first_symbol, head_of, leftover, symbols_of }
 
 pub spec fn code_at(text: [u8], at: Int) -> CodeOrDamaged? {
-  if 0 <= at < text.size { head_of(text[at..]).code } else { none }
+  if 0 <= at < text.size { first_code(text[at..]) } else { none }
 }
 
 // The code that the character after `spans` begins with, in a text that begins with `first`.
 pub spec fn code_after(first: CodeOrDamaged, spans: [Span]) -> CodeOrDamaged {
   last = spans.last() else return first
-  last.next else 0
+  last.next else damaged
 }
 
 // The code that the last of `spans` begins with.
 pub spec fn last_code(first: CodeOrDamaged, spans: [Span]) -> CodeOrDamaged {
-  if spans.is_empty() { 0 } else { code_after(first, spans[..spans.size - 1]) }
+  if spans.is_empty() { damaged } else { code_after(first, spans[..spans.size - 1]) }
 }
 
 pub spec fn first_code(text: [u8]) -> CodeOrDamaged { head_of(text).code }
@@ -41,7 +41,7 @@ pub proof fn codes_are_the_texts(tables: Tables, text: [u8]) {
 
   claim every i, character in characters {
     (character.next is none) == (i == characters.size - 1)
-      and code_at(text, character.start) == code_after(head_of(text).code, characters[..i])
+      and code_at(text, character.start) == code_after(first_code(text), characters[..i])
   } by {
     characters_cover_text(tables, text)
     next_codes_from(tables, Place {}, text)

@@ -5,10 +5,9 @@ import ../compiler/tables { line_verdict_for, role_for }
 import ../layout { LineLimit }
 import ../tercet { CodeOrDamaged }
 import ./boundaries { nothing_is_withdrawn }
-import ./codes { code_after, last_code }
+import ./codes { code_after, first_code, last_code }
 import ./page { Cell, Page }
 import ./scan { Span, characters_of, ended_in, text_goes_on }
-import ./symbols { first_symbol, first_symbol_stays, head_of }
 
 pub spec fn cell_for(
   column: Column,
@@ -43,12 +42,12 @@ pub spec fn page_after(
 
 // The page of a text that may go on.
 pub spec fn page_in(column: Column, limit: LineLimit?, text: [u8]) -> Page {
-  page_after(column, limit, head_of(text).code, ended_in(column.tables_used(), text))
+  page_after(column, limit, first_code(text), ended_in(column.tables_used(), text))
 }
 
 // The page of a text that has ended.
 pub spec fn page_of(column: Column, limit: LineLimit?, text: [u8]) -> Page {
-  page_after(column, limit, head_of(text).code, characters_of(column.tables_used(), text))
+  page_after(column, limit, first_code(text), characters_of(column.tables_used(), text))
 }
 
 // The later page has the earlier one's lines, and no more once the limit is passed.
@@ -60,7 +59,7 @@ pub proof fn lines_stand(column: Column, limit: LineLimit?, text: [u8], more: [u
   claim goes_on(page_in(column, limit, text), page_in(column, limit, text + more))
   claim goes_on(page_in(column, limit, text), page_of(column, limit, text + more))
 
-  (tables, first) = (column.tables_used(), head_of(text + more).code)
+  (tables, first) = (column.tables_used(), first_code(text + more))
   text_goes_on(tables, text, more)
   nothing_is_withdrawn(tables, text, more)
   page_goes_on(column, limit, first, ended_in(tables, text), ended_in(tables, text + more))

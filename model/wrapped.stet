@@ -8,11 +8,10 @@ import ../compiler/tables { Tables, are_compiled, role_for }
 import ../layout { LineLimit }
 import ../tercet { CodeOrDamaged }
 import ./boundaries { characters_cover_text, is_chain }
-import ./codes { code_after, code_at, codes_are_the_texts, last_code }
+import ./codes { code_after, code_at, codes_are_the_texts, first_code, last_code }
 import ./lines { cell_for, page_after, page_of }
 import ./page { Cell, Page, Row, width_of }
 import ./scan { Span, characters_of, end_of }
-import ./symbols { head_of }
 
 // No line begins before an earlier one has ended, so no character is in two of them.
 pub spec fn are_in_order(rows: [Row]) -> Bool {
@@ -80,7 +79,7 @@ pub proof fn page_is_safe(column: Column, limit: LineLimit?, text: [u8]) {
 
   characters_cover_text(tables, text)
   codes_are_the_texts(tables, text)
-  page_is_sound(column, limit, head_of(text).code, characters, characters.size)
+  page_is_sound(column, limit, first_code(text), characters, characters.size)
 }
 
 pub proof fn limit_is_fair(column: Column, limit: LineLimit, text: [u8]) {
@@ -99,8 +98,8 @@ pub proof fn limit_is_fair(column: Column, limit: LineLimit, text: [u8]) {
 
   characters_cover_text(tables, text)
   codes_are_the_texts(tables, text)
-  page_is_sound(column, limit, head_of(text).code, characters, characters.size)
-  page_follows(column, limit, head_of(text).code, characters, characters.size)
+  page_is_sound(column, limit, first_code(text), characters, characters.size)
+  page_follows(column, limit, first_code(text), characters, characters.size)
   prove need_more_than(unlimited, limit, tables, text)
     == page_of(column, limit, text).has_passed_limit
 }
