@@ -1,6 +1,7 @@
 // Decides where lines begin and end, from characters that it sees only once. It never looks back:
 // the last piece may yet move to the next line, so it's measured both ways as it grows.
 
+import hint
 import ./compiler/syntax { Role }
 import ./model/page { Cell, Page, Row, Stretch, cell_of, row_of, width_of }
 import ./outcome { Outcome }
@@ -23,7 +24,8 @@ pub data Item {
   ends_text: Bool,
 }
 
-// The characters from `start` on, as a line that began there would have them.
+// The characters from `start` on, as a line that began there would have them. A paragraph's end is
+// in no line, so it's never one of them.
 data Draft {
   start: Size,
   // These two leave out any blanks at its end.
@@ -55,12 +57,13 @@ spec fn Draft.is_measured(self, column_width: Size) -> Bool {
 fn Draft.new(start: Size) -> Draft { Draft { start, end: start } }
 
 fn Draft.add(edit self, item: Item, column_width: Size) {
+  proved require item.role != :end
   claim @stretch() == (old self).stretch().followed_by(cell_of(item))
   claim if (old self).is_measured(column_width) { @is_measured(column_width) }
 
   @cells = proof_only(@cells + [cell_of(item)])
   @width_with_blanks += item.width
-  if item.role != :content { return }
+  if item.role == :blank { return }
 
   (@end, @width) = (item.end, @width_with_blanks)
   cut_here = Shortened { end: @end, width: @width + item.ellipsis_adds }
@@ -71,20 +74,41 @@ fn Draft.whole(self) -> Line {
   Line { start: @start, end: @end, outcome: :whole, width: @width }
 }
 
+// What comes after a line that has ended. After a paragraph that's `unknown`, for as long as only
+// blanks and ends follow it.
+type Sequel = visible | nothing | unknown
+
+fn Item.sequel(self) -> Sequel {
+  if @role == :content { :visible } else if @ends_text { :nothing } else { :unknown }
+}
+
+type Fate = whole | cut | held
+
+// The rule for a limit. It only cuts the last line allowed, and only if something visible would
+// come after that line, so the line is held until that's known.
+table fate_of(is_last_allowed: Bool, sequel: Sequel) -> Fate {
+  false | _        => :whole
+  true  | :nothing => :whole
+  true  | :visible => :cut
+  true  | :unknown => :held
+}
+
+type Stage =
+  | filling  // The open line is taking characters.
+  | holding  // It's the last line allowed, and has ended, but its fate isn't known yet.
+  | passed   // The limit has cut it, so the rest of the text makes no difference.
+
 pub type Layout {
   column_width: Size,
   // The ellipsis's width on a line that has nothing else.
   ellipsis_alone: Size,
   pub readonly limit: LineLimit?,
   lines_reported: Size = 0,
-  pub readonly has_passed_limit: Bool = false,
+  stage: Stage = :filling,
   // The line that hasn't been reported, its last piece, and what it was before that piece began.
   line: Draft,
   piece: Draft,
   before_piece: Draft,
-  // The line is the last one allowed, and its paragraph has ended. It's only reported once the text
-  // ends too, or something visible follows and cuts it.
-  is_held: Bool = false,
   // What `report` has accepted. Claims can't name a closure's calls.
   reported: ProofOnly<List<Row>> = proof_only([]),
 }
@@ -99,11 +123,11 @@ pub spec fn Layout.page(self) -> Page {
     ellipsis_alone: @ellipsis_alone,
     limit: @limit,
     rows: @reported,
-    has_passed_limit: @has_passed_limit,
+    has_passed_limit: @has_passed_limit(),
     line: @line.stretch(),
     piece: @piece.stretch(),
     before_piece: @before_piece.stretch(),
-    is_held: @is_held,
+    is_held: @stage == :holding,
   }
 }
 
@@ -114,6 +138,8 @@ pub fn Layout.new(column_width: Size, ellipsis_alone: Size, limit: LineLimit?) -
   Layout { column_width, ellipsis_alone, limit, line: empty, piece: empty, before_piece: empty }
 }
 
+pub fn Layout.has_passed_limit(self) -> Bool { @stage == :passed }
+
 // Reports each line that the item brings to an end. If `report` fails, adding the item again
 // reports those that are left.
 pub fn Layout.add<E>(edit self, item: Item, report: fn(Line) fails E) fails E {
@@ -121,7 +147,7 @@ pub fn Layout.add<E>(edit self, item: Item, report: fn(Line) fails E) fails E {
   claim (old self).page().after(cell) == if succeeds { @page() } else { @page().after(cell) }
 
   // A piece that has moved to a new line may still be too wide, so this can run twice.
-  while not @has_passed_limit and @overflows(item) {
+  while @stage == :filling and @overflows(item) {
     invariant @page().with_room_for(cell) == (old self).page().with_room_for(cell)
 
     @wrap_before(item, report)
@@ -129,28 +155,27 @@ pub fn Layout.add<E>(edit self, item: Item, report: fn(Line) fails E) fails E {
 
   prove @page().with_cell(cell) == (old self).page().after(cell)
 
-  if @has_passed_limit { return }
+  if @stage == :passed { return }
 
-  if item.ends_text or (item.role == :end and not @is_on_last_line()) {
+  if @stage == :holding or item.role == :end {
+    @end_line(@line, item.sequel(), next: Draft(item.end), report)
+  } else if item.ends_text {
     // This is a copy, so that a failed report leaves the item out.
     var ended = copy @line
     ended.add(item, @column_width)
-    @end_line(ended, needs_another: false, report)
-    @start_line(Draft(item.end))
+    @end_line(ended, :nothing, next: Draft(item.end), report)
   } else {
     if @starts_piece(item) { (@before_piece, @piece) = (@line, Draft(item.start)) }
     @line.add(item, @column_width)
     @piece.add(item, @column_width)
-    if item.role == :end { @is_held = true }
   }
 }
 
-fn Layout.is_on_last_line(self) -> Bool { @limit == @lines_reported + 1 }
-
 // Blanks need no room until something follows them, and a line's first character always stays.
 fn Layout.overflows(self, item: Item) -> Bool {
-  if item.role != :content { return false }
-  @is_held or (@line.width_with_blanks + item.width > @column_width and @line.start < item.start)
+  item.role == :content
+    and @line.width_with_blanks + item.width > @column_width
+    and @line.start < item.start
 }
 
 fn Layout.starts_piece(self, item: Item) -> Bool {
@@ -164,6 +189,9 @@ fn Layout.wrap_before<E>(edit self, item: Item, report: fn(Line) fails E) fails 
   claim @page()
     == if succeeds { (old self).page().wrapped_for(cell_of(item)) } else { (old self).page() }
 
+  // Inlined, this would crowd the path that most characters take, and slow it by a third.
+  hint.no_inline()
+
   (ended, rest) = if @starts_piece(item) or @piece.start == @line.start {
     (@line, Draft(item.start))
   } else {
@@ -171,27 +199,40 @@ fn Layout.wrap_before<E>(edit self, item: Item, report: fn(Line) fails E) fails 
   }
 
   // Blanks that begin a paragraph get no line of their own.
-  if @is_held or ended.start < ended.end { @end_line(ended, needs_another: true, report) }
-  @start_line(rest)
+  if ended.start < ended.end {
+    @end_line(ended, :visible, next: rest, report)
+  } else {
+    @start_line(rest)
+  }
 }
 
-// Nothing changes if `report` fails.
-fn Layout.end_line<E>(edit self, ended: Draft, needs_another: Bool, report: fn(Line) fails E)
-    fails E {
-  proved require ended.is_measured(@column_width)
-  claim @page()
-    == if succeeds {
-      (old self).page().with_row(ended.stretch(), needs_another)
-    } else {
-      (old self).page()
-    }
+// Does with a line what the limit calls for. Nothing changes if `report` fails.
+fn Layout.end_line<E>(
+  edit self,
+  ended: Draft,
+  sequel: Sequel,
+  next: Draft,
+  report: fn(Line) fails E,
+) fails E {
+  proved require ended.is_measured(@column_width) and next.is_measured(@column_width)
 
-  passes_limit = needs_another and @is_on_last_line()
-  line = if passes_limit { @truncated_line() } else { ended.whole() }
+  match fate_of(is_last_allowed: @limit == @lines_reported + 1, sequel) {
+    :whole => {
+      @report_line(ended.whole(), report)
+      @start_line(next)
+    }
+    :cut => {
+      @report_line(@truncated_line(), report)
+      @stage = :passed
+    }
+    :held => @stage = :holding
+  }
+}
+
+fn Layout.report_line<E>(edit self, line: Line, report: fn(Line) fails E) fails E {
   report(line)
   @reported = proof_only(@reported + [row_of(line)])
   @lines_reported += 1
-  @has_passed_limit = passes_limit
 }
 
 // The open line has reached the end of its paragraph or of the column, so no longer run could fit.
@@ -208,5 +249,5 @@ fn Layout.truncated_line(self) -> Line {
 fn Layout.start_line(edit self, piece: Draft) {
   proved require piece.is_measured(@column_width)
 
-  (@line, @piece, @is_held) = (piece, piece, false)
+  (@line, @piece, @stage) = (piece, piece, :filling)
 }

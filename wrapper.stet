@@ -44,7 +44,7 @@ internal spec fn Wrapper.is_set_up_as(self, other: Wrapper) -> Bool {
 // It has the plain page of its text, all of which it has read unless its limit is passed.
 internal spec fn Wrapper.is_in_step(self) -> Bool {
   @breaker.layout.page() == page_in(@column(), @limit(), @fed)
-    and if not @breaker.layout.has_passed_limit {
+    and if not @breaker.layout.has_passed_limit() {
       (first, ended) = (first_code(@fed), ended_in(@column().tables, @fed))
       @segmenter.has_read(@fed)
         and @codes.open_code == code_after(first, ended)
@@ -86,7 +86,7 @@ pub fn Wrapper.feed<E>(edit self, chunk: [u8], report: fn(Line) fails E) fails E
 }
 
 fn Wrapper.take_portion<E>(edit self, portion: [u8], report: fn(Line) fails E) fails E {
-  spec was_in_step = (old self).is_in_step() and not old @breaker.layout.has_passed_limit
+  spec was_in_step = (old self).is_in_step() and not (old self).has_passed_limit()
   claim if succeeds { @fed == old @fed + portion }
   claim if succeeds and was_in_step { @is_in_step() }
 
@@ -109,7 +109,7 @@ fn Wrapper.take_portion<E>(edit self, portion: [u8], report: fn(Line) fails E) f
 
 // Once this is true the last line has been reported, so there's no need to feed the rest of the
 // text.
-pub fn Wrapper.has_passed_limit(self) -> Bool { @breaker.layout.has_passed_limit }
+pub fn Wrapper.has_passed_limit(self) -> Bool { @breaker.layout.has_passed_limit() }
 
 // Reports the lines that are left, and makes the wrapper ready for another text. If `report` fails,
 // calling this again reports those that are still left.

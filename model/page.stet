@@ -92,16 +92,22 @@ pub spec fn Page.after(self, cell: Cell) -> Page {
 pub spec fn Page.with_room_for(self, cell: Cell) -> Page { @wrapped_for(cell).wrapped_for(cell) }
 
 pub spec fn Page.needs_wrap(self, cell: Cell) -> Bool {
-  not @has_passed_limit
+  not (@has_passed_limit or @is_held)
     and cell.role == :content
-    and (@is_held or (width_of(@line.cells) + cell.width > @column and @line.start < cell.start))
+    and width_of(@line.cells) + cell.width > @column
+    and @line.start < cell.start
 }
 
 pub spec fn Page.wrapped_for(self, cell: Cell) -> Page {
   opaque
 
   claim @rows.is_prefix_of(result.rows)
-  claim if @needs_wrap(cell) { result.piece == result.line } else { result == self }
+  claim if @needs_wrap(cell) {
+    result.has_passed_limit or result.piece == result.line
+  } else {
+    result == self
+  }
+
   claim if @piece.start == @line.start { not result.needs_wrap(cell) }
 
   if not @needs_wrap(cell) { return self }
@@ -111,17 +117,16 @@ pub spec fn Page.wrapped_for(self, cell: Cell) -> Page {
     (@before_piece, @piece)
   }
 
-  has_row = @is_held or ended.start < ended.whole().end
-  page = if has_row { @with_row(ended, needs_another: true) } else { self }
-  Page { ..page, line: rest, piece: rest, is_held: false }
+  if ended.whole().end <= ended.start { return Page { ..self, line: rest, piece: rest } }
+  if @is_on_last_line() { @cut_short() } else { @with_row(ended, rest) }
 }
 
 pub spec fn Page.with_cell(self, cell: Cell) -> Page {
   if @has_passed_limit { return self }
+  if @is_held or cell.role == :end { return @after_paragraph(cell) }
   line = @line.followed_by(cell)
-  if cell.ends_text or (cell.role == :end and not @is_on_last_line()) {
-    empty = Stretch { start: cell.end }
-    Page { ..@with_row(line, needs_another: false), line: empty, piece: empty, is_held: false }
+  if cell.ends_text {
+    @with_row(line, Stretch { start: cell.end })
   } else if @starts_piece(cell) {
     Page {
       ..self,
@@ -130,21 +135,30 @@ pub spec fn Page.with_cell(self, cell: Cell) -> Page {
       before_piece: @line,
     }
   } else {
-    Page { ..self, line, piece: @piece.followed_by(cell), is_held: @is_held or cell.role == :end }
+    Page { ..self, line, piece: @piece.followed_by(cell) }
   }
+}
+
+// The cell ends the open line's paragraph, or comes after that end.
+pub spec fn Page.after_paragraph(self, cell: Cell) -> Page {
+  if @is_on_last_line() {
+    if cell.role == :content { return @cut_short() }
+    if not cell.ends_text { return Page { ..self, is_held: true } }
+  }
+
+  @with_row(@line, Stretch { start: cell.end })
 }
 
 pub spec fn Page.starts_piece(self, cell: Cell) -> Bool {
   cell.role == :content and (cell.may_wrap or @line.whole().end < cell.start)
 }
 
-pub spec fn Page.with_row(self, ended: Stretch, needs_another: Bool) -> Page {
-  is_cut = needs_another and @is_on_last_line()
-  Page {
-    ..self,
-    rows: @rows + [if is_cut { @truncated_row() } else { ended.whole() }],
-    has_passed_limit: is_cut,
-  }
+pub spec fn Page.with_row(self, ended: Stretch, next: Stretch) -> Page {
+  Page { ..self, rows: @rows + [ended.whole()], line: next, piece: next, is_held: false }
+}
+
+pub spec fn Page.cut_short(self) -> Page {
+  Page { ..self, rows: @rows + [@truncated_row()], has_passed_limit: true, is_held: false }
 }
 
 pub spec fn Page.truncated_row(self) -> Row {

@@ -34,7 +34,8 @@ proof fn wrap_follows(page: Page, free: Page, limit: LineLimit, cell: Cell) {
 proof fn cell_follows(page: Page, free: Page, limit: LineLimit, cell: Cell) {
   require follows(page, free, limit), not page.needs_wrap(cell)
   claim keeps_up(page.with_cell(cell), free.with_cell(cell), limit, cell.ends_text)
-  claim page.with_cell(cell).has_passed_limit == page.has_passed_limit
+  claim page.with_cell(cell).has_passed_limit
+    == (page.has_passed_limit or (page.is_held and cell.role == :content))
   claim free.rows.is_prefix_of(free.with_cell(cell).rows)
 }
 
