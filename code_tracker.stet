@@ -5,12 +5,17 @@
 // this.
 
 import ./compiler/tables { State }
-import ./model/codes { code_after }
 import ./scanner { Character, Segmenter }
 import ./tercet { CodeOrDamaged, damaged }
 
-// `state` is the one that the character ends in, and `code` the one that it begins with.
-pub data CodedCharacter { character: Character, state: State, code: CodeOrDamaged, ends_text: Bool }
+pub data CodedCharacter {
+  character: Character,
+  // The state that it ends in.
+  state: State,
+  // The codes that it and the next character begin with. There's no next at the end of the text.
+  code: CodeOrDamaged,
+  next: CodeOrDamaged?,
+}
 
 pub type CodeTracker {
   // The code that the open character begins with. It's `damaged` until the text's first symbol has
@@ -44,6 +49,7 @@ pub fn CodeTracker.finish<E>(
   report: fn(CodedCharacter) fails E,
 ) fails E {
   segmenter.finish_in_detail((character, state, next) => @pass_on(character, state, next, report))
+  @open_code = damaged
 }
 
 // Nothing changes if `report` fails.
@@ -54,6 +60,6 @@ inline fn CodeTracker.pass_on<E>(
   next: CodeOrDamaged?,
   report: fn(CodedCharacter) fails E,
 ) fails E {
-  report(CodedCharacter { character, state, code: @open_code, ends_text: next is none })
+  report(CodedCharacter { character, state, code: @open_code, next })
   @open_code = next else damaged
 }

@@ -215,6 +215,7 @@ fn Layout.end_line<E>(
   report: fn(Line) fails E,
 ) fails E {
   proved require ended.is_measured(@column_width) and next.is_measured(@column_width)
+  proved require @stage != :passed
 
   match fate_of(is_last_allowed: @limit == @lines_reported + 1, sequel) {
     :whole => {

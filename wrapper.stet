@@ -48,7 +48,8 @@ internal spec fn Wrapper.is_in_step(self) -> Bool {
       (first, ended) = (first_code(@fed), ended_in(@column().tables, @fed))
       @segmenter.has_read(@fed)
         and @codes.open_code == code_after(first, ended)
-        and @breaker.has_added(first, ended)
+        and @breaker.is_in_step(first)
+        and @breaker.added == ended
     }
 }
 
@@ -90,12 +91,14 @@ fn Wrapper.take_portion<E>(edit self, portion: [u8], report: fn(Line) fails E) f
   claim if succeeds { @fed == old @fed + portion }
   claim if succeeds and was_in_step { @is_in_step() }
 
-  spec (first, ended) = (first_code(@fed + portion), ended_in(@column().tables, @fed))
+  spec (first, ended) = (first_code(@fed + portion), @breaker.added)
   proof text_goes_on(@column().tables, @fed, portion)
   proof first_code_stays(@column().tables, @fed, portion)
+  prove if was_in_step { @breaker.is_in_step(first) }
   @codes.feed(edit @segmenter, portion, coded => {
+    invariant @breaker.added == ended + @segmenter.latest_reports()
     invariant if was_in_step {
-      @breaker.has_added(first, ended + @segmenter.latest_reports())
+      @breaker.is_in_step(first) and @codes.open_code == code_after(first, @breaker.added)
     }
 
     invariant identical(@breaker.column, old @breaker.column)
@@ -104,6 +107,8 @@ fn Wrapper.take_portion<E>(edit self, portion: [u8], report: fn(Line) fails E) f
     @breaker.add(coded, report)
   })
 
+  prove if was_in_step { @segmenter.has_read(@fed + portion) }
+  prove if was_in_step { @breaker.added == ended_in(@column().tables, @fed + portion) }
   @fed = proof_only(@fed + portion)
 }
 
@@ -122,6 +127,7 @@ pub fn Wrapper.finish<E>(edit self, report: fn(Line) fails E) fails E {
   proof text_ends(@column().tables, @fed)
   proof lines_stand(@column(), @limit(), @fed, [])
   @codes.finish(edit @segmenter, coded => @breaker.add(coded, report))
+  prove @breaker.added == old @breaker.added + @segmenter.latest_reports()
   self = Wrapper {
     ..Wrapper(@breaker.column, @breaker.layout.limit),
     finished: proof_only(@rows()),
