@@ -27,7 +27,11 @@ fn feed_all(edit segmenter: Segmenter, chunks: [List<u8>]) -> List<Character> {
   found
 }
 
-pub fn reports_so_far(tables: Tables, chunks: [List<u8>], _more: [u8]) -> List<Character> {
+pub fn reported_characters_stand(
+  tables: Tables,
+  chunks: [List<u8>],
+  _more: [u8],
+) -> List<Character> {
   // Each character that has ended is reported, and stands whatever text comes next.
   claim result.map(span_of) == without_states(ended_in(tables, whole_text(chunks)))
   claim result.map(span_of)
@@ -38,20 +42,24 @@ pub fn reports_so_far(tables: Tables, chunks: [List<u8>], _more: [u8]) -> List<C
   feed_all(edit segmenter, chunks)
 }
 
-pub fn segment_chunks(tables: Tables, chunks: [List<u8>]) -> List<Character> {
+pub fn chunks_change_no_character(tables: Tables, chunks: [List<u8>]) -> List<Character> {
   // The reports are the plain loop's, so the chunks make no difference.
   claim result.map(span_of) == without_states(characters_of(tables, whole_text(chunks)))
 
-  // Each byte is in exactly one character.
-  claim if are_compiled(tables) {
-    is_chain(result.map(span_of)) and end_of(result.map(span_of)) == whole_text(chunks).size
-  }
-
   var segmenter = Segmenter(tables), found = feed_all(edit segmenter, chunks)
-  proof if are_compiled(tables) { characters_cover_text(tables, whole_text(chunks)) }
   proof text_ends(tables, whole_text(chunks))
   segmenter.finish(character => found.push(character))
   found
+}
+
+pub fn each_byte_is_in_one_character(tables: Tables, chunks: [List<u8>]) -> List<Character> {
+  proved require are_compiled(tables)
+
+  // The characters follow one another from the text's start to its end, and none is empty.
+  claim is_chain(result.map(span_of)) and end_of(result.map(span_of)) == whole_text(chunks).size
+
+  proof characters_cover_text(tables, whole_text(chunks))
+  chunks_change_no_character(tables, chunks)
 }
 
 // Takes any report but that of the character at `refused_start`.
@@ -60,7 +68,11 @@ fn accept(edit found: List<Character>, character: Character, refused_start: Size
   found.push(character)
 }
 
-pub fn feed_until(edit segmenter: Segmenter, chunk: [u8], refused_start: Size) -> List<Character> {
+pub fn failed_report_withdraws_nothing(
+  edit segmenter: Segmenter,
+  chunk: [u8],
+  refused_start: Size,
+) -> List<Character> {
   // Even if a report fails, the next character begins where the last accepted one ended.
   claim segmenter.place().start == (result.last()?.end else (old segmenter).place().start)
 
@@ -74,7 +86,7 @@ pub fn feed_until(edit segmenter: Segmenter, chunk: [u8], refused_start: Size) -
   found
 }
 
-pub fn feed_and_retry(
+pub fn feeding_again_loses_no_character(
   edit segmenter: Segmenter,
   chunk: [u8],
   refused_start: Size,
@@ -106,7 +118,10 @@ pub fn feed_and_retry(
   found
 }
 
-pub fn finish_and_retry(edit segmenter: Segmenter, refused_start: Size) -> List<Character> {
+pub fn finishing_again_loses_no_character(
+  edit segmenter: Segmenter,
+  refused_start: Size,
+) -> List<Character> {
   // The same goes for the end of the text.
   claim result.map(span_of) == without_states((old segmenter).due_at_end())
     and segmenter.has_read([])
@@ -119,7 +134,7 @@ pub fn finish_and_retry(edit segmenter: Segmenter, refused_start: Size) -> List<
   found
 }
 
-pub fn compile_and_segment(source: Str, chunks: [List<u8>]) -> List<Character> {
+pub fn segmenter_follows_rules(source: Str, chunks: [List<u8>]) -> List<Character> {
   // From end to end, the characters, their widths and the word starts are what the rules say.
   claim if succeeds {
     result.map(span_of) == characters_by_rules(syntax.parse(source), whole_text(chunks))
@@ -127,5 +142,5 @@ pub fn compile_and_segment(source: Str, chunks: [List<u8>]) -> List<Character> {
 
   tables = compile(source)
   proof characters_follow_rules(tables, syntax.parse(source), whole_text(chunks))
-  segment_chunks(tables, chunks)
+  chunks_change_no_character(tables, chunks)
 }

@@ -2,20 +2,26 @@
 
 part of proved
 
-pub fn feed_ruler(edit ruler: Ruler, chunk: [u8]) -> Bool {
+// What a ruler says of its text so far.
+pub data Reading { settled: Size, has_overflowed: Bool }
+
+fn reading_of(ruler: Ruler) -> Reading {
+  Reading { settled: ruler.settled(), has_overflowed: ruler.has_overflowed() }
+}
+
+pub fn settled_bytes_stay_settled(edit ruler: Ruler, chunk: [u8]) -> (Reading, Reading) {
+  spec before = result.0
+  spec after = result.1
   proved require are_compiled(ruler.tables_used())
 
   // What's settled never goes back, and an overflow is final.
-  claim result
+  claim after.settled >= before.settled
+  claim if before.has_overflowed { after == before }
 
-  (settled, had_overflowed) = (ruler.settled(), ruler.has_overflowed())
   proof settled_stays(ruler.room(), ruler.tables_used(), ruler.text(), chunk)
+  first = reading_of(ruler)
   ruler.feed(chunk)
-  if had_overflowed {
-    ruler.has_overflowed() and ruler.settled() == settled
-  } else {
-    ruler.settled() >= settled
-  }
+  (first, reading_of(ruler))
 }
 
 pub type Action = write(List<u8>) | flush | flush_and_fail
@@ -59,7 +65,7 @@ fn act_all(edit writer: Writer, actions: [Action]) -> Stream {
   stream
 }
 
-pub fn write_stream(column: Column, actions: [Action]) -> (Fit, Stream) {
+pub fn flushes_change_no_byte(column: Column, actions: [Action]) -> (Fit, Stream) {
   spec text = text_of(actions)
   proved require are_compiled(column.tables_used())
 
@@ -77,8 +83,7 @@ pub fn write_stream(column: Column, actions: [Action]) -> (Fit, Stream) {
   (fit, stream)
 }
 
-// How much a list may hold once it has been flushed.
-pub fn flush_stream(column: Column, actions: [Action]) -> Stream {
+pub fn flush_leaves_only_undecided_bytes(column: Column, actions: [Action]) -> Stream {
   spec tables = column.tables_used()
   spec room = column.room()
   spec text = text_of(actions)

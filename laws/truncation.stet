@@ -17,7 +17,7 @@ fn measure_chunks(column: Column, chunks: [List<u8>]) -> Fit {
   ruler.finish()
 }
 
-pub fn measure_to_width(
+pub fn ruler_finds_longest_run(
   tables: Tables,
   width: Size,
   ellipsis: [u8],
@@ -46,7 +46,7 @@ pub fn measure_to_width(
   measure_chunks(column, chunks)
 }
 
-pub fn write_to_width(
+pub fn writer_writes_longest_run(
   tables: Tables,
   width: Size,
   ellipsis: [u8],
@@ -72,10 +72,10 @@ pub fn write_to_width(
   column = Column(tables, width, ellipsis, trims)
   proof cut_is_right(column.room(), tables, text, ellipsis)
   proof ellipsis_follows_content(column.room(), tables, text)
-  write_stream(column, actions)
+  flushes_change_no_byte(column, actions)
 }
 
-pub fn truncate_to_width(
+pub fn truncate_keeps_longest_run(
   tables: Tables,
   width: Size,
   ellipsis: [u8],

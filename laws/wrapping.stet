@@ -2,7 +2,7 @@
 
 part of proved
 
-pub fn count_lines(column: Column, limit: LineLimit?, chunks: [List<u8>]) -> Int {
+pub fn wrapper_never_allocates(column: Column, limit: LineLimit?, chunks: [List<u8>]) -> Int {
   // A wrapper needs no memory but its own few fields, whatever the text.
   claim never allocates
 
@@ -12,7 +12,7 @@ pub fn count_lines(column: Column, limit: LineLimit?, chunks: [List<u8>]) -> Int
   count
 }
 
-pub fn add_and_collect(edit layout: Layout, item: Item) -> List<Line> {
+pub fn layout_reports_its_rows(edit layout: Layout, item: Item) -> List<Line> {
   // A page's rows are the lines that `report` was given, so the laws below speak of those.
   claim layout.page().rows == (old layout).page().rows + result.map(row_of)
 
@@ -40,7 +40,12 @@ fn feed_wrapper(column: Column, limit: LineLimit?, chunks: [List<u8>]) -> Wrappe
   wrapper
 }
 
-pub fn lines_so_far(column: Column, limit: LineLimit?, chunks: [List<u8>], _more: [u8]) -> Wrapper {
+pub fn reported_lines_stand(
+  column: Column,
+  limit: LineLimit?,
+  chunks: [List<u8>],
+  _more: [u8],
+) -> Wrapper {
   from column
   spec in_the_end = page_of(column, limit, whole_text(chunks) + _more).rows
 
@@ -52,7 +57,7 @@ pub fn lines_so_far(column: Column, limit: LineLimit?, chunks: [List<u8>], _more
   feed_wrapper(column, limit, chunks)
 }
 
-pub fn wrap_chunks(column: Column, limit: LineLimit?, chunks: [List<u8>]) -> Wrapper {
+pub fn chunks_change_no_line(column: Column, limit: LineLimit?, chunks: [List<u8>]) -> Wrapper {
   from column
 
   // The lines are the plain page's, so the chunks make no difference.
@@ -63,7 +68,11 @@ pub fn wrap_chunks(column: Column, limit: LineLimit?, chunks: [List<u8>]) -> Wra
   wrapper
 }
 
-pub fn wrap_safely(column: Column, limit: LineLimit?, chunks: [List<u8>]) -> Wrapper {
+pub fn lines_fit_and_lose_nothing(
+  column: Column,
+  limit: LineLimit?,
+  chunks: [List<u8>],
+) -> Wrapper {
   from column
   spec tables = column.tables_used()
   spec text = whole_text(chunks)
@@ -79,10 +88,14 @@ pub fn wrap_safely(column: Column, limit: LineLimit?, chunks: [List<u8>]) -> Wra
   claim if limit is some(count) { lines.size <= count }
 
   proof page_is_safe(column, limit, text)
-  wrap_chunks(column, limit, chunks)
+  chunks_change_no_line(column, limit, chunks)
 }
 
-pub fn wrap_to_limit(column: Column, limit: LineLimit, chunks: [List<u8>]) -> Wrapper {
+pub fn limit_only_cuts_for_visible_text(
+  column: Column,
+  limit: LineLimit,
+  chunks: [List<u8>],
+) -> Wrapper {
   from column
   spec tables = column.tables_used()
   spec text = whole_text(chunks)
@@ -98,5 +111,5 @@ pub fn wrap_to_limit(column: Column, limit: LineLimit, chunks: [List<u8>]) -> Wr
   }
 
   proof limit_is_fair(column, limit, text)
-  wrap_chunks(column, limit, chunks)
+  chunks_change_no_line(column, limit, chunks)
 }
