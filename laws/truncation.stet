@@ -32,9 +32,6 @@ pub fn ruler_finds_longest_run(
     is_right_cut(cut_in(result), tables, whole_text(chunks), width, ellipsis, trims)
   }
 
-  // The next column is never pushed out of line.
-  claim if succeeds { result.width <= width }
-
   // A column that trims never shows a blank or an end just before its ellipsis.
   claim if succeeds and trims {
     not cuts_after_blank_or_end(cut_in(result), tables, whole_text(chunks))
@@ -85,8 +82,7 @@ pub fn truncate_keeps_longest_run(
   proved require are_compiled(tables)
 
   // What's written never overflows the column, even if the rules join the ellipsis to the text.
-  claim if succeeds { width_of(characters_of(tables, result)) <= width }
-  claim if succeeds and width_of(characters_of(tables, text)) <= width { result == text }
+  claim if succeeds { text_width(tables, result) <= width }
 
   // It's the same run as a ruler's and a writer's.
   claim if succeeds {

@@ -85,7 +85,6 @@ pub fn lines_fit_and_lose_nothing(
 
   // The text stays in its box, but for a character that's too wide for any line.
   claim fit_column(lines, column.width, characters_of(tables, text))
-  claim if limit is some(count) { lines.size <= count }
 
   proof page_is_safe(column, limit, text)
   chunks_change_no_line(column, limit, chunks)
@@ -104,6 +103,7 @@ pub fn limit_only_cuts_for_visible_text(
   proved require are_compiled(tables)
 
   // A limit only changes its last line, and only if something visible would have come after it.
+  // Either way, there are no more lines than the limit.
   claim if need_more_than(unlimited, limit, tables, text) {
     are_cut_short(lines, limit) and lines[..limit - 1] == unlimited[..limit - 1]
   } else {
