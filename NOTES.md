@@ -45,4 +45,5 @@
   may begin with a sign from those blocks, such as `ー` or `・`.
 - In the sample, those codes, the pictographic signs such as `©`, and `(`, `[`, `“` and `「` have classes
   of their own, so a rule that I add about `other` doesn't cover them.
-- A blank that's left out of a line takes any accents that are joined to it along.
+- If a `report` fails just after a symbol that was cut short, that symbol stays damaged, even if I then
+  feed other bytes that would complete it.

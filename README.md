@@ -1,55 +1,80 @@
 # segmenter
-A Stet package that finds the edges of visible characters and words in multibyte text, and truncates
-or wraps such text to a column. You give it classes and joining rules. It compiles them into a
-two-stage class table and one small state machine, and then reads text in chunks that may be cut
-anywhere.
+This Stet package fits text into a column of a fixed width, such as a table's cell in a terminal,
+without breaking any character that a reader sees. One such character may be a letter with accents, a
+flag or several joined pictures. The package can truncate text with an ellipsis, wrap it into lines, or
+tell you where its characters and words begin and how wide they are. It does each of those for a whole
+text, or in constant memory for a stream of chunks that may be cut anywhere.
 
-Add it to a program with `stet add FOLDER text/segmenter`.
+It reads text in Tercet, an invented encoding that agrees with ASCII but **isn't UTF-8.** Rules say
+which codes belong together. You can use the sample rules, which borrow from Unicode 14, or write your
+own.
+
+## Getting started
+Add the package to your program with `stet add FOLDER text/segmenter`. Then compile the rules, convert
+both your text and your ellipsis to Tercet, make a `Column`, and convert the result back to show it.
 
 ```stet
-import text/segmenter { Column, Segmenter }
+import text/segmenter { Column }
+import text/segmenter/sample
 import text/segmenter/tercet
 
-// As a constant, the tables are compiled when the program is built.
-const tables = segmenter.compile("""
-  class letter 1 41-5A 61-7A
-  class accent 0 300-36F
-  class space  1 20
+// As a constant, the rules are compiled when the program is built.
+const tables = segmenter.compile(sample.rules)
 
-  character join any | accent
-  word join letter | letter
-  line blank space
-  """)
+data NotInTercet {}
+
+fn encoded(text: Str) -> List<u8> { tercet.from_text(text) else fail NotInTercet {} }
+
+fn show(bytes: [u8]) { Console.print(tercet.to_text_lossy(bytes)) }
 
 fn main() {
-  text = tercet.from_text("Zoe\u{308} sings") else panic("these codes all fit")
+  text = encoded("Zoë sings in 日本")
+  ellipsis = encoded("…")
 
-  // Prints 0, 5 and 6.
-  var stream = Segmenter(tables)
-  for chunk in text.chunks(2) { stream.feed(chunk, print_word_start) }
-  stream.finish(print_word_start)
+  // Truncate the text to 11 cells, and then again without the blank before the ellipsis.
+  column = Column(tables, 11, ellipsis)
+  show(segmenter.truncate(column, text))
+  show(segmenter.truncate(Column(tables, 11, ellipsis, trims: true), text))
 
-  // Prints "Zoë...".
-  column = Column(tables, 6, "...")
-  Console.print(tercet.to_text_lossy(segmenter.truncate(column, text)))
+  // Wrap it to the same column.
+  for line in segmenter.wrap(column, text) { show(line.bytes) }
 
-  // Prints "Zoë…", where a column that doesn't trim gives "Zoë …".
-  ellipsis = tercet.from_text("…") else panic("this code fits")
-  trimming = Column(tables, 5, ellipsis, trims: true)
-  Console.print(tercet.to_text_lossy(segmenter.truncate(trimming, text)))
-
-  // Prints "Zoë" and "sings".
-  for line in segmenter.wrap(column, text) { Console.print(tercet.to_text_lossy(line.bytes)) }
-}
-
-fn print_word_start(character: segmenter.Character) {
-  if character.starts_word { Console.print("{character.start}") }
+  // Measure its characters.
+  width = segmenter.characters(tables, text).sum(character => Int(character.width))
+  Console.print("{width} cells")
 }
 ```
 
-demo/main.stet does more, with the rules in sample.stet, which cover flags and joined pictures too.
-Build it with `stet build demo/main.stet -o tmp/demo`.
+The program prints this:
 
+```text
+Zoë sings …
+Zoë sings…
+Zoë sings
+in 日本
+17 cells
+```
+
+demo/main.stet also streams its text in chunks, and marks the edges of characters and words. You can
+run it with `stet run demo/main.stet`.
+
+## What to watch for
+- **UTF-8 that you don't convert is read as Tercet, with no error.** If you pass `"…"` straight to
+  `Column`, it reads back as the Braille sign 28A6. Only ASCII is safe to pass as it is.
+- **`tercet.from_text` returns none for the whole text** if just one of its codes is past 2087F, as in
+  the surname "𠮷田".
+- **Control codes and color codes pass through a cell.** With the sample, "paid\rowed" is left whole
+  in a column of 8, and a terminal shows it as "owed". A color code's letters and digits are measured
+  like any others, so it can be cut, or the code that ends the color can be lost. Remove such codes
+  before you fit the text.
+- **A wrapper doesn't report a line until the next one begins,** or the text is finished. If you feed
+  it "hello\n", it reports nothing yet, so a live log lacks its latest line.
+- **`wrap` doesn't say that its limit cut the text.** If there's no room for the ellipsis, the last
+  line is just empty. If you need to know, use a `Wrapper`, whose lines have an `outcome`.
+- **A blank that's left out at a wrap takes its accents along.** With the sample, a skin tone that
+  stands alone is an accent, so it joins the blank before it and is left out too.
+
+## The calls
 | Call | What it does |
 |-|-|
 | `compile(rules)` | Returns `Tables`. Fails with `BadLine`, which names the line, or with `TooComplex`. |
@@ -151,7 +176,8 @@ A stray `10xxxxxx` byte is one damaged symbol, and so is a symbol that's cut sho
 refused. `tercet.put` writes a code, and `from_text` and `to_text_lossy` convert from and to Unicode.
 
 ## Classes and rules
-Each line is a class or a rule, with spaces between its parts. `#` begins a comment.
+`compile` turns your classes and rules into a two-stage class table and one small state machine. Each
+line is a class or a rule, with spaces between its parts. `#` begins a comment.
 
     class NAME WIDTH CODES...
     character join|split BEFORE | AFTER
@@ -159,6 +185,16 @@ Each line is a class or a rule, with spaces between its parts. `#` begins a comm
     line blank TERM
     line end TERM
     line join|split TERM | TERM
+
+For example, these rules keep accents with their letters, make words of letters, and wrap at spaces:
+
+    class letter 1 41-5A 61-7A
+    class accent 0 300-36F
+    class space  1 20
+
+    character join any | accent
+    word join letter | letter
+    line blank space
 
 - Codes are hexadecimal, as in `27` or `41-5A`, and a width is from 0 to 255. A class may have several
   lines, with different widths. Where two lines list a code, the earlier wins. Unlisted codes are of
@@ -229,63 +265,77 @@ takes about 480 MB of the English, or 280 MB if its column trims.
 
 ## What's proved
 These hold for any rules that compile, any text, and any way of cutting it into chunks. They start
-from the rules as they were read, and are about calls that return. proved.stet has the claims, and
-model/ has the plain definitions that they use.
+from the rules as they were read, and are about calls that return. After each promise comes the name of
+the function that claims it, which is in the file that heads its list unless another is named. model/
+has the plain definitions that the claims use.
 
-Characters and words:
+### Characters and words, in laws/characters.stet
 - The characters that are reported, their widths and their word starts are what the classes and rules
-  say. Where two rules apply, or two lines list a code, the earlier wins.
-- So chunks make no difference, and what has been reported stands however the text goes on.
-- Each byte is in exactly one character, and no character is empty.
-- If `report` fails, the reports before it stand. Feeding the bytes that weren't taken, or finishing
-  again, gives each remaining character exactly once.
+  say. Where two rules apply, or two lines list a code, the earlier wins (`segmenter_follows_rules`).
+- Chunks make no difference (`chunks_change_no_character`), and what has been reported stands however
+  the text goes on (`reported_characters_stand`).
+- Each byte is in exactly one character, and no character is empty (`each_byte_is_in_one_character`).
+- If `report` fails, the reports before it stand (`failed_report_withdraws_nothing`). Feeding the bytes
+  that weren't taken, or finishing again, gives each remaining character exactly once
+  (`feeding_again_loses_no_character` and `finishing_again_loses_no_character`).
 
-Line rules:
+### Line rules, in segmenter.stet
 - The earliest line rule that applies decides whether a class is a blank or an end, and whether two
-  classes are joined or split.
+  classes are joined or split (`compile`).
 
-Truncation, by a ruler, a writer or `truncate`:
+### Truncation, in laws/truncation.stet
 - Text that fits is kept whole. Other text keeps the longest run of whole characters that fits when
-  it's segmented with its ellipsis. The outcome is `no_room` only if no run does.
+  it's segmented with its ellipsis. The outcome is `no_room` only if no run does
+  (`ruler_finds_longest_run`, `writer_writes_longest_run` and `truncate_keeps_longest_run`).
 - In a column that trims, that's the longest of the runs that don't end in a blank or an end, so the
-  ellipsis never directly follows one. In any other column, the line rules make no difference.
+  ellipsis never directly follows one. In any other column, the line rules make no difference (the
+  same three).
 - The result, when it's segmented again, is exactly as wide as its `Fit` says, and never wider than
-  the column.
-- The first `ruler.settled()` bytes of the text are always kept, and that count never falls. Once
-  `has_overflowed()` is true, it stays true until `finish`.
+  the column (`writer_writes_longest_run` and `truncate_keeps_longest_run`).
+
+### Flushing, in laws/flushing.stet
+- The count `ruler.settled()` never falls, and once `has_overflowed()` is true, it stays true until
+  `finish` (`settled_bytes_stay_settled`). That many of the text's first bytes are always kept
+  (`Ruler.settled` in ruler.stet, with `settled_is_kept` in model/cut.stet).
 - Whenever you flush, what was sent, followed by what's in the list after `finish`, is exactly the
   kept run and its ellipsis. A `send` that fails counts as having sent nothing, so the next flush
-  offers all of its bytes again.
+  offers all of its bytes again (`flushes_change_no_byte`).
+- A flush empties the list once the text has overflowed. Before that, it sends each character that has
+  ended and has room for the ellipsis after it. If the latest character would have that room even at
+  the rules' greatest width, and with an ellipsis that doesn't join it, at most two bytes stay. In a
+  column that trims, those last two promises don't cover a blank or an end. Nothing limits the bytes of
+  the characters that stay (`flush_leaves_only_undecided_bytes`).
 
-Wrapping, as long as no report fails. This is proved of the lines that a wrapper works out. That each
-of them reaches your `report`, or is returned by `wrap`, is only tested.
-- Chunks make no difference to the lines, and a line stands however the text goes on. None follows
-  once `has_passed_limit()` is true.
-- The lines are in order and never overlap, and there are never more than the limit.
-- Each character that's neither a blank nor an end is whole in one line, unless the last line that
-  the limit allows is `truncated` or has `no_room`.
-- A limit cuts its last line just if, without it, such a character would fall after that line, and
-  the earlier lines are then unchanged. Otherwise the lines are those without a limit, up to the limit.
-- Only a line that's a single character has a `width` above the column's.
+### Wrapping, in laws/wrapping.stet
+These hold as long as no report fails, and are proved of the lines that a wrapper works out. That each
+of those reaches your `report`, or is returned by `wrap`, is only tested.
+- Chunks make no difference to the lines (`chunks_change_no_line`).
+- A line stands however the text goes on, and none follows once `has_passed_limit()` is true
+  (`reported_lines_stand`).
+- The lines are in order and never overlap. Each character that's neither a blank nor an end is whole
+  in one line, unless the last line that the limit allows is `truncated` or has `no_room`. Only a line
+  that's a single character has a `width` above the column's (`lines_fit_and_lose_nothing`).
+- There are never more lines than the limit. It cuts its last line just if, without it, a character
+  that's neither a blank nor an end would fall after that line, and the earlier lines are then
+  unchanged. Otherwise the lines are those without a limit, up to the limit
+  (`limit_only_cuts_for_visible_text`).
 
-Memory:
-- Feeding or finishing a ruler or a wrapper never allocates. Nor does the segmenter in either, or
-  making a writer.
-- A flush empties the list once the text has overflowed.
-- Before that, it sends each character that has ended and has room for the ellipsis after it. If the
-  latest character would have that room even at the rules' greatest width, and with an ellipsis that
-  doesn't join it, at most two bytes stay. In a column that trims, neither holds of a blank or an end.
-- Nothing limits the bytes of the characters that stay.
+### Memory
+- Feeding or finishing a ruler or a wrapper never allocates, and nor does the segmenter in either
+  (`Ruler.feed` and `Ruler.finish` in ruler.stet, and `wrapper_never_allocates` in laws/wrapping.stet).
+- Making a writer never allocates (`Writer.new` in writer.stet).
 
-The encoding:
-- Each code that `tercet.put` writes reads back. Damage never swallows the start of the next symbol,
-  and a symbol that has been read reads the same once more bytes have arrived.
+### The encoding, in tercet.stet
+- Each code that `tercet.put` writes reads back (`put`).
+- Damage never swallows the start of the next symbol (`symbol_at`).
+- A symbol that has been read reads the same once more bytes have arrived (`more_bytes_change_nothing`).
 
 A proof can't see your own `report` or `send`, so the claims use stand-ins that collect their input
 or fail. Indexes and sums outside tercet.stet are checked at run time, and so is that a writer's list
 still has as many bytes as it may take back.
 
 ## What's only tested
+Tests check each of these, and no proof does:
 - Reading the rules from text.
 - Converting from and to Unicode, by `tercet.from_text` and `tercet.to_text_lossy`.
 - That `compile` and `Column` accept what they should, since the proofs would let them refuse
@@ -309,6 +359,7 @@ still has as many bytes as it may take back.
   a cut nor a wrap separates a letter from a mark. Each code is tried.
 - That each of Unicode's letters from 0 to 4FF is a letter of width 1 in the sample, and that no sign,
   punctuation or accent there is. Each of those codes is tried.
+- That the example under Getting started prints what's shown there.
 
 The whole package is also compared with a slow, plain version that shares nothing with it or with
 model/. The rules, texts, ellipses, limits and chunks are drawn at random, with widths up to 255,
