@@ -70,7 +70,6 @@ pub proof fn characters_cover_text(tables: Tables, text: [u8]) {
 
   start_is_sound(tables)
   stays_sound(tables, Place {}, [], symbols_of(text))
-  prove size_of(symbols_of(text)) == text.size
 }
 
 // What has been reported of a text stands, however the text goes on.

@@ -49,9 +49,8 @@ proof fn step_follows(page: Page, free: Page, limit: LineLimit, cell: Cell, char
     cell.role == :content and free.after(cell).rows[limit - 1].end <= cell.start
   }
 
+  // A piece that has moved to a new line may be wrapped again, so there are two wraps.
   wrap_follows(page, free, limit, cell)
-
-  // A piece that has moved to a new line may be wrapped again.
   wrap_follows(page.wrapped_for(cell), free.wrapped_for(cell), limit, cell)
   cell_follows(page.with_room_for(cell), free.with_room_for(cell), limit, cell)
 }

@@ -85,6 +85,7 @@ proof fn step_is_sound(page: Page, cell: Cell, characters: [Span]) {
 
   claim is_sound_step(page, cell, page.after(cell), characters)
 
+  // A piece that has moved to a new line may be wrapped again, so there are two wraps.
   wrap_is_sound(page, cell, characters)
   wrap_is_sound(page.wrapped_for(cell), cell, characters)
   cell_is_sound(page.with_room_for(cell), cell, characters)
