@@ -1,8 +1,7 @@
 // Gives each character the code that it begins with, which is what the line rules go by.
 //
-// A segmenter reports that code one character early, with the character that it ends, since keeping
-// it would slow every text by up to a tenth. So those who need it feed their segmenter through
-// this.
+// A segmenter reports that code along with the character before, since keeping it any longer would
+// slow other callers by up to a tenth. So those who need it feed their segmenter through this.
 
 import ./compiler/tables { State }
 import ./scanner { Character, Segmenter }

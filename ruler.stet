@@ -92,8 +92,8 @@ inline fn Ruler.take_portion(edit self, portion: [u8]) {
   proof text_goes_on(tables, @taken, portion)
   proof first_code_stays(tables, @taken, portion)
 
-  // The last of these loops would do for any column. The others are copies that stay for speed: one
-  // skips the codes, and the first also skips looking up the ellipsis's width.
+  // The last of these loops would do for any column. The first two are copies that stay for speed.
+  // Both skip the codes, and the first also skips looking up the ellipsis's width.
   if @tally.ellipsis.is_fixed() and not @column.trims {
     @segmenter.feed(portion, character => {
       invariant @tally.has_counted(room, tables, first, ended + @segmenter.latest_reports())
