@@ -1,7 +1,6 @@
 // Decides where lines begin and end, from characters that it sees only once. It never looks back:
 // the last piece may yet move to the next line, so it's measured both ways as it grows.
 
-import hint
 import ./compiler/syntax { Role }
 import ./model/page { Cell, Page, Row, Stretch, cell_of, row_of, width_of }
 import ./outcome { Outcome }
@@ -146,11 +145,11 @@ pub fn Layout.add<E>(edit self, item: Item, report: fn(Line) fails E) fails E {
   spec cell = cell_of(item)
   claim (old self).page().after(cell) == if succeeds { @page() } else { @page().after(cell) }
 
-  // A piece that has moved to a new line may still be too wide, so this can run twice.
-  while @stage == :filling and @overflows(item) {
-    invariant @page().with_room_for(cell) == (old self).page().with_room_for(cell)
-
+  // A piece that has moved to a new line may still be too wide, so there can be two wraps. They're
+  // written out for speed, since a loop takes half as many instructions again for each character.
+  if @stage == :filling and @overflows(item) {
     @wrap_before(item, report)
+    if @stage == :filling and @overflows(item) { @wrap_before(item, report) }
   }
 
   prove @page().with_cell(cell) == (old self).page().after(cell)
@@ -188,9 +187,6 @@ fn Layout.wrap_before<E>(edit self, item: Item, report: fn(Line) fails E) fails 
   proved require @page().needs_wrap(cell_of(item))
   claim @page()
     == if succeeds { (old self).page().wrapped_for(cell_of(item)) } else { (old self).page() }
-
-  // Inlined, this would crowd the path that most characters take, and slow it by a third.
-  hint.no_inline()
 
   (ended, rest) = if @starts_piece(item) or @piece.start == @line.start {
     (@line, Draft(item.start))
